@@ -1,0 +1,48 @@
+// The unwarped answer, as strokes of cubic Bézier curves in a square frame.
+import json { Json }
+import ./vector { Vector }
+
+pub const frame_size = 1000
+pub const max_strokes = 100
+pub const max_nodes = 60
+pub const thinnest_pen = 12
+pub const thickest_pen = 60
+
+pub type Coordinate = Int where 0 <= it <= frame_size
+pub type PenWidth = Int where thinnest_pen <= it <= thickest_pen
+
+// A place in the frame. It's a different type from a place on the paper, so neither can be drawn
+// in place of the other.
+pub data Spot { x: Coordinate, y: Coordinate }
+
+pub fn Spot.nearest(place: Vector) -> Spot {
+  Spot {
+    x: place.x.round().to_int_clamped(0, frame_size),
+    y: place.y.round().to_int_clamped(0, frame_size),
+  }
+}
+
+pub fn Spot.vector(self) -> Vector { Vector { x: F64(@x), y: F64(@y) } }
+
+// A point that a stroke passes through, with the handles that bend the curves before and after it.
+// Nodes that are at the same spot are joined.
+pub data Node { at: Spot, before: Spot, after: Spot }
+
+pub fn Node.corner(at: Spot) -> Node { Node { at, before: at, after: at } }
+
+// A stroke of one node is a dot.
+pub data Stroke { nodes: List<Node> } where 1 <= nodes.size <= max_nodes
+
+pub data Drawing { strokes: List<Stroke> = [], pen: PenWidth = 30 }
+  where strokes.size <= max_strokes
+
+pub Drawing is Json
+
+// The point that's a share of the way along the curve between two nodes.
+pub fn along_curve(from: Node, to: Node, share: F64) -> Vector {
+  rest = 1.0 - share
+  from.at.vector() * (rest * rest * rest)
+    + from.after.vector() * (3.0 * rest * rest * share)
+    + to.before.vector() * (3.0 * rest * share * share)
+    + to.at.vector() * (share * share * share)
+}
