@@ -1,5 +1,7 @@
 // Drawings and measures that several files' tests share.
 import ./drawing { Node, Spot, Stroke }
+import ./paper { Paper }
+import ./setup { Can, Eye, Limits, Setup }
 import ./vector { Vector }
 
 pub fn corners(places: [(Int, Int)]) -> Stroke {
@@ -23,4 +25,28 @@ pub fn distance_to_line(line: [Vector], place: Vector) -> F64 {
   }
 
   nearest
+}
+
+// Generated numbers lean toward the ends of their ranges, which is where the optics are hardest.
+pub data Wish { paper: Paper, can: (u8, u8, u8, u8), eye: (u8, u8, u8) }
+
+pub fn Wish.setup(self) -> Setup {
+  Setup(
+    @paper,
+    Can {
+      diameter: between(setup.can_diameters, @can.0),
+      height: between(setup.can_heights, @can.1),
+      x: Int(@can.2),
+      y: Int(@can.3),
+    },
+    Eye {
+      distance: between(setup.eye_distances, @eye.0),
+      height: between(setup.eye_heights, @eye.1),
+      bearing: between(setup.bearings, @eye.2),
+    },
+  )
+}
+
+fn between(limits: Limits, share: u8) -> Int {
+  limits.least + (limits.most - limits.least) * Int(share) / 255
 }
