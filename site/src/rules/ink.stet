@@ -12,6 +12,10 @@ const arc_step = pi / 10.0
 
 // The line down the middle of a stroke.
 pub fn spine(stroke: Stroke) -> List<Vector> {
+  claim every node in stroke.nodes {
+    any point in result { identical(point, node.at.vector()) }
+  }
+
   var points = List<Vector>()
   for i, node in stroke.nodes {
     if i > 0 { points.append(between(stroke.nodes[i - 1], node)) }

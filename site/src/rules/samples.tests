@@ -10,6 +10,8 @@ pub fn corners(places: [(Int, Int)]) -> Stroke {
 
 // Whether a browser would paint a place when it fills a loop by the nonzero rule.
 pub fn is_filled(edge: [Vector], place: Vector) -> Bool {
+  // The loop's own corners have no winding number, but they're part of the shape.
+  if edge.has(place) { return true }
   var turning = 0.0
   for i, point in edge {
     turning += (point - place).angle_to(edge[(i + 1) % edge.size] - place)
