@@ -1,0 +1,42 @@
+// The field in which an answer is typed, to be written out as strokes.
+import ../rules/lettering { Refusal, max_letters }
+import ../workshop
+
+fn explanation(refusal: Refusal) -> Text {
+  match refusal {
+    :blank => "Type an answer first."
+    :too_long => "A can has room for {max_letters} characters at most."
+    :no_glyph(letter) => "There's no ready-made “{letter}”. Leave it out, and draw it with the pen."
+  }
+}
+
+pub view AnswerForm() {
+  var typed = ""
+  var problem = ""
+
+  task follow_design {
+    restart on workshop.design.answer
+
+    @typed = workshop.design.answer
+    @problem = ""
+  }
+
+  fn write() {
+    @problem = ""
+    workshop.apply(workshop.design.lettered(@typed)) catch refusal {
+      @problem = explanation(refusal)
+    }
+  }
+
+  <form class="answer" on.submit={write()}>
+    <input
+      aria-label="Answer"
+      placeholder="Type the answer"
+      autocomplete="off"
+      spellcheck="false"
+      value={edit @typed}
+    />
+    <button>"Write it"</button>
+    if not @problem.is_empty() { <small class="danger" role="alert">{@problem}</small> }
+  </form>
+}

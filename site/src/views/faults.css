@@ -1,0 +1,9 @@
+.faults { display: grid; gap: 4px; margin: 0; padding: 0; list-style: none }
+
+li { display: flex; flex-wrap: wrap; align-items: center; gap: 0 8px }
+b { font-weight: 500 }
+small { color: var(--muted-foreground) }
+i { width: 16px; height: 7px; border-radius: 4px; background: var(--fault) }
+
+.clean { color: #7fdca4 }
+.fault b { color: color-mix(in srgb, var(--fault) 60%, white) }

@@ -1,0 +1,39 @@
+// How each fault is marked on a picture, and what the page says about it.
+import icons { Icon }
+import ../rules/marks
+import ../rules/warp { Fault, Sheet }
+
+table problem(fault: Fault) -> Str {
+  :off_paper => "off the paper"
+  :hidden    => "under the can, hidden"
+  :over_top  => "above the can's top"
+}
+
+table remedy(fault: Fault) -> Str {
+  :off_paper => "Move the can, raise the eye or use larger paper."
+  :hidden    => "Lift the drawing clear of the can's foot."
+  :over_top  => "Lower the drawing, or use a taller can."
+}
+
+pub view FaultList(sheet: Sheet) {
+  <ul class="faults">
+    if sheet.smears.is_empty() {
+      <li><Icon name={icons.pen_tool}/><b>"Nothing is drawn yet"</b></li>
+    } else if marks.is_clean(sheet) {
+      <li class="clean">
+        <Icon name={icons.circle_check}/>
+        <b>"All of it is on the paper and clear of the can"</b>
+      </li>
+    }
+    for fault in Fault.all {
+      count = marks.strokes_with(sheet, fault)
+      if count > 0 {
+        <li class="fault {fault.name}">
+          <i></i>
+          <b>"{count.with_noun("stroke goes", "strokes go")} {problem(fault)}"</b>
+          <small>{remedy(fault)}</small>
+        </li>
+      }
+    }
+  </ul>
+}
