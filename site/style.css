@@ -22,7 +22,7 @@
 .over_top { --fault: #ff9a1f }
 
 @media screen {
-  body { background: var(--night) }
+  :root, body, body > .dark { background: var(--night) }
 }
 
 /* The frame of the page. */
@@ -54,6 +54,7 @@
 }
 
 .draw-panel { grid-area: draw }
+.look-panel { grid-area: look }
 .sheet-panel { grid-area: sheet }
 
 .panel {
@@ -66,7 +67,7 @@
   border-radius: 12px;
   background: var(--panel);
 
-  & h2 { font-size: 1.2rem; font-weight: 600; color: var(--paper) }
+  & h2 { margin: 0; font: 600 1.25rem var(--font-heading); color: var(--paper) }
 
   & h2::before {
     counter-increment: step;
@@ -78,7 +79,7 @@
 
 .answer {
   display: grid;
-  grid-template-columns: 1fr auto;
+  grid-template-columns: 1fr auto auto;
   gap: 6px;
 
   & input { min-width: 0; letter-spacing: 0.1em }
@@ -106,7 +107,7 @@
   vector-effect: non-scaling-stroke;
 }
 
-.can-top { fill: #b8c2cc }
+.can-top { fill: url(#lid) }
 
 .mark {
   fill: none;

@@ -1,6 +1,8 @@
 // Mirror Message Maker: a sheet of smears that spells an answer in a shiny can.
 import icons { Icon }
 import ./views/answer_form { AnswerForm }
+import ./views/look_panel { LookPanel }
+import ./views/scene_view { Metals }
 import ./views/sheet_panel { SheetPanel }
 import ./workshop
 
@@ -11,7 +13,9 @@ view Page() {
       <main>
         <section class="panel draw-panel"><h2>"Draw the answer"</h2><AnswerForm/></section>
         <SheetPanel/>
+        <LookPanel/>
       </main>
+      <Metals/>
     </div>
   </div>
 }

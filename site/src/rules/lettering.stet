@@ -4,21 +4,33 @@ import ./glyphs { glyph }
 import ./vector { Vector }
 
 pub const max_letters = 20
+const max_rows = 4
 
 // The part of the frame that's written in. It keeps clear of the can's sides and its foot.
-const corner = Vector { x: 80.0, y: 140.0 }
-const extent = Vector { x: 840.0, y: 600.0 }
+const corner = Vector { x: 70.0, y: 40.0 }
+const extent = Vector { x: 860.0, y: 760.0 }
 
 // How much of the room that a letter or a line has is left as a gap after it.
-const letter_gap = 0.36
-const line_gap = 0.22
+const letter_gap = 0.32
+const line_gap = 0.28
+
+// A letter is at most this many times as tall as it's wide.
+const slimness = 8.0
 
 // A quarter of an ellipse has its handles this share of the way to its corner.
 const roundness = 0.56
 
 pub type Refusal = blank | too_long | no_glyph(Char)
 
-pub fn write(answer: Str) -> Drawing {
+// The further round the can a letter reaches, the less its smear looks like a letter. Writing that
+// goes straight across is the easiest to read in the can, but also without it.
+pub table Layout | label: Str {
+  stacked        | "Stacked"
+  sideways       | "Sideways"
+  across         | "Across"
+}
+
+pub fn write(answer: Str, layout: Layout) -> Drawing {
   words = answer.upper_ascii().words().list().map(word => Text(word))
   tidy = words.join(" ")
   if tidy.is_empty() { fail Refusal.blank }
@@ -27,7 +39,11 @@ pub fn write(answer: Str) -> Drawing {
   }
 
   if tidy.size > max_letters { fail Refusal.too_long }
-  write_lines(lines_of(words))
+  match layout {
+    :stacked => write_lines(stack_of(words), upright)
+    :sideways => write_lines(lines_of(words), on_its_side)
+    :across => write_lines(lines_of(words), upright)
+  }
 }
 
 // A phrase that would be cramped on one line is broken at the space that's nearest its middle.
@@ -38,32 +54,58 @@ fn lines_of(words: [Text]) -> List<Text> {
   if whole.size > 6 and best is some(lines) { [lines[0], lines[1]] } else { [whole] }
 }
 
-fn write_lines(lines: [Text]) -> Drawing {
-  longest = lines.map(line => line.size).max() else 1
-  advance = min(extent.x / (F64(longest) - letter_gap), 420.0)
-  leading = min(extent.y / (F64(lines.size) - line_gap), advance * 4.0)
-  size = Vector { x: advance * (1.0 - letter_gap), y: leading * (1.0 - line_gap) }
-  top = corner.y + (extent.y - leading * (F64(lines.size) - line_gap)) / 2.0
-
-  var strokes = List<Stroke>()
-  for row, line in lines {
-    left = corner.x + (extent.x - advance * (F64(line.size) - letter_gap)) / 2.0
-    for column, letter in line.bytes {
-      origin = Vector { x: left + advance * F64(column), y: top + leading * F64(row) }
-      shape = glyph(Char(letter)) else continue
-      for steps in shape.split(',') { strokes.push(trace_stroke(steps, Cell { origin, size })) }
-    }
-  }
-
-  Drawing { strokes, pen: (advance * 0.19).to_int_clamped(thinnest_pen, 44) }
+// A short phrase has a row for each word. Anything else has as few letters to a row as it can.
+fn stack_of(words: [Text]) -> List<Text> {
+  if 1 < words.size <= max_rows { return copy words }
+  letters = words.join("")
+  letters.bytes.chunks(letters.size.ceil_div(max_rows)).map(row => row.utf8_lossy())
 }
 
-// The box that one letter is written in.
-data Cell { origin: Vector, size: Vector }
+// A box to write in, by its first corner and the two sides that leave it.
+data Cell { origin: Vector, across: Vector, down: Vector }
+
+const upright = Cell {
+  origin: corner,
+  across: Vector { x: extent.x },
+  down: Vector { y: extent.y },
+}
+
+const on_its_side = Cell {
+  origin: corner + Vector { y: extent.y },
+  across: Vector { y: -extent.y },
+  down: Vector { x: extent.x },
+}
+
+fn Cell.at(self, x: F64, y: F64) -> Vector { @origin + @across * x + @down * y }
 
 fn Cell.place(self, digits: Str) -> Vector {
   pair = digits.to_int() else panic("a glyph's node is two digits")
-  @origin + Vector { x: @size.x * F64(pair / 10) / 8.0, y: @size.y * F64(pair % 10) / 8.0 }
+  @at(F64(pair / 10) / 8.0, F64(pair % 10) / 8.0)
+}
+
+// Positions here are shares of the page's width and height.
+fn write_lines(lines: [Text], page: Cell) -> Drawing {
+  longest = lines.map(line => line.size).max() else 1
+  advance = 1.0 / (F64(longest) - letter_gap)
+  across = page.across * (advance * (1.0 - letter_gap))
+  rows = F64(lines.size) - line_gap
+  leading = min(1.0 / rows, slimness * across.length() / page.down.length() / (1.0 - line_gap))
+  down = page.down * (leading * (1.0 - line_gap))
+  top = (1.0 - leading * rows) / 2.0
+
+  var strokes = List<Stroke>()
+  for row, line in lines {
+    indent = F64(longest - line.size) / 2.0
+    for column, letter in line.bytes {
+      origin = page.at(advance * (indent + F64(column)), top + leading * F64(row))
+      for steps in (glyph(Char(letter)) else continue).split(',') {
+        strokes.push(trace_stroke(steps, Cell { origin, across, down }))
+      }
+    }
+  }
+
+  pen = min(across.length() * 0.28, down.length() * 0.17)
+  Drawing { strokes, pen: pen.to_int_clamped(thinnest_pen, 36) }
 }
 
 fn trace_stroke(steps: Str, cell: Cell) -> Stroke {

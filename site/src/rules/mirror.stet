@@ -29,9 +29,13 @@ pub fn follow(camera: Camera, place: Vector) -> Landing {
     return Landing { place: hit.with_length(radius * radius / (radius - left_to_go)), height }
   }
 
-  normal = hit / radius
-  bounced = heading - normal * (2.0 * heading.dot(normal))
-  Landing { place: hit + bounced * left_to_go, height }
+  Landing { place: hit + bounce(heading, hit) * left_to_go, height }
+}
+
+// Which way a line goes on after it meets the can at `hit`.
+pub fn bounce(heading: Vector, hit: Vector) -> Vector {
+  normal = hit.with_length(1.0)
+  heading - normal * (2.0 * heading.dot(normal))
 }
 
 // A place on the table, by its distance from the can's middle and its angle from the eye's side.

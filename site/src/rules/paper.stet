@@ -31,6 +31,15 @@ pub fn Area.has(self, point: Point) -> Bool {
   @left <= point.x <= @right and @top <= point.y <= @bottom
 }
 
+pub fn Area.nearest(self, point: Point) -> Point {
+  Point { x: max(@left, min(point.x, @right)), y: max(@top, min(point.y, @bottom)) }
+}
+
+// The top left and bottom right corners.
+pub fn Area.corners_in_mm(self) -> (Vector, Vector) {
+  (Point { x: @left, y: @top }.in_mm(), Point { x: @right, y: @bottom }.in_mm())
+}
+
 pub table Format | label: Str | short_side: Length | long_side: Length {
   a4             | "A4"       | 21000              | 29700
   a3             | "A3"       | 29700              | 42000

@@ -77,7 +77,7 @@ pub fn Setup.new(paper: Paper, can: Can, eye: Eye) -> Setup {
 // A drinks can on A4, seen by someone who leans back in a chair.
 pub const usual = Setup(
   Paper {},
-  Can { diameter: 66, height: 115, x: 148, y: 60 },
+  Can { diameter: 66, height: 115, x: 148, y: 52 },
   Eye { distance: 45, height: 35 },
 )
 

@@ -13,7 +13,7 @@ test "a can that grows beside the margin moves away from it" {
 
 test "the can keeps its place in proportion on other paper" {
   upright = usual.with_paper(Paper { is_landscape: false })
-  expect (upright.can.x, upright.can.y) == (105, 85)
+  expect (upright.can.x, upright.can.y) == (105, 74)
 }
 
 test "any wish gives a setup that can be saved and read back" (paper: Paper, can: Can, eye: Eye) {

@@ -9,9 +9,9 @@ fn faults_of(stroke: Stroke, setup: Setup) -> List<Fault> {
 
 test "the bottom of the frame lands at the foot of the can, on the viewer's side" {
   dot = Drawing { strokes: [corners([(500, 1000)])] }
-  expect warp(dot, usual).smears[0].spine[0].at == Point { x: 14800, y: 9300 }
+  expect warp(dot, usual).smears[0].spine[0].at == Point { x: 14800, y: 8500 }
   from_left = usual.with_eye(Eye { ..usual.eye, bearing: -90 })
-  expect warp(dot, from_left).smears[0].spine[0].at == Point { x: 11500, y: 6000 }
+  expect warp(dot, from_left).smears[0].spine[0].at == Point { x: 11500, y: 5200 }
 }
 
 test "each fault is found, and only where it applies" {

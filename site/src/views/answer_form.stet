@@ -1,5 +1,5 @@
 // The field in which an answer is typed, to be written out as strokes.
-import ../rules/lettering { Refusal, max_letters }
+import ../rules/lettering { Layout, Refusal, max_letters }
 import ../workshop
 
 fn explanation(refusal: Refusal) -> Text {
@@ -21,14 +21,14 @@ pub view AnswerForm() {
     @problem = ""
   }
 
-  fn write() {
+  fn write(layout: Layout) {
     @problem = ""
-    workshop.apply(workshop.design.lettered(@typed)) catch refusal {
+    workshop.apply(workshop.design.lettered(@typed, layout)) catch refusal {
       @problem = explanation(refusal)
     }
   }
 
-  <form class="answer" on.submit={write()}>
+  <form class="answer" on.submit={write(workshop.design.layout)}>
     <input
       aria-label="Answer"
       placeholder="Type the answer"
@@ -36,7 +36,14 @@ pub view AnswerForm() {
       spellcheck="false"
       value={edit @typed}
     />
+    <select aria-label="Layout" value={workshop.design.layout} on.change={write(value)}>
+      for choice in Layout.all { <option value={choice.name}>{choice.label}</option> }
+    </select>
     <button>"Write it"</button>
-    if not @problem.is_empty() { <small class="danger" role="alert">{@problem}</small> }
+    if not @problem.is_empty() {
+      <small class="danger" role="alert">{@problem}</small>
+    } else if workshop.design.layout == :across {
+      <small class="warning">"Writing that goes across can often be read without the can."</small>
+    }
   </form>
 }
