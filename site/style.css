@@ -77,6 +77,9 @@
   }
 }
 
+.toolbar { display: flex; flex-wrap: wrap; align-items: center; gap: 6px }
+.toolbar select { width: auto }
+
 .answer {
   display: grid;
   grid-template-columns: 1fr auto auto;
@@ -97,17 +100,9 @@
   user-select: none;
 }
 
+.draggable { touch-action: none }
 .paper { fill: var(--paper) }
 .ink { fill: var(--ink) }
-
-.margin {
-  fill: none;
-  stroke: #b9b09a;
-  stroke-dasharray: 3 4;
-  vector-effect: non-scaling-stroke;
-}
-
-.can-top { fill: url(#lid) }
 
 .mark {
   fill: none;

@@ -7,7 +7,7 @@ import ./views/sheet_panel { SheetPanel }
 import ./workshop
 
 view Page() {
-  <div class="dark">
+  <div class="dark" on.keydown.escape={workshop.abandon()}>
     <div class="studio">
       <TopBar/>
       <main>

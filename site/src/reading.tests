@@ -29,3 +29,20 @@ pub fn bounds(points: [Vector]) -> [Int; 4] {
   ys = points.map(point => point.y.round().to_int_clamped()).sorted()
   [xs[0], ys[0], xs[xs.size - 1], ys[ys.size - 1]]
 }
+
+// Presses at one place in a picture and moves to another, without letting go.
+pub fn hold(tab: BrowserTab, picture: Str, from: (F64, F64), to: (F64, F64)) {
+  tab.point_at(css(picture), from.0, from.1)
+  tab.pointer_down()
+  tab.point_at(css(picture), to.0, to.1)
+}
+
+pub fn drag(tab: BrowserTab, picture: Str, from: (F64, F64), to: (F64, F64)) {
+  hold(tab, picture, from, to)
+  tab.pointer_up()
+}
+
+// The middle and the radius of the can on the sheet.
+pub fn can_on_sheet(tab: BrowserTab) -> List<Text> {
+  ["cx", "cy", "r"].map(name => tab.attribute(css(".can-top"), name) else "")
+}

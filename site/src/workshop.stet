@@ -2,6 +2,9 @@
 import storage
 import extra/undo
 import ./rules/design { Design, example }
+import ./rules/gesture { Gesture, Grip }
+import ./rules/setup { Setup }
+import ./rules/vector { Vector }
 import ./rules/warp { warp }
 
 var history = undo.History<Design>.new(max_steps: 200)
@@ -10,6 +13,7 @@ live saved = storage.slot("design", example(), on.outside_change: start_afresh()
 
 // A change that's still being made, such as a slider that's held. It shows, but isn't yet saved.
 var draft: Design? = none
+pub var gesture: Gesture? = none
 
 pub live design = @draft else @saved.value
 pub live sheet = warp(@design.drawing, @design.setup)
@@ -24,7 +28,10 @@ fn start_afresh() {
 
 pub fn try_out(changed: Design) { @draft = changed }
 
-pub fn abandon() { @draft = none }
+pub fn abandon() {
+  @draft = none
+  @gesture = none
+}
 
 // Makes a change, as one step for Undo.
 pub fn apply(changed: Design) {
@@ -36,6 +43,8 @@ pub fn apply(changed: Design) {
   abandon()
 }
 
+pub fn set_up(setup: Setup) { apply(Design { ..@design, setup }) }
+
 pub fn undo_step() {
   abandon()
   var earlier = copy @saved.value
@@ -46,4 +55,31 @@ pub fn redo_step() {
   abandon()
   var later = copy @saved.value
   if @history.redo(edit later) { @saved.set(later) }
+}
+
+// Starts a drag, unless it isn't the main button or another finger is already making one.
+pub fn grab(press: PointerEvent, grip: Grip, place: Vector) {
+  if press.button != 0 or (@gesture is not none and not is_held_by(press.id)) { return }
+  @gesture = Gesture { pointer: press.id, grip, trail: [place] }
+  drag(press.id, place)
+}
+
+fn is_held_by(pointer: Int) -> Bool { @gesture?.pointer == pointer }
+
+pub fn drag(pointer: Int, place: Vector) {
+  if not is_held_by(pointer) { return }
+  if edit @gesture is some(gesture) { gesture.trail.push(place) }
+  @draft = @gesture?.applied_to(@saved.value)
+}
+
+// Returns whether that was the end of a drag.
+pub fn release(pointer: Int) -> Bool {
+  if not is_held_by(pointer) { return false }
+  apply(@design)
+  true
+}
+
+// The browser has taken the pointer away, as it does for an incoming call.
+pub fn lose(pointer: Int) {
+  if is_held_by(pointer) { abandon() }
 }

@@ -40,6 +40,16 @@ pub fn Area.corners_in_mm(self) -> (Vector, Vector) {
   (Point { x: @left, y: @top }.in_mm(), Point { x: @right, y: @bottom }.in_mm())
 }
 
+// How many millimeters it is from a place in the area to its edge, along a heading of length 1.
+pub fn Area.run_to_edge(self, start: Vector, heading: Vector) -> F64 {
+  (from, to) = @corners_in_mm()
+  min(run(start.x, heading.x, from.x, to.x), run(start.y, heading.y, from.y, to.y))
+}
+
+fn run(start: F64, speed: F64, low: F64, high: F64) -> F64 {
+  max(if speed > 0.0 { high - start } else { start - low }, 1e-6) / max(speed.abs(), 1e-12)
+}
+
 pub table Format | label: Str | short_side: Length | long_side: Length {
   a4             | "A4"       | 21000              | 29700
   a3             | "A3"       | 29700              | 42000

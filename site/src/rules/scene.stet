@@ -38,14 +38,8 @@ fn height_of_edge(camera: Camera, place: Vector, area: Area) -> F64 {
   sight = place - Vector { y: camera.distance() }
   start = camera.to_paper(place)
   heading = camera.to_paper(place + mirror.bounce(sight.with_length(1.0), place)) - start
-  (from, to) = area.corners_in_mm()
-  to_edge = min(run(start.x, heading.x, from.x, to.x), run(start.y, heading.y, from.y, to.y))
+  to_edge = area.run_to_edge(start, heading)
   camera.height() * to_edge / (sight.length() + to_edge)
-}
-
-// How far something goes before it leaves the space between two lines.
-fn run(start: F64, speed: F64, low: F64, high: F64) -> F64 {
-  max(if speed > 0.0 { high - start } else { start - low }, 0.0) / max(speed.abs(), 1e-9)
 }
 
 // An area of the paper, seen directly. Its sides have many points, since some may be out of view.

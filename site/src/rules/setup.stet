@@ -1,7 +1,7 @@
 // The things on the table: a sheet, a can that stands on it, and the eye that looks at the can.
 import json { Json }
 import ./paper { Area, Paper, Point, per_mm }
-import ./vector { Vector }
+import ./vector { Vector, down }
 
 pub data Limits { least: Int, most: Int } where least <= most
 
@@ -97,6 +97,9 @@ fn in_proportion(place: Int, old_side: Int, new_side: Int) -> Int {
 
 pub fn Can.radius(self) -> F64 { F64(@diameter) / 2.0 }
 pub fn Can.middle(self) -> Vector { Vector { x: F64(@x), y: F64(@y) } }
+
+// Which way the eye is from the can, on the sheet.
+pub fn Eye.direction(self) -> Vector { down.turned(F64(@bearing).to_radians()) }
 
 pub proof fn can_stands_on_the_paper(setup: Setup) {
   spec radius = setup.can.diameter * per_mm / 2
