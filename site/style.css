@@ -77,6 +77,16 @@
   }
 }
 
+.table-panel {
+  display: grid;
+  grid-area: table;
+  grid-template-columns: 1fr 1fr;
+  gap: 10px 20px;
+  align-items: center;
+}
+
+.measures { display: grid; gap: 7px }
+
 .toolbar { display: flex; flex-wrap: wrap; align-items: center; gap: 6px }
 .toolbar select { width: auto }
 

@@ -4,6 +4,7 @@ import ./views/answer_form { AnswerForm }
 import ./views/look_panel { LookPanel }
 import ./views/scene_view { Metals }
 import ./views/sheet_panel { SheetPanel }
+import ./views/table_panel { TablePanel }
 import ./workshop
 
 view Page() {
@@ -13,6 +14,7 @@ view Page() {
       <main>
         <section class="panel draw-panel"><h2>"Draw the answer"</h2><AnswerForm/></section>
         <SheetPanel/>
+        <TablePanel/>
         <LookPanel/>
       </main>
       <Metals/>

@@ -15,6 +15,7 @@ live saved = storage.slot("design", example(), on.outside_change: start_afresh()
 var draft: Design? = none
 pub var gesture: Gesture? = none
 
+pub live settled = @saved.value
 pub live design = @draft else @saved.value
 pub live sheet = warp(@design.drawing, @design.setup)
 pub live can_undo = @history.can_undo()

@@ -5,12 +5,18 @@ import ../workshop
 import ./view_box { ViewBox }
 
 pub view Surface(box: ViewBox, on.press: PointerEvent, on.finish, children: view(), ...svg) {
+  // The picture may zoom during a drag, which mustn't change what the pointer's place means.
+  var box_at_press = box
+
   <svg
     class="picture draggable"
     viewBox={box.attribute()}
     role="group"
-    on.pointerdown={on.press(event)}
-    on.pointermove={workshop.drag(event.id, box.pointed_at(event))}
+    on.pointerdown={
+      if workshop.gesture is none { @box_at_press = box }
+      on.press(event)
+    }
+    on.pointermove={workshop.drag(event.id, @box_at_press.pointed_at(event))}
     on.pointerup={if workshop.release(event.id) { on.finish() }}
     on.pointercancel={workshop.lose(event.id)}
     ...

@@ -1,0 +1,68 @@
+// A whole number that can be slid to, or typed exactly.
+import ../rules/design { Design }
+import ../rules/setup { Limits }
+import ../workshop
+
+// Each thing that has a slider.
+pub table Quantity | label: Str      | unit: Str | limits: Limits {
+  can_diameter     | "Can width"     | "mm"      | setup.can_diameters
+  can_height       | "Can height"    | "mm"      | setup.can_heights
+  eye_distance     | "Eye distance"  | "cm"      | setup.eye_distances
+  eye_height       | "Eye height"    | "cm"      | setup.eye_heights
+  eye_bearing      | "Eye direction" | "°"       | setup.bearings
+}
+
+fn Quantity.read(self, design: Design) -> Int {
+  match self {
+    :can_diameter => design.setup.can.diameter
+    :can_height => design.setup.can.height
+    :eye_distance => design.setup.eye.distance
+    :eye_height => design.setup.eye.height
+    :eye_bearing => design.setup.eye.bearing
+  }
+}
+
+fn Quantity.set(self, design: Design, amount: Int) -> Design {
+  var can = design.setup.can, eye = design.setup.eye
+  match self {
+    :can_diameter => can.diameter = amount
+    :can_height => can.height = amount
+    :eye_distance => eye.distance = amount
+    :eye_height => eye.height = amount
+    :eye_bearing => eye.bearing = amount
+  }
+
+  Design { ..design, setup: setup.Setup(design.setup.paper, can, eye) }
+}
+
+pub view Measure(quantity: Quantity) {
+  live amount = quantity.read(workshop.design)
+
+  // This is only given what's been typed when the field is left, so that "1" on the way to "110"
+  // isn't pulled up to the least value.
+  fn set_typed(typed: Str) {
+    number = typed.trim().replace(",", ".").to_float() else return
+    workshop.apply(quantity.set(workshop.design, number.round().to_int_clamped()))
+  }
+
+  <div class="measure">
+    <label for="measure-{quantity.name}">{quantity.label}</label>
+    <input
+      type="range"
+      aria-label="{quantity.label} slider"
+      min={quantity.limits.least}
+      max={quantity.limits.most}
+      value={@amount}
+      on.input={workshop.try_out(quantity.set(workshop.settled, value))}
+      on.change={workshop.apply(quantity.set(workshop.settled, value))}
+    />
+    <input
+      id="measure-{quantity.name}"
+      inputmode={if quantity.limits.least < 0 { "text" } else { "decimal" }}
+      autocomplete="off"
+      value="{@amount}"
+      on.change={set_typed(value)}
+    />
+    <span class="muted">{quantity.unit}</span>
+  </div>
+}
