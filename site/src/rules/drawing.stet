@@ -33,6 +33,21 @@ pub fn Node.corner(at: Spot) -> Node { Node { at, before: at, after: at } }
 // A stroke of one node is a dot.
 pub data Stroke { nodes: List<Node> } where 1 <= nodes.size <= max_nodes
 
+// Its nodes and their handles. The curves never leave the box round these.
+pub fn Stroke.spots(self) -> List<Spot> {
+  @nodes.flat_map(node => [node.before, node.at, node.after])
+}
+
+pub fn Stroke.mapped(self, move: fn(Vector) -> Vector) -> Stroke {
+  nodes = @nodes.map(node => Node {
+    at: Spot.nearest(move(node.at.vector())),
+    before: Spot.nearest(move(node.before.vector())),
+    after: Spot.nearest(move(node.after.vector())),
+  })
+
+  Stroke { nodes }
+}
+
 pub data Drawing { strokes: List<Stroke> = [], pen: PenWidth = 30 }
   where strokes.size <= max_strokes
 

@@ -7,6 +7,9 @@ import ./vector { Vector, down }
 // they need as many points as curves do.
 const spacing = 10.0
 
+// However small a curve is, it needs this many pieces to keep its shape.
+const fewest_curve_steps = 8
+
 // The largest turn, in radians, between one piece of a round end or corner and the next.
 const arc_step = pi / 10.0
 
@@ -29,8 +32,9 @@ pub fn spine(stroke: Stroke) -> List<Vector> {
 pub fn between(from: Node, to: Node) -> List<Vector> {
   legs = [(from.at, from.after), (from.after, to.before), (to.before, to.at)]
   longest = legs.sum(((start, end)) => start.vector().distance_to(end.vector()))
-  steps = (longest / spacing).ceil().to_int_clamped(1, 1000)
   is_straight = from.after == from.at and to.before == to.at
+  fewest = if is_straight { 1 } else { fewest_curve_steps }
+  steps = (longest / spacing).ceil().to_int_clamped(fewest, 1000)
   List.filled_by(steps - 1, i => {
     share = F64(i + 1) / F64(steps)
     if is_straight {

@@ -11,6 +11,16 @@ test "a curve bends toward its handles" {
   expect spine(Stroke { nodes: [from, to] })[12] == Vector { x: 40.0, y: 60.0 }
 }
 
+test "a tiny loop keeps its shape" {
+  node = Node {
+    at: Spot { x: 0, y: 51 },
+    before: Spot { x: 0, y: 47 },
+    after: Spot { x: 0, y: 47 },
+  }
+
+  expect spine(Stroke { nodes: [node, node] }).has(Vector { y: 48.0 })
+}
+
 test "a stroke that goes nowhere is a dot" {
   edge = outline(spine(each(corners([(50, 50)]), corners([(50, 50), (50, 50)]))), 20.0)
   expect is_filled(edge, Vector { x: 58.0, y: 53.0 })

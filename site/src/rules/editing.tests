@@ -1,0 +1,69 @@
+import ./ink
+import ./samples { corners, distance_to_line }
+
+// The letter H, and a dash that's apart from it.
+const letter = Drawing {
+  strokes: [
+    corners([(100, 100), (100, 300), (100, 500)]),
+    corners([(400, 100), (400, 300), (400, 500)]),
+    corners([(600, 300), (700, 300)]),
+    corners([(100, 300), (400, 300)]),
+  ],
+}
+
+fn spot(x: Int, y: Int) -> Spot { Spot { x, y } }
+
+const smooth = Drawing {
+  strokes: [
+    Stroke { nodes: [Node { at: spot(500, 500), before: spot(450, 500), after: spot(600, 500) }] },
+  ],
+}
+
+const only = NodeId { stroke: 0, node: 0 }
+
+test "a joint takes all its strokes with it, unless one is detached" {
+  together = move_joint(letter, spot(100, 300), spot(50, 250))
+  expect together.strokes[0] == corners([(100, 100), (50, 250), (100, 500)])
+  expect together.strokes[3] == corners([(50, 250), (400, 300)])
+  apart = detach(letter, NodeId { stroke: 3, node: 0 }, spot(50, 250))
+  expect apart.strokes[0] == letter.strokes[0] and apart.strokes[3] == together.strokes[3]
+}
+
+test "a node's handles go with it" {
+  expect node_at(move_joint(smooth, spot(500, 500), spot(510, 400)), only)
+    == Node { at: spot(510, 400), before: spot(460, 400), after: spot(610, 400) }
+}
+
+test "a smooth node stays smooth, unless its handle is moved alone" {
+  expect node_at(move_handle(smooth, only, :after, spot(500, 700), false), only)?.before
+    == spot(500, 450)
+  expect node_at(move_handle(smooth, only, :before, spot(500, 700), false), only)?.after
+    == spot(500, 400)
+  expect node_at(move_handle(smooth, only, :after, spot(500, 700), true), only)?.before
+    == spot(450, 500)
+}
+
+test "a figure moves as a whole, and stops at the frame" {
+  shifted = move_figure(letter, 0, Vector { x: -300.0, y: 20.0 })
+  expect shifted.strokes[1] == corners([(300, 120), (300, 320), (300, 520)])
+  expect shifted.strokes[2] == letter.strokes[2]
+  expect shifted.strokes[3] == corners([(0, 320), (300, 320)])
+}
+
+test "splitting a curve doesn't change its shape" (from: Node, to: Node, share: u8) {
+  stroke = Stroke { nodes: [from, to] }
+  parts = split(Drawing { strokes: [stroke] }, only, F64(share) / 255.0) else panic("it has room")
+  expect parts.strokes[0].nodes.size == 3
+  whole = ink.spine(stroke)
+  for point in ink.spine(parts.strokes[0]) { expect distance_to_line(whole, point) < 2.0 }
+}
+
+test "a full stroke isn't split" {
+  expect split(Drawing { strokes: [corners(List.filled(max_nodes, (5, 5)))] }, only, 0.5) is none
+}
+
+test "removing a joint closes up its strokes, and drops one that has nothing left" {
+  rest = remove_joint(remove_joint(letter, spot(100, 300)), spot(400, 300))
+  expect rest.strokes
+    == [corners([(100, 100), (100, 500)]), corners([(400, 100), (400, 500)]), letter.strokes[2]]
+}
