@@ -113,6 +113,7 @@
 .draggable { touch-action: none }
 .paper { fill: var(--paper) }
 .ink { fill: var(--ink) }
+.ink.selected { fill: #14569b }
 
 .mark {
   fill: none;

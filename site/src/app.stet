@@ -1,6 +1,6 @@
 // Mirror Message Maker: a sheet of smears that spells an answer in a shiny can.
 import icons { Icon }
-import ./views/answer_form { AnswerForm }
+import ./views/draw_panel { DrawPanel }
 import ./views/look_panel { LookPanel }
 import ./views/scene_view { Metals }
 import ./views/sheet_panel { SheetPanel }
@@ -12,7 +12,7 @@ view Page() {
     <div class="studio">
       <TopBar/>
       <main>
-        <section class="panel draw-panel"><h2>"Draw the answer"</h2><AnswerForm/></section>
+        <DrawPanel/>
         <SheetPanel/>
         <TablePanel/>
         <LookPanel/>

@@ -58,9 +58,13 @@ pub fn redo_step() {
   if @history.redo(edit later) { @saved.set(later) }
 }
 
-// Starts a drag, unless it isn't the main button or another finger is already making one.
+// A drag is made with the main button, and by one finger at a time.
+pub fn can_grab(press: PointerEvent) -> Bool {
+  press.button == 0 and (@gesture is none or is_held_by(press.id))
+}
+
 pub fn grab(press: PointerEvent, grip: Grip, place: Vector) {
-  if press.button != 0 or (@gesture is not none and not is_held_by(press.id)) { return }
+  if not can_grab(press) { return }
   @gesture = Gesture { pointer: press.id, grip, trail: [place] }
   drag(press.id, place)
 }

@@ -1,5 +1,6 @@
 // The field in which an answer is typed, to be written out as strokes.
 import ../rules/lettering { Layout, Refusal, max_letters }
+import ../sketching
 import ../workshop
 
 fn explanation(refusal: Refusal) -> Text {
@@ -23,6 +24,7 @@ pub view AnswerForm() {
 
   fn write(layout: Layout) {
     @problem = ""
+    sketching.deselect()
     workshop.apply(workshop.design.lettered(@typed, layout)) catch refusal {
       @problem = explanation(refusal)
     }

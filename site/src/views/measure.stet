@@ -1,10 +1,14 @@
 // A whole number that can be slid to, or typed exactly.
 import ../rules/design { Design }
+import ../rules/drawing { Drawing, thickest_pen, thinnest_pen }
 import ../rules/setup { Limits }
 import ../workshop
 
+const pen_widths = Limits { least: thinnest_pen, most: thickest_pen }
+
 // Each thing that has a slider.
 pub table Quantity | label: Str      | unit: Str | limits: Limits {
+  pen_width        | "Pen width"     | ""        | pen_widths
   can_diameter     | "Can width"     | "mm"      | setup.can_diameters
   can_height       | "Can height"    | "mm"      | setup.can_heights
   eye_distance     | "Eye distance"  | "cm"      | setup.eye_distances
@@ -14,6 +18,7 @@ pub table Quantity | label: Str      | unit: Str | limits: Limits {
 
 fn Quantity.read(self, design: Design) -> Int {
   match self {
+    :pen_width => design.drawing.pen
     :can_diameter => design.setup.can.diameter
     :can_height => design.setup.can.height
     :eye_distance => design.setup.eye.distance
@@ -25,6 +30,10 @@ fn Quantity.read(self, design: Design) -> Int {
 fn Quantity.set(self, design: Design, amount: Int) -> Design {
   var can = design.setup.can, eye = design.setup.eye
   match self {
+    :pen_width => return Design {
+      ..design,
+      drawing: Drawing { ..design.drawing, pen: pen_widths.nearest(amount) },
+    }
     :can_diameter => can.diameter = amount
     :can_height => can.height = amount
     :eye_distance => eye.distance = amount

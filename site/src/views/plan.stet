@@ -5,6 +5,7 @@ import ../rules/paper { Area, Paper, mm }
 import ../rules/setup { Setup }
 import ../rules/vector { Vector }
 import ../rules/warp { Fault, Sheet }
+import ../sketching
 import ../workshop
 import ./knob { EyeSymbol, Knob, ResizeSymbol }
 import ./paths
@@ -50,7 +51,11 @@ pub view Plan(sheet: Sheet) {
     <AreaRect class="margin" area={sheet.setup.paper.ink_area()}/>
     <path class="gaze" d={paths.line([@can.middle(), @eye])}/>
     for i, smear in sheet.smears key i {
-      <path class="ink" d={paths.ring(paths.on_paper(smear.edge))}/>
+      <path
+        class="ink"
+        class.selected={sketching.selected_stroke == i}
+        d={paths.ring(paths.on_paper(smear.edge))}
+      />
     }
     <circle
       class="can-top"

@@ -8,10 +8,8 @@ pub view TablePanel() {
     <SideView setup={workshop.design.setup}/>
     <div class="measures">
       <h2 id="table-heading">"Place the eye and size the can"</h2>
-      for quantity in Quantity.all { <Measure quantity={quantity}/> }
-      <small class="muted">
-        "Measure your can. The eye is measured from the middle of its base."
-      </small>
+      for quantity in Quantity.all if quantity != :pen_width { <Measure quantity={quantity}/> }
+      <small class="muted">"The eye is measured from the middle of the can's base."</small>
     </div>
   </section>
 }
