@@ -87,6 +87,7 @@
 
 .measures { display: grid; gap: 7px }
 
+.hint { display: flex; justify-content: space-between; align-items: baseline; gap: 8px; margin-top: -4px }
 .toolbar { display: flex; flex-wrap: wrap; align-items: center; gap: 6px }
 .toolbar select { width: auto }
 
@@ -111,6 +112,7 @@
 }
 
 .draggable { touch-action: none }
+#editor.drawing, #editor.drawing * { cursor: crosshair }
 .paper { fill: var(--paper) }
 .ink { fill: var(--ink) }
 .ink.selected { fill: #14569b }

@@ -1,5 +1,7 @@
 // Mirror Message Maker: a sheet of smears that spells an answer in a shiny can.
 import icons { Icon }
+import widgets/toasts
+import widgets/tooltips
 import ./views/draw_panel { DrawPanel }
 import ./views/look_panel { LookPanel }
 import ./views/scene_view { Metals }
@@ -18,6 +20,8 @@ view Page() {
         <LookPanel/>
       </main>
       <Metals/>
+      <toasts.ToastList/>
+      <tooltips.Tooltips/>
     </div>
   </div>
 }

@@ -1,5 +1,8 @@
+import json
 import test_tabs { BrowserTab, css, open_tab }
 import ./reading { bounds, drag, points_of, write }
+import ./rules/design { Design, example }
+import ./rules/drawing { Drawing, Node, Spot, Stroke }
 
 with test_tabs
 
@@ -96,4 +99,78 @@ test "Clear empties the drawing" {
   tab.click("Clear")
   expect tab.texts(css(".faults b")) == ["Nothing is drawn yet"] and tab.value("Answer") == ""
   expect tab.count(css(".ink")) == 0 and tab.is_disabled("Clear")
+}
+
+fn open_with_tool(tool: Str) -> BrowserTab {
+  tab = open_tab("/")
+  tab.click("Clear")
+  tab.type("Pen width slider", "36")
+  tab.click(tool)
+  tab
+}
+
+test "the pen makes corners by clicking and curves by dragging" {
+  tab = open_with_tool("Pen")
+  click_at(tab, 200.0, 500.0)
+  drag(tab, "#editor", (800.0, 500.0), (800.0, 860.0))
+  tab.click("Finish")
+  click_at(tab, 200.0, 700.0)
+  click_at(tab, 400.0, 750.0)
+  expect seen(tab, 1) == [200, 340, 800, 500] and seen(tab, 2) == [200, 700, 400, 750]
+}
+
+test "the pen closes a loop on its first node, and ends a stroke on its last" {
+  tab = open_with_tool("Pen")
+  for (x, y) in [(200.0, 200.0), (600.0, 200.0), (400.0, 500.0), (205.0, 195.0)] {
+    click_at(tab, x, y)
+  }
+
+  expect tab.count(css(".node")) == 3 and tab.count(css(".node.join")) == 1
+  for (x, y) in [(800.0, 200.0), (800.0, 600.0), (800.0, 600.0), (100.0, 700.0)] {
+    click_at(tab, x, y)
+  }
+
+  expect tab.count(css("#plan .ink")) == 3 and seen(tab, 2) == [800, 200, 800, 600]
+}
+
+test "after Undo, the pen goes on from the node before" {
+  tab = open_with_tool("Pen")
+  for x in [200.0, 400.0, 900.0] { click_at(tab, x, 300.0) }
+  tab.click("Undo")
+  click_at(tab, 400.0, 600.0)
+  expect tab.count(css("#plan .ink")) == 1 and seen(tab, 1) == [200, 300, 400, 600]
+}
+
+test "a freehand stroke shows as it's drawn, and an interrupted one leaves nothing" {
+  tab = open_with_tool("Freehand")
+  tab.finger_down(css("#editor"), 200.0, 200.0)
+  tab.finger_move(css("#editor"), 700.0, 300.0)
+  expect tab.count(css("#plan .ink")) == 1
+  tab.cancel_touch()
+  expect tab.count(css("#plan .ink")) == 0
+  drag(tab, "#editor", (300.0, 300.0), (600.0, 500.0))
+  expect seen(tab, 1) == [300, 300, 600, 500]
+}
+
+test "a full drawing says so" {
+  tab = open_with_tool("Freehand")
+  dots = List.filled(100, Stroke { nodes: [Node.corner(Spot { x: 500, y: 500 })] })
+  tab.store(:local, "design", json.encode(Design {
+    ..example(),
+    drawing: Drawing { strokes: dots },
+  }))
+
+  click_at(tab, 200.0, 200.0)
+  expect tab.is_visible("A drawing can have 100 strokes at most.")
+  expect tab.count(css("#plan .ink")) == 100
+}
+
+test "a full stroke isn't split, and says so" {
+  tab = open_tab("/")
+  nodes = List.filled_by(60, i => Node.corner(Spot { x: 500, y: if i == 0 { 100 } else { 700 } }))
+  full = Drawing { strokes: [Stroke { nodes }] }
+  tab.store(:local, "design", json.encode(Design { ..example(), drawing: full }))
+  tab.point_at(css("#editor"), 500.0, 400.0)
+  tab.double_click(css("#editor"))
+  expect tab.is_visible("A stroke can have 60 points at most.") and tab.count(css(".node")) == 2
 }

@@ -1,10 +1,20 @@
 // The drawing tools: what's selected, and what a press in the drawing does.
+import widgets/toasts
 import ./rules/design { Design }
-import ./rules/drawing { Drawing }
+import ./rules/drawing { Drawing, max_nodes, max_strokes }
 import ./rules/editing { NodeId }
+import ./rules/pen
 import ./rules/picking
 import ./rules/vector { Vector }
 import ./workshop
+
+pub table Tool | label: Str | hint: Str {
+  reshape      | "Reshape"  | "Drag a point or a stroke. Click a point for its handles."
+  pen          | "Pen"      | "Click for a corner, or drag for a curve."
+  freehand     | "Freehand" | "Draw a stroke, and it's smoothed into curves."
+}
+
+pub var tool = Tool.reshape
 
 pub type Selection = nothing | node(NodeId) | stroke(Int)
 
@@ -13,14 +23,19 @@ var selection = Selection.nothing
 
 live drawing = workshop.design.drawing
 
-pub live selected_spot = if @selection is :node(id) {
-  editing.node_at(@drawing, id)?.at
-} else {
-  none
+// The stroke that the pen is in the middle of.
+pub live open_stroke: Int? = if @tool == :pen { @selected_stroke } else { none }
+
+pub live selected_node: NodeId? = match (@selection, @open_stroke) {
+  (_, some(stroke)) => NodeId { stroke, node: @drawing.strokes[stroke].nodes.size - 1 }
+  (:node(id), none) if editing.node_at(@drawing, id) is not none => id
+  else => none
 }
 
+pub live selected_spot = @selected_node.map(id => @drawing.strokes[id.stroke].nodes[id.node].at)
+
 pub live selected_stroke: Int? = match @selection {
-  :node(id) if @selected_spot is not none => id.stroke
+  :node(id) if editing.node_at(@drawing, id) is not none => id.stroke
   :stroke(index) if index < @drawing.strokes.size => index
   else => none
 }
@@ -28,6 +43,12 @@ pub live selected_stroke: Int? = match @selection {
 pub live handles = @selected_spot.map(spot => picking.handles_at(@drawing, spot)) else []
 
 pub fn deselect() { @selection = :nothing }
+
+pub fn choose(chosen: Tool) {
+  workshop.abandon()
+  deselect()
+  @tool = chosen
+}
 
 fn redraw(changed: Drawing) {
   workshop.apply(Design { ..workshop.design, drawing: changed })
@@ -40,6 +61,42 @@ fn reach(event: PointerEvent) -> F64 {
 
 pub fn press(event: PointerEvent, place: Vector) {
   if not workshop.can_grab(event) { return }
+  match @tool {
+    :reshape => press_to_reshape(event, place)
+    :pen => press_with_pen(event, place)
+    :freehand => if check_room(none) { workshop.grab(event, :freehand, place) }
+  }
+}
+
+fn check_room(stroke: Int?) -> Bool {
+  if pen.has_room(@drawing, stroke) { return true }
+  toasts.show(
+    if stroke is none {
+      "A drawing can have {max_strokes} strokes at most."
+    } else {
+      "A stroke can have {max_nodes} points at most."
+    }
+  )
+  false
+}
+
+fn press_with_pen(event: PointerEvent, place: Vector) {
+  stroke = @open_stroke
+
+  // Pressing the last node again ends the stroke, so a double click does.
+  if picking.snap(@drawing, place) == @selected_spot { return deselect() }
+  if not check_room(stroke) { return }
+  @selection = :stroke(stroke else @drawing.strokes.size)
+  workshop.grab(event, :new_node(stroke), place)
+}
+
+// A stroke that has come back to its start is finished.
+pub fn finish_drag() {
+  nodes = @drawing.strokes[@open_stroke else return].nodes
+  if nodes.size > 1 and nodes[0].at == nodes[nodes.size - 1].at { deselect() }
+}
+
+fn press_to_reshape(event: PointerEvent, place: Vector) {
   target = picking.pick(@drawing, @handles, place, reach(event)) else return deselect()
   match target {
     :handle(handle) => workshop.grab(event, :handle(handle, is_alone: event.alt), place)
@@ -55,8 +112,10 @@ pub fn press(event: PointerEvent, place: Vector) {
 }
 
 pub fn add_node(event: PointerEvent, place: Vector) {
+  if @tool != :reshape { return }
   some(:curve(id, share)) = picking.pick(@drawing, [], place, reach(event)) else return
-  redraw(editing.split(@drawing, id, share) else return)
+  if not check_room(id.stroke) { return }
+  redraw(editing.split(@drawing, id, share))
   @selection = :node(NodeId { ..id, node: id.node + 1 })
 }
 

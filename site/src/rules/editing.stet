@@ -118,10 +118,10 @@ pub fn move_figure(take drawing: Drawing, stroke: Int, wish: Vector) -> Drawing 
 }
 
 // Adds a node partway along the curve that follows `id`, and leaves the curve's shape as it was.
-// It returns none if the stroke has no room for another.
-pub fn split(take drawing: Drawing, id: NodeId, share: F64) -> Drawing? {
+pub fn split(take drawing: Drawing, id: NodeId, share: F64) -> Drawing {
+  require drawing.strokes[id.stroke].nodes.size < max_nodes
+
   var nodes = drawing.strokes[id.stroke].nodes
-  if nodes.size == max_nodes { return none }
   (from, to) = (nodes[id.node], nodes[id.node + 1])
   var middle = Node.corner(Spot.nearest(along_curve(from, to, share)))
   if from.after != from.at or to.before != to.at {

@@ -52,14 +52,10 @@ test "a figure moves as a whole, and stops at the frame" {
 
 test "splitting a curve doesn't change its shape" (from: Node, to: Node, share: u8) {
   stroke = Stroke { nodes: [from, to] }
-  parts = split(Drawing { strokes: [stroke] }, only, F64(share) / 255.0) else panic("it has room")
+  parts = split(Drawing { strokes: [stroke] }, only, F64(share) / 255.0)
   expect parts.strokes[0].nodes.size == 3
   whole = ink.spine(stroke)
   for point in ink.spine(parts.strokes[0]) { expect distance_to_line(whole, point) < 2.0 }
-}
-
-test "a full stroke isn't split" {
-  expect split(Drawing { strokes: [corners(List.filled(max_nodes, (5, 5)))] }, only, 0.5) is none
 }
 
 test "removing a joint closes up its strokes, and drops one that has nothing left" {

@@ -4,6 +4,7 @@ import ./arranging { TableGrip, rearranged }
 import ./design { Design }
 import ./drawing { Drawing, Spot }
 import ./editing { NodeId }
+import ./pen
 import ./picking { Handle, snap }
 import ./vector { Vector }
 
@@ -16,6 +17,8 @@ pub type Grip =
   | node(NodeId, is_alone: Bool)
   | handle(Handle, is_alone: Bool)
   | figure(stroke: Int)
+  | new_node(stroke: Int?)
+  | freehand
 
 // The trail is every place that the pointer has been, in the coordinates of the picture it's in.
 pub data Gesture { pointer: Int, grip: Grip, trail: List<Vector> } where trail.size >= 1
@@ -36,6 +39,9 @@ fn Gesture.redrawn(self, drawing: Drawing) -> Drawing {
   moved = @end() - @start()
   match @grip {
     :on_table(_) => drawing
+    :new_node(stroke) =>
+      pen.add_node(drawing, stroke, @start(), if @is_click() { Vector {} } else { moved })
+    :freehand => pen.add_freehand(drawing, if @is_click() { @trail[..1] } else { @trail[..] })
     _ if @is_click() => drawing
     :node(id, is_alone) => {
       from = drawing.strokes[id.stroke].nodes[id.node].at

@@ -1,6 +1,6 @@
 // The answer, and the tools that draw it.
 import icons { Icon }
-import ../sketching
+import ../sketching { Tool }
 import ../workshop
 import ./answer_form { AnswerForm }
 import ./editor { Editor }
@@ -11,7 +11,20 @@ pub view DrawPanel() {
     <h2 id="draw-heading">"Draw the answer"</h2>
     <AnswerForm/>
     <Editor drawing={workshop.design.drawing} sheet={workshop.sheet}/>
+    <div class="hint">
+      <small class="muted">{sketching.tool.hint}</small>
+      if sketching.open_stroke is not none {
+        <button class="link" on.click={sketching.deselect()}>"Finish"</button>
+      }
+    </div>
     <div class="toolbar">
+      <div class="segmented" role="group" aria-label="Tool">
+        for tool in Tool.all {
+          <button aria-pressed={sketching.tool == tool} on.click={sketching.choose(tool)}>
+            {tool.label}
+          </button>
+        }
+      </div>
       <button
         class="ghost icon end"
         aria-label="Delete"

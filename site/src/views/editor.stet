@@ -7,7 +7,6 @@ import ../rules/scene
 import ../rules/vector { Vector }
 import ../rules/warp { Fault, Sheet }
 import ../sketching
-import ../workshop
 import ./paths
 import ./scene_view { ShinyCan }
 import ./surface { Surface }
@@ -27,6 +26,8 @@ pub view Editor(drawing: Drawing, sheet: Sheet) {
     tabindex="0"
     box={box}
     on.press={sketching.press(value, box.pointed_at(value))}
+    class.drawing={sketching.tool != :reshape}
+    on.finish={sketching.finish_drag()}
     on.dblclick={sketching.add_node(event, box.pointed_at(event))}
   >
     <ShinyCan sheet={sheet} camera={@camera}>
