@@ -1,4 +1,5 @@
 @import "stet/look";
+@import "./print.css";
 
 @palette { color: #e2b04a; gray: cool }
 
@@ -99,6 +100,21 @@
   & input { min-width: 0; letter-spacing: 0.1em }
   & small { grid-column: 1 / -1 }
 }
+
+.print-dialog {
+  display: grid;
+  grid-template-columns: minmax(0, 2fr) minmax(0, 1fr);
+  gap: 14px 22px;
+  width: min(1040px, 100vw - 24px);
+  max-width: none;
+  background: var(--panel);
+
+  & h2 { font: 600 1.4rem var(--font-heading); color: var(--paper) }
+  & h2, & footer { grid-column: 1 / -1; margin: 0 }
+  & footer { display: flex; flex-wrap: wrap; justify-content: end; gap: 8px }
+}
+
+#proof { width: auto; max-width: 100%; height: auto; max-height: 66dvh; margin: auto; background: white }
 
 /* What all the pictures share. */
 

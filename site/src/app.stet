@@ -4,6 +4,7 @@ import widgets/toasts
 import widgets/tooltips
 import ./views/draw_panel { DrawPanel }
 import ./views/look_panel { LookPanel }
+import ./views/printing
 import ./views/scene_view { Metals }
 import ./views/sheet_panel { SheetPanel }
 import ./views/table_panel { TablePanel }
@@ -19,10 +20,12 @@ view Page() {
         <TablePanel/>
         <LookPanel/>
       </main>
+      if printing.is_open { <printing.PrintDialog/> }
       <Metals/>
       <toasts.ToastList/>
       <tooltips.Tooltips/>
     </div>
+    <printing.ForThePrinter/>
   </div>
 }
 
@@ -48,6 +51,14 @@ view TopBar() {
         on.click={workshop.redo_step()}
       >
         <Icon name={icons.redo_2}/>
+      </button>
+      <button
+        class="primary"
+        disabled={workshop.design.drawing.strokes.is_empty()}
+        on.click={printing.open()}
+      >
+        <Icon name={icons.printer}/>
+        "Print…"
       </button>
     </div>
   </header>

@@ -11,6 +11,7 @@ pub data Design {
   answer: Text = "",
   layout: Layout = :stacked,
   title: Text = "",
+  has_instructions: Bool = true,
 }
 
 pub Design is Json

@@ -2,6 +2,8 @@
 import icons { Icon }
 import ../rules/marks
 import ../rules/warp { Fault, Sheet }
+import ./paths
+import ./view_box { ViewBox }
 
 table problem(fault: Fault) -> Str {
   :off_paper => "off the paper"
@@ -13,6 +15,15 @@ table remedy(fault: Fault) -> Str {
   :off_paper => "Move the can, raise the eye or use larger paper."
   :hidden    => "Lift the drawing clear of the can's foot."
   :over_top  => "Lower the drawing, or use a taller can."
+}
+
+// The marks on a picture of the paper. Ink that lands beyond the picture is marked at its edge.
+pub view Marks(sheet: Sheet, within: ViewBox) {
+  for fault in Fault.all {
+    path =
+      paths.of_marks(marks.marks(sheet, fault), speck => within.nearest_inside(speck.at.in_mm()))
+    if not path.is_empty() { <path class="mark {fault.name}" d={path}/> }
+  }
 }
 
 pub view FaultList(sheet: Sheet) {

@@ -1,12 +1,12 @@
 // The sheet from above, with the warped strokes, the marks of their faults, the can and the eye.
 import ../rules/arranging { TableGrip, rearranged }
-import ../rules/marks { marks }
 import ../rules/paper { Area, Paper, mm }
 import ../rules/setup { Setup }
 import ../rules/vector { Vector }
-import ../rules/warp { Fault, Sheet }
+import ../rules/warp { Sheet }
 import ../sketching
 import ../workshop
+import ./faults { Marks }
 import ./knob { EyeSymbol, Knob, ResizeSymbol }
 import ./paths
 import ./surface { Surface, arrow_step }
@@ -69,11 +69,7 @@ pub view Plan(sheet: Sheet) {
       on.keydown={nudge_can(event)}
     />
     <circle class="can-well" cx={@can.x} cy={@can.y} r={@can.radius() * 0.86}/>
-    for fault in Fault.all {
-      // Ink that lands beyond the picture is marked at its edge.
-      path = paths.of_marks(marks(sheet, fault), speck => @box.nearest_inside(speck.at.in_mm()))
-      if not path.is_empty() { <path class="mark {fault.name}" d={path}/> }
-    }
+    <Marks sheet={sheet} within={@box}/>
     <Knob
       at={@rim}
       radius={@box.size.x / 48.0}

@@ -1,0 +1,104 @@
+import test_tabs { BrowserTab, css, open_tab, role }
+import ./reading { drag, write }
+
+with test_tabs
+
+const pixels_per_mm = 96.0 / 25.4
+
+fn words_on(tab: BrowserTab, sheet: Str) -> List<Text> {
+  tab.texts(css("{sheet} text")).filter(words => not words.is_empty())
+}
+
+test "the printed sheet has the same smears as the one on the screen" {
+  tab = open_tab("/")
+  write(tab, "L")
+  expect tab.count(css("#printout .smear")) == 1
+  expect tab.attribute(css("#printout .smear path:first-child"), "d")
+    == tab.attribute(css("#plan .ink"), "d")
+}
+
+test "the sheet, the can's outline and the ruler are printed at their true sizes" {
+  (format, orientation, width, height) =
+    each(("A4", "Landscape", 297.0, 210.0), ("Tabloid", "Portrait", 279.4, 431.8))
+  tab = open_tab("/")
+  tab.type("Paper size", format)
+  tab.click(orientation)
+  tab.set_printing(true)
+  sheet = tab.bounding_box(css("#printout"))
+  expect (sheet.x, sheet.y) == (0.0, 0.0)
+  expect (sheet.width / pixels_per_mm).is_near(width, 0.05)
+  expect (sheet.height / pixels_per_mm).is_near(height, 0.05)
+  expect (tab.bounding_box(css("#printout .outline")).width / pixels_per_mm).is_near(66.0, 0.3)
+  expect (tab.bounding_box(css("#printout .ruler")).width / pixels_per_mm).is_near(50.0, 0.3)
+}
+
+test "nothing but the sheet is printed, whether or not the dialog is open" {
+  tab = open_tab("/")
+  if each(false, true) { tab.click("Print…") }
+  unwarped = ["#editor", "#preview", "input", "h1"]
+  expect unwarped.all(part => tab.is_visible(css(part))) and not tab.is_visible(css("#printout"))
+  tab.set_printing(true)
+  expect not unwarped.any(part => tab.is_visible(css(part))) and not tab.is_visible(css("dialog"))
+  expect words_on(tab, "#printout") == [
+    "A Moment of Reflection",
+    "Stand a shiny can, 66 mm wide, on the circle. Look from the dot's side, 45 cm away and 35 cm up.",
+    "50 mm",
+  ]
+  expect tab.is_visible(css("#printout .smear"))
+}
+
+test "the dot is on the side that the eye looks from" {
+  tab = open_tab("/")
+  tab.type("Eye direction slider", "90")
+  expect ["cx", "cy"].map(name => tab.attribute(css("#printout .dot"), name) else "")
+    == ["177", "52"]
+}
+
+test "faults are marked before printing, but the marks aren't printed" {
+  tab = open_tab("/")
+  write(tab, "L")
+  tab.click("Print…")
+  expect tab.is_visible("Print") and tab.count(css("#proof .mark")) == 0
+  tab.click("Back")
+  drag(tab, "#plan", (148.0, 52.0), (148.0, 150.0))
+  tab.click("Print…")
+  expect tab.texts(css("dialog .faults b")) == ["1 stroke goes off the paper"]
+  expect tab.count(css("#proof .mark.off_paper")) == 1 and tab.count(css("#printout .mark")) == 0
+  tab.click("Print anyway")
+}
+
+test "a title that spells the answer is left off as it's typed" {
+  tab = open_tab("/")
+  write(tab, "Owl")
+  tab.click("Print…")
+  tab.click("Tell solvers about the can")
+  tab.type("Title", "Night OWLS")
+  expect words_on(tab, "#proof") == ["50 mm"]
+  expect tab.texts(role(:alert)) == ["The title spells the answer, so it's left off."]
+  tab.type("Title", "Night birds")
+  expect words_on(tab, "#proof") == ["Night birds", "50 mm"] and tab.count(role(:alert)) == 0
+}
+
+test "a title that's being typed outlasts Escape and a reload" {
+  tab = open_tab("/")
+  tab.click("Print…")
+  tab.type("Title", "Round 3")
+  tab.press("escape")
+  tab.reload()
+  tab.click("Print…")
+  expect tab.value("Title") == "Round 3"
+}
+
+test "the download is the sheet alone, in millimeters" {
+  tab = open_tab("/")
+  write(tab, "Owl")
+  tab.click("Print…")
+  tab.type("Title", "Owl & <friends>")
+  tab.click("Download SVG")
+  [file] = tab.downloads() else panic("there's one download")
+  expect file.name == "puzzle-sheet.svg"
+  expect file.text().contains(`xmlns="http://www.w3.org/2000/svg"`)
+  expect file.text().contains(`width="297mm"`) and file.text().contains(`height="210mm"`)
+  expect file.text().split_text(`class="smear"`).list().size == 3 + 1
+  expect not file.text().lower_ascii().contains("owl")
+}

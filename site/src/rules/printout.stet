@@ -1,0 +1,72 @@
+// All that's printed. A Printout has places on the paper and a few words, and nothing that says
+// where a point was in the drawing, so no view of one can draw the unwarped answer.
+import ./paper { Point }
+import ./setup { Setup }
+import ./warp { Sheet, Smear }
+
+pub const ruler_mm = 50
+
+pub data Ink { spine: List<Point>, edge: List<Point> }
+
+// Words that would give the answer away are none.
+pub type Printout {
+  pub readonly setup: Setup,
+  pub readonly inks: List<Ink>,
+  pub readonly title: Text?,
+  pub readonly instructions: Text?,
+  pub readonly ruler_label: Text?,
+}
+
+pub fn Printout.new(sheet: Sheet, title: Str, has_instructions: Bool, answer: Str) -> Printout {
+  claim result.setup == sheet.setup and result.inks.size == sheet.smears.size
+  claim every i, smear in sheet.smears {
+    result.inks[i].spine == smear.spine.map(speck => speck.at)
+      and result.inks[i].edge == smear.edge.map(speck => speck.at)
+  }
+
+  claim keeps_secret(result.title, answer)
+    and keeps_secret(result.instructions, answer)
+    and keeps_secret(result.ruler_label, answer)
+  claim if not gives_away(title, answer) { result.title == title }
+
+  Printout {
+    setup: sheet.setup,
+    inks: sheet.smears.map(ink_of),
+    title: censored(title, answer),
+    instructions: censored(
+      if has_instructions { instructions_for(sheet.setup) } else { "" },
+      answer,
+    ),
+    ruler_label: censored("{ruler_mm} mm", answer),
+  }
+}
+
+spec fn keeps_secret(words: Text?, answer: Str) -> Bool {
+  if words is some(text) and not answer.is_empty() {
+    not text.lower_ascii().contains(answer.lower_ascii())
+  }
+}
+
+fn ink_of(smear: Smear) -> Ink {
+  Ink { spine: smear.spine.map(speck => speck.at), edge: smear.edge.map(speck => speck.at) }
+}
+
+fn instructions_for(setup: Setup) -> Text {
+  "Stand a shiny can, {setup.can.diameter} mm wide, on the circle. "
+    + "Look from the dot's side, {setup.eye.distance} cm away and {setup.eye.height} cm up."
+}
+
+fn censored(words: Str, answer: Str) -> Text? {
+  if gives_away(words, answer) { none } else { Text(words) }
+}
+
+// Capitals, spaces and punctuation don't disguise an answer.
+fn gives_away(words: Str, answer: Str) -> Bool {
+  letters = bare_letters(answer)
+  (not answer.is_empty() and words.lower_ascii().contains(answer.lower_ascii()))
+    or (not letters.is_empty() and bare_letters(words).contains(letters))
+}
+
+fn bare_letters(words: Str) -> List<u8> {
+  words.lower_ascii().bytes.filter(byte => byte is 'a'..='z' | '0'..='9')
+}
