@@ -3,7 +3,7 @@
 #printer { display: none }
 
 @media print {
-  :root, body { margin: 0; padding: 0; background: white; color-scheme: light }
+  :root, :has(#printer) { margin: 0; padding: 0; background: none; color-scheme: light }
 
   /* This names what may be printed, so that nothing that's added later can show the answer. */
   body *:not(#printer, #printer *, :has(#printer)), ::backdrop { display: none !important }
