@@ -5,8 +5,8 @@ with test_tabs
 
 test "the page opens on an example that's ready to print" {
   tab = open_tab("/")
-  expect tab.value("Answer") == "OWL"
-  expect tab.count(css("#plan .ink")) == 3
+  expect tab.value("Answer") == "SECRET"
+  expect tab.count(css("#plan .ink")) == 10
   expect tab.texts(css(".faults b")) == ["All of it is on the paper and clear of the can"]
   expect tab.count(css(".mark")) == 0
 }
@@ -20,10 +20,10 @@ test "each stroke of a typed answer becomes one smear" {
 test "choosing a layout rewrites the answer, and the weakest one comes with a warning" {
   warning = "Writing that goes across can often be read without the can."
   tab = open_tab("/")
-  stacked = tab.attribute(css("#plan .ink + .ink + .ink"), "d")
+  stacked = tab.attribute(css("#plan .gaze + .ink"), "d")
   expect not tab.is_visible(warning)
   tab.type("Layout", "Across")
-  expect tab.attribute(css("#plan .ink + .ink + .ink"), "d") != stacked and tab.is_visible(warning)
+  expect tab.attribute(css("#plan .gaze + .ink"), "d") != stacked and tab.is_visible(warning)
   tab.click("Undo")
   expect tab.value("Layout") == "stacked"
 }
@@ -37,7 +37,7 @@ test "an answer that can't be written is explained, and the drawing stays" {
   tab = open_tab("/")
   write(tab, answer)
   expect tab.texts(role(:alert)) == [message]
-  expect tab.count(css("#plan .ink")) == 3 and tab.is_disabled("Undo")
+  expect tab.count(css("#plan .ink")) == 10 and tab.is_disabled("Undo")
   write(tab, "OK")
   expect tab.count(role(:alert)) == 0
 }
@@ -47,7 +47,7 @@ test "Undo and Redo go through the changes, and writing the same thing twice is 
   write(tab, "LO")
   write(tab, "LO")
   tab.click("Undo")
-  expect tab.value("Answer") == "OWL" and tab.is_disabled("Undo")
+  expect tab.value("Answer") == "SECRET" and tab.is_disabled("Undo")
   tab.click("Redo")
   expect tab.count(css("#plan .ink")) == 2 and tab.is_disabled("Redo")
 }

@@ -17,8 +17,8 @@ pub data Design {
 pub Design is Json
 
 pub fn example() -> Design {
-  drawing = lettering.write("OWL", :stacked) catch _ { panic("the alphabet has these letters") }
-  Design { drawing, setup: setup.usual, answer: "OWL", title: "A Moment of Reflection" }
+  drawing = lettering.write("SECRET", :stacked) catch _ { panic("the alphabet has these letters") }
+  Design { drawing, setup: setup.usual, answer: "SECRET", title: "A Moment of Reflection" }
 }
 
 pub fn Design.lettered(self, answer: Str, layout: Layout) -> Design {

@@ -11,10 +11,16 @@ pub fn whole_can(camera: Camera, aspect: F64) -> ViewBox {
   radius = camera.can.radius()
   top = camera.project(Vector { y: -radius }, F64(camera.can.height))
   ViewBox.around(
-    Vector { x: -1150.0, y: max(top.y, -2600.0) - 160.0 },
-    Vector { x: 2150.0, y: 2250.0 },
+    Vector { x: -850.0, y: max(top.y, -2600.0) - 120.0 },
+    Vector { x: 1850.0, y: 1750.0 },
     aspect,
   )
+}
+
+// The lower part of the can, where the answer is.
+pub const close_up = ViewBox {
+  corner: Vector { x: -250.0, y: -330.0 },
+  size: Vector { x: 1500.0, y: 1400.0 },
 }
 
 // `id` has to be different for each scene on the page.
@@ -25,6 +31,13 @@ pub view Scene(id: Int, sheet: Sheet, camera: Camera) {
   for i, smear in sheet.smears key i {
     <path class="ink" d={paths.ring(scene.flat_ink(camera, smear.edge, @area))}/>
   }
+  <Reflection id={id} sheet={sheet} camera={camera}/>
+}
+
+// Just the can, with the ink's reflection in it.
+pub view Reflection(id: Int, sheet: Sheet, camera: Camera) {
+  live area = sheet.setup.paper.ink_area()
+
   <ShinyCan sheet={sheet} camera={camera}>
     <clipPath id="printed-{id}">
       <path d={paths.ring(scene.reflected_area(camera, @area))}/>
