@@ -18,6 +18,10 @@ pub var gesture: Gesture? = none
 pub live settled = @saved.value
 pub live design = @draft else @saved.value
 pub live sheet = warp(@design.drawing, @design.setup)
+
+// What isn't being watched during a drag uses this, so that the drag stays smooth.
+pub live settled_sheet = warp(@settled.drawing, @settled.setup)
+
 pub live can_undo = @history.can_undo()
 pub live can_redo = @history.can_redo()
 

@@ -3,7 +3,7 @@ import ../rules/vector { Vector }
 import ../rules/viewers { Likeness, Stray, Viewer, likeness }
 import ../workshop
 import ./scene_view { Reflection, Scene, close_up, whole_can }
-import ./surface { arrow_step }
+import ./surface { arrow_step, client_place }
 
 // Looking around changes nothing in the design, so it isn't saved and Undo doesn't touch it.
 var wish = Stray {}
@@ -20,8 +20,6 @@ fn walk_from(from: Stray, steps: Vector) {
   (round, higher) = (-steps.x.round().to_int_clamped(), steps.y.round().to_int_clamped())
   @wish = Stray { ..from, round: from.round + round, higher: from.higher + higher }
 }
-
-fn client_place(event: PointerEvent) -> Vector { Vector { x: event.client_x, y: event.client_y } }
 
 fn start_walk(event: PointerEvent) {
   if event.button == 0 {
@@ -71,8 +69,8 @@ pub view LookPanel() {
 }
 
 view ViewerTile(viewer: Viewer) {
-  live eye = workshop.design.setup.eye
-  live seen_by = viewer.stray.camera(workshop.sheet)
+  live eye = workshop.settled.setup.eye
+  live seen_by = viewer.stray.camera(workshop.settled_sheet)
 
   <button
     class="plain viewer"
@@ -81,10 +79,10 @@ view ViewerTile(viewer: Viewer) {
     on.click={@wish = viewer.stray}
   >
     <svg class="picture" viewBox={close_up.attribute()} aria-hidden="true">
-      <Reflection id={1 + Int(viewer)} sheet={workshop.sheet} camera={@seen_by}/>
+      <Reflection id={1 + Int(viewer)} sheet={workshop.settled_sheet} camera={@seen_by}/>
     </svg>
     <span>{viewer.label}</span>
-    <Verdict likeness={likeness(workshop.sheet, @seen_by)}/>
+    <Verdict likeness={likeness(workshop.settled_sheet, @seen_by)}/>
   </button>
 }
 

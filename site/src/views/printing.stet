@@ -14,7 +14,8 @@ import ./view_box { ViewBox }
 pub var is_open = false
 
 live printout = Printout(
-  workshop.sheet, workshop.design.title, workshop.design.has_instructions, workshop.design.answer,
+  workshop.settled_sheet, workshop.design.title, workshop.design.has_instructions,
+  workshop.design.answer,
 )
 
 pub fn open() {
@@ -46,13 +47,13 @@ fn download() {
 
 pub view PrintDialog() {
   live paper = @printout.setup.paper
-  live is_clean = marks.is_clean(workshop.sheet)
+  live is_clean = marks.is_clean(workshop.settled_sheet)
 
   <dialog.Dialog class="print-dialog" aria-labelledby="print-heading" on.close={close()}>
     <h2 id="print-heading">"Check the sheet"</h2>
     <Proof/>
     <div class="stack">
-      <FaultList sheet={workshop.sheet}/>
+      <FaultList sheet={workshop.settled_sheet}/>
       <Wording/>
       <p class="muted">
         "Print on {@paper.format.label}, "
@@ -80,7 +81,7 @@ view Proof() {
     aria-label="The sheet as it will be printed"
     printout={@printout}
   >
-    <Marks sheet={workshop.sheet} within={@page}/>
+    <Marks sheet={workshop.settled_sheet} within={@page}/>
   </PrintedSheet>
 }
 

@@ -4,19 +4,40 @@ import ../rules/vector { Vector }
 import ../workshop
 import ./view_box { ViewBox }
 
+// One point, in the window and in the picture, and how many of the picture's units a pixel is.
+data Anchor { client: Vector = Vector {}, place: Vector = Vector {}, scale: F64 = 1.0 }
+
+pub fn client_place(event: PointerEvent) -> Vector {
+  Vector { x: event.client_x, y: event.client_y }
+}
+
 pub view Surface(box: ViewBox, on.press: PointerEvent, on.finish, children: view(), ...svg) {
-  // The picture may zoom during a drag, which mustn't change what the pointer's place means.
-  var box_at_press = box
+  // The picture may zoom during a drag, or be pushed down the page by a warning. Neither should
+  // move what's held, so the drag is measured from the press and at the scale that it began with.
+  var anchor = Anchor {}
+
+  fn press(event: PointerEvent) {
+    if workshop.can_grab(event) {
+      @anchor = Anchor {
+        client: client_place(event),
+        place: box.pointed_at(event),
+        scale: box.size.x / event.width,
+      }
+    }
+
+    on.press(event)
+  }
+
+  fn follow(event: PointerEvent) {
+    workshop.drag(event.id, @anchor.place + (client_place(event) - @anchor.client) * @anchor.scale)
+  }
 
   <svg
     class="picture draggable"
     viewBox={box.attribute()}
     role="group"
-    on.pointerdown={
-      if workshop.gesture is none { @box_at_press = box }
-      on.press(event)
-    }
-    on.pointermove={workshop.drag(event.id, @box_at_press.pointed_at(event))}
+    on.pointerdown={press(event)}
+    on.pointermove={follow(event)}
     on.pointerup={if workshop.release(event.id) { on.finish() }}
     on.pointercancel={workshop.lose(event.id)}
     ...
