@@ -141,3 +141,24 @@ test "a can that's too short for the drawing is marked" {
   expect tab.texts(css(".faults b")) == ["1 stroke goes above the can's top"]
   expect tab.count(css("#plan .mark.over_top")) == 1
 }
+
+test "Make it fit clears the marks, as one step for Undo" {
+  tab = open_tab("/")
+  expect not tab.is_visible("Make it fit")
+  tab.type("Can width slider", "100")
+  expect tab.count(css("#plan .mark")) > 0
+  tab.click("Make it fit")
+  expect tab.count(css(".mark")) == 0 and tab.value("Can width") == "100"
+  tab.click("Undo")
+  expect tab.count(css("#plan .mark")) > 0 and tab.value("Can width") == "100"
+}
+
+test "Make it fit says so when it can't" {
+  tab = open_tab("/")
+  tab.type("Can width slider", "120")
+  tab.type("Can height slider", "40")
+  tab.type("Eye distance slider", "20")
+  tab.type("Eye height slider", "90")
+  tab.click("Make it fit")
+  expect tab.is_visible("It won't fit with this can, eye and paper. Try changing one of them.")
+}

@@ -1,10 +1,22 @@
 // The sheet, the choice of paper, and what's wrong with the layout.
+import icons { Icon }
+import widgets/toasts
+import ../rules/fitting
+import ../rules/marks
 import ../rules/paper { Format, Paper }
 import ../workshop
 import ./faults { FaultList }
 import ./plan { Plan }
 
 fn use_paper(paper: Paper) { workshop.set_up(workshop.design.setup.with_paper(paper)) }
+
+fn make_it_fit() {
+  if fitting.fit(workshop.design) is some(fitted) {
+    workshop.apply(fitted)
+  } else {
+    toasts.show("It won't fit with this can, eye and paper. Try changing one of them.", kind: :warning)
+  }
+}
 
 pub view SheetPanel() {
   live paper = workshop.design.setup.paper
@@ -29,6 +41,9 @@ pub view SheetPanel() {
           </button>
         }
       </div>
+      if not marks.is_clean(workshop.sheet) {
+        <button class="end" on.click={make_it_fit()}><Icon name={icons.wand_sparkles}/>"Make it fit"</button>
+      }
     </div>
     <Plan sheet={workshop.sheet}/>
     <div role="status"><FaultList sheet={workshop.sheet}/></div>

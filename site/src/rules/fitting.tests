@@ -1,0 +1,49 @@
+import ./design { example }
+import ./drawing { Node, Stroke }
+import ./samples { Wish, corners }
+import ./setup { Eye, usual }
+
+fn fitted(design: Design) -> Design { fit(design) else panic("it should fit") }
+
+test "if moving the can is enough, the drawing is left alone" {
+  design = Design { ..example(), setup: usual.with_can(Can { ..usual.can, x: 60, y: 150 }) }
+  expect fitted(design).drawing == design.drawing
+  expect 145 <= fitted(design).setup.can.x <= 151
+}
+
+test "a drawing that's only too low is lifted, and not shrunk" {
+  sunken = Drawing { strokes: [corners([(100, 990), (900, 990)])] }
+  nodes = fitted(Design { drawing: sunken, setup: usual }).drawing.strokes[0].nodes
+  expect nodes.map(node => Int(node.at.x)) == [100, 900] and nodes[0].at.y < 900
+}
+
+test "a drawing that's too large for the paper is shrunk, but no more than it has to be" {
+  design = Design { ..example(), setup: usual.with_can(Can { ..usual.can, diameter: 100 }) }
+  after = fitted(design)
+  expect after.drawing.pen < design.drawing.pen
+
+  // The can and the ink together still reach within 5 mm of both ends of the area, at 8 and 190.
+  edges = warp(after.drawing, after.setup).smears.flat_map(smear => smear.edge)
+  expect after.setup.can.y - 50 <= 13 and edges.any(speck => speck.at.y >= 18500)
+}
+
+test "some tables have no room for the drawing" {
+  cramped = Setup(
+    usual.paper,
+    Can { ..usual.can, diameter: 120, height: 40 },
+    Eye { distance: 20, height: 90 },
+  )
+  expect fit(Design { ..example(), setup: cramped }) is none
+}
+
+test "fitting keeps the joins, and all that the setter has measured" (
+  wish: Wish,
+  joint: Node,
+  ends: (Node, Node),
+) {
+  strokes = [Stroke { nodes: [ends.0, joint] }, Stroke { nodes: [joint, ends.1] }]
+  before = wish.setup()
+  after = fit(Design { drawing: Drawing { strokes }, setup: before }) else return
+  expect after.drawing.strokes[0].nodes[1].at == after.drawing.strokes[1].nodes[0].at
+  expect after.setup.with_can(Can { ..after.setup.can, x: before.can.x, y: before.can.y }) == before
+}
