@@ -101,7 +101,7 @@
   & small { grid-column: 1 / -1 }
 }
 
-.print-dialog {
+.print-dialog, .help-dialog {
   display: grid;
   grid-template-columns: minmax(0, 2fr) minmax(0, 1fr);
   gap: 14px 22px;
@@ -112,6 +112,14 @@
   & h2 { font: 600 1.4rem var(--font-heading); color: var(--paper) }
   & h2, & footer { grid-column: 1 / -1; margin: 0 }
   & footer { display: flex; flex-wrap: wrap; justify-content: end; gap: 8px }
+}
+
+.help-dialog {
+  grid-template-columns: minmax(0, 4fr) minmax(0, 3fr);
+  width: min(860px, 100vw - 24px);
+
+  & h3, & ul, & p, & dl { margin: 0 }
+  & ul { padding-inline-start: 1.2em; color: var(--muted-foreground) }
 }
 
 #proof { width: auto; max-width: 100%; height: auto; max-height: 66dvh; margin: auto; background: white }

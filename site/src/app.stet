@@ -3,6 +3,7 @@ import icons { Icon }
 import widgets/toasts
 import widgets/tooltips
 import ./views/draw_panel { DrawPanel }
+import ./views/keys
 import ./views/look_panel { LookPanel }
 import ./views/printing
 import ./views/scene_view { Metals }
@@ -11,7 +12,7 @@ import ./views/table_panel { TablePanel }
 import ./workshop
 
 view Page() {
-  <div class="dark" on.keydown.escape={workshop.abandon()}>
+  <div class="dark" on.keydown={keys.press(event)}>
     <div class="studio">
       <TopBar/>
       <main>
@@ -21,6 +22,7 @@ view Page() {
         <LookPanel/>
       </main>
       if printing.is_open { <printing.PrintDialog/> }
+      if keys.shows_help { <keys.HelpDialog/> }
       <Metals/>
       <toasts.ToastList/>
       <tooltips.Tooltips/>
@@ -36,30 +38,21 @@ view TopBar() {
       <p>"Meaningless curves, until someone stands a polished can on them."</p>
     </hgroup>
     <div class="row">
-      <button
-        class="ghost icon"
-        aria-label="Undo"
-        disabled={not workshop.can_undo}
-        on.click={workshop.undo_step()}
-      >
+      <IconButton label="Undo" disabled={not workshop.can_undo} on.click={workshop.undo_step()}>
         <Icon name={icons.undo_2}/>
-      </button>
-      <button
-        class="ghost icon"
-        aria-label="Redo"
-        disabled={not workshop.can_redo}
-        on.click={workshop.redo_step()}
-      >
+      </IconButton>
+      <IconButton label="Redo" disabled={not workshop.can_redo} on.click={workshop.redo_step()}>
         <Icon name={icons.redo_2}/>
-      </button>
-      <button
-        class="primary"
-        disabled={workshop.design.drawing.strokes.is_empty()}
-        on.click={printing.open()}
-      >
+      </IconButton>
+      <IconButton label="Help" on.click={keys.show_help()}><Icon name={icons.info}/></IconButton>
+      <button class="primary" on.click={printing.open()}>
         <Icon name={icons.printer}/>
         "Print…"
       </button>
     </div>
   </header>
+}
+
+view IconButton(label: Str, children: view(), ...button) {
+  <button class="ghost icon" aria-label={label} data-tip={label} ...>children()</button>
 }

@@ -74,3 +74,11 @@ test "the page works when its storage is damaged and full" {
   write(tab, "LO")
   expect tab.count(css("#plan .ink")) == 2
 }
+
+test "the help opens and closes" {
+  tab = open_tab("/")
+  tab.click("Help")
+  expect tab.has_text(role(:dialog), "Select the next point")
+  tab.click("Close")
+  expect tab.count(role(:dialog)) == 0
+}

@@ -1,6 +1,6 @@
 import json
 import test_tabs { BrowserTab, css, open_tab }
-import ./reading { bounds, drag, points_of, write }
+import ./reading { bounds, drag, hold, points_of, write }
 import ./rules/design { Design, example }
 import ./rules/drawing { Drawing, Node, Spot, Stroke }
 
@@ -173,4 +173,47 @@ test "a full stroke isn't split, and says so" {
   tab.point_at(css("#editor"), 500.0, 400.0)
   tab.double_click(css("#editor"))
   expect tab.is_visible("A stroke can have 60 points at most.") and tab.count(css(".node")) == 2
+}
+
+test "a drawing can be reshaped with the keyboard alone" {
+  tab = open_with_t()
+  tab.press_in("Clear", "b")
+  tab.press("shift+right")
+  tab.press("up")
+  expect seen(tab, 2) == [500, 40, 550, 795]
+  tab.press("n")
+  tab.press("backspace")
+  expect seen(tab, 1) == [500, 40, 930, 40]
+  tab.press("ctrl+z")
+  expect seen(tab, 1) == [70, 40, 930, 40]
+  tab.press("ctrl+shift+z")
+  expect seen(tab, 1) == [500, 40, 930, 40]
+}
+
+test "letters that are typed in the answer aren't shortcuts" {
+  tab = open_with_t()
+  click_at(tab, 500.0, 400.0)
+  tab.press_in("Answer", "p")
+  tab.press("backspace")
+  expect tab.texts(css(".draw-panel [aria-pressed=true]")) == ["Reshape"]
+  expect tab.count(css("#plan .ink")) == 2
+}
+
+test "Escape finishes the pen's stroke" {
+  tab = open_with_tool("Reshape")
+  tab.press("p")
+  click_at(tab, 200.0, 200.0)
+  tab.press("escape")
+  click_at(tab, 600.0, 200.0)
+  expect tab.count(css("#plan .ink")) == 2
+}
+
+test "a key that changes the drawing in the middle of a drag ends the drag" {
+  (key, strokes) = each(("delete", 1), ("ctrl+z", 2), ("f", 2))
+  tab = open_with_t()
+  hold(tab, "#editor", (500.0, 400.0), (540.0, 500.0))
+  tab.press(key)
+  tab.point_at(css("#editor"), 560.0, 600.0)
+  tab.pointer_up()
+  expect tab.count(css("#plan .ink")) == strokes and seen(tab, 1) == [70, 40, 930, 40]
 }

@@ -102,3 +102,9 @@ test "the download is the sheet alone, in millimeters" {
   expect file.text().split_text(`class="smear"`).list().size == 3 + 1
   expect not file.text().lower_ascii().contains("owl")
 }
+
+test "Ctrl+P shows the marks first" {
+  tab = open_tab("/")
+  tab.press("ctrl+p")
+  expect tab.is_visible("Check the sheet")
+}

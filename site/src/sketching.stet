@@ -1,7 +1,7 @@
 // The drawing tools: what's selected, and what a press in the drawing does.
 import widgets/toasts
 import ./rules/design { Design }
-import ./rules/drawing { Drawing, max_nodes, max_strokes }
+import ./rules/drawing { Drawing, Spot, max_nodes, max_strokes }
 import ./rules/editing { NodeId }
 import ./rules/pen
 import ./rules/picking
@@ -119,7 +119,28 @@ pub fn add_node(event: PointerEvent, place: Vector) {
   @selection = :node(NodeId { ..id, node: id.node + 1 })
 }
 
+// Goes through the spots that have nodes, in the order in which they were drawn.
+pub fn select_next(step: Int) {
+  spot = @selected_spot
+  choose(:reshape)
+  ids = picking.one_node_per_spot(@drawing)
+  if ids.is_empty() { return }
+  current = ids.find_where(id => editing.node_at(@drawing, id)?.at == spot)
+  @selection =
+    :node(ids[(current.map(index => index + step) else min(step, 0)).floor_mod(ids.size)])
+}
+
+pub fn nudge(offset: Vector) {
+  workshop.abandon()
+  if @selected_spot is some(spot) {
+    redraw(editing.move_joint(@drawing, spot, Spot.nearest(spot.vector() + offset)))
+  } else if @selected_stroke is some(stroke) {
+    redraw(editing.move_figure(@drawing, stroke, offset))
+  }
+}
+
 pub fn delete() {
+  workshop.abandon()
   if @selected_spot is some(spot) {
     redraw(editing.remove_joint(@drawing, spot))
   } else if @selected_stroke is some(stroke) {

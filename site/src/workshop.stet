@@ -50,7 +50,9 @@ pub fn apply(changed: Design) {
 
 pub fn set_up(setup: Setup) { apply(Design { ..@design, setup }) }
 
+// In the middle of a drag, the drag is the last thing done.
 pub fn undo_step() {
+  if @gesture is not none { return abandon() }
   abandon()
   var earlier = copy @saved.value
   if @history.undo(edit earlier) { @saved.set(earlier) }

@@ -79,6 +79,10 @@ pub fn snap(drawing: Drawing, place: Vector, except: Spot? = none) -> Spot {
   Spot.nearest(place)
 }
 
+pub fn one_node_per_spot(drawing: Drawing) -> List<NodeId> {
+  Map.of(node_ids(drawing), id => (drawing.strokes[id.stroke].nodes[id.node].at, id)).values()
+}
+
 // Whether two or more nodes are at a spot.
 pub fn is_join(drawing: Drawing, spot: Spot) -> Bool {
   drawing.strokes.sum(stroke => stroke.nodes.count(node => node.at == spot)) > 1

@@ -9,12 +9,19 @@ import ../rules/warp { Fault, Sheet }
 import ../sketching
 import ./paths
 import ./scene_view { ShinyCan }
-import ./surface { Surface }
+import ./surface { Surface, arrow_step }
 import ./view_box { ViewBox }
 
 const box = ViewBox {
   corner: Vector { x: -130.0, y: -60.0 },
   size: Vector { x: 1260.0, y: 1110.0 },
+}
+
+fn nudge(event: KeyEvent) {
+  step = arrow_step(event) else return
+  if sketching.selected_stroke is none { return }
+  event.prevent_default()
+  sketching.nudge(step * 5.0)
 }
 
 pub view Editor(drawing: Drawing, sheet: Sheet) {
@@ -28,6 +35,7 @@ pub view Editor(drawing: Drawing, sheet: Sheet) {
     on.press={sketching.press(value, box.pointed_at(value))}
     class.drawing={sketching.tool != :reshape}
     on.finish={sketching.finish_drag()}
+    on.keydown={nudge(event)}
     on.dblclick={sketching.add_node(event, box.pointed_at(event))}
   >
     <ShinyCan sheet={sheet} camera={@camera}>

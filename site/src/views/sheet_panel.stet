@@ -14,7 +14,10 @@ fn make_it_fit() {
   if fitting.fit(workshop.design) is some(fitted) {
     workshop.apply(fitted)
   } else {
-    toasts.show("It won't fit with this can, eye and paper. Try changing one of them.", kind: :warning)
+    toasts.show(
+      "It won't fit with this can, eye and paper. Try changing one of them.",
+      kind: :warning,
+    )
   }
 }
 
@@ -42,7 +45,9 @@ pub view SheetPanel() {
         }
       </div>
       if not marks.is_clean(workshop.sheet) {
-        <button class="end" on.click={make_it_fit()}><Icon name={icons.wand_sparkles}/>"Make it fit"</button>
+        <button class="end" on.click={make_it_fit()}>
+          <Icon name={icons.wand_sparkles}/>"Make it fit"
+        </button>
       }
     </div>
     <Plan sheet={workshop.sheet}/>
