@@ -2,6 +2,7 @@
 import icons { Icon }
 import widgets/toasts
 import widgets/tooltips
+import ./views/design_files { DesignFiles }
 import ./views/draw_panel { DrawPanel }
 import ./views/keys
 import ./views/look_panel { LookPanel }
@@ -44,6 +45,7 @@ view TopBar() {
       <IconButton label="Redo" disabled={not workshop.can_redo} on.click={workshop.redo_step()}>
         <Icon name={icons.redo_2}/>
       </IconButton>
+      <DesignFiles/>
       <IconButton label="Help" on.click={keys.show_help()}><Icon name={icons.info}/></IconButton>
       <button class="primary" on.click={printing.open()}>
         <Icon name={icons.printer}/>

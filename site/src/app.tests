@@ -1,5 +1,7 @@
+import json
 import test_tabs { css, open_blank_tab, open_tab, role }
 import ./reading { write }
+import ./rules/design { example }
 
 with test_tabs
 
@@ -81,4 +83,36 @@ test "the help opens and closes" {
   expect tab.has_text(role(:dialog), "Select the next point")
   tab.click("Close")
   expect tab.count(role(:dialog)) == 0
+}
+
+test "a saved design opens again, twice over, and opening can be undone" {
+  tab = open_tab("/")
+  write(tab, "LO")
+  tab.type("Can width slider", "50")
+  tab.click("Save")
+  tab.add_file("mine.json", "application/json", tab.downloads()[0].body)
+  for _ in 0..2 {
+    write(tab, "HIT")
+    tab.type("Can width slider", "70")
+    tab.type("Open", "mine.json")
+    expect tab.value("Answer") == "LO" and tab.value("Can width") == "50"
+    expect tab.count(css("#plan .ink")) == 2
+  }
+
+  tab.click("Undo")
+  expect tab.value("Answer") == "HIT"
+}
+
+test "a file that isn't a possible design is refused" {
+  good = json.encode(example())
+  bad = each(
+    "",
+    "[1, 2]",
+    good.replace(`"diameter":66`, `"diameter":-4`),
+    good.replace(`"y":40`, `"y":4000`),
+  )
+  tab = open_tab("/")
+  tab.add_file("bad.json", "application/json", bad.bytes)
+  tab.type("Open", "bad.json")
+  expect tab.is_visible("That isn't a design that this page saved.") and tab.is_disabled("Undo")
 }
