@@ -31,7 +31,7 @@
 .studio {
   max-width: 1680px;
   margin: 0 auto;
-  padding: 0 16px 16px;
+  padding: 0 16px 12px;
 }
 
 .studio > header {
@@ -49,7 +49,7 @@
 
 .studio > main {
   display: grid;
-  grid-template: "draw sheet look" auto "table table look" 1fr / 10fr 12fr 11fr;
+  grid-template: "draw sheet look" auto "table table look" 1fr / minmax(372px, 10fr) 13fr 11fr;
   gap: 12px;
   counter-reset: step;
 }
@@ -61,7 +61,7 @@
 .panel {
   display: flex;
   flex-direction: column;
-  gap: 10px;
+  gap: 8px;
   min-width: 0;
   padding: 12px 14px 14px;
   border: 1px solid var(--rule);
@@ -86,7 +86,7 @@
   align-items: center;
 }
 
-.measures { display: grid; gap: 7px }
+.measures { display: grid; gap: 6px }
 
 .hint { display: flex; justify-content: space-between; align-items: baseline; gap: 8px; margin-top: -4px }
 .toolbar { display: flex; flex-wrap: wrap; align-items: center; gap: 6px }
@@ -136,6 +136,7 @@
 }
 
 .draggable { touch-action: none }
+.picture:focus:not(:focus-visible) { outline: none }
 #editor.drawing, #editor.drawing * { cursor: crosshair }
 .paper { fill: var(--paper) }
 .ink { fill: var(--ink) }
@@ -150,4 +151,19 @@
   opacity: 0.8;
   vector-effect: non-scaling-stroke;
   pointer-events: none;
+}
+
+/* Smaller screens. */
+
+@media (width < 1180px) {
+  .studio > main { grid-template: "draw sheet" auto "table look" auto / 1fr 1fr }
+  .table-panel { grid-template-columns: 1fr; align-content: start }
+  .table-panel .measures { order: -1 }
+}
+
+@media (width < 780px) {
+  .studio { padding-inline: 8px }
+  .studio > header .row { flex: 1; flex-wrap: nowrap; justify-content: space-between; --gap: 0px }
+  .studio > main { grid-template: "draw" "sheet" "table" "look" / minmax(0, 1fr) }
+  .print-dialog, .help-dialog { grid-template-columns: minmax(0, 1fr) }
 }

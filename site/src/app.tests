@@ -116,3 +116,17 @@ test "a file that isn't a possible design is refused" {
   tab.type("Open", "bad.json")
   expect tab.is_visible("That isn't a design that this page saved.") and tab.is_disabled("Undo")
 }
+
+test "the page and its dialogs fit a phone and a tablet" {
+  tab = open_tab("/")
+  tab.resize(each(360, 800, 1200), 800)
+  tab.type("Can width slider", "100")
+  expect not tab.overflows_horizontally(css("html, .panel"))
+  tab.click(each("Print…", "Help"))
+  expect not tab.overflows_horizontally(css("dialog"))
+}
+
+test "nothing that's done at random breaks the page" {
+  set_time_limit(120s)
+  open_tab("/").run_random_steps(80)
+}

@@ -94,7 +94,7 @@ test "the eye and the can's corner are dragged in the view from the side" {
   drag(tab, "#side", (450.0, -350.0), (300.0, -380.0))
   drag(tab, "#side", (33.0, -115.0), (40.0, -150.0))
   expect measures(tab) == ["80", "150", "30", "38", "0"]
-  expect tab.texts(css("#side text")) == ["38 cm", "30 cm"]
+  expect tab.texts(css("#side text")) == ["38 cm up", "30 cm from the can's middle"]
 }
 
 test "the sight lines come back off the can at the angle at which they met it" {

@@ -46,7 +46,7 @@ pub view LookPanel() {
     <svg
       id="preview"
       class="picture draggable"
-      viewBox={whole_can(@camera, 1.0).attribute()}
+      viewBox={whole_can(@camera, 1.04).attribute()}
       role="img"
       aria-label="The can on its sheet. Drag it or use the arrow keys to look from elsewhere."
       tabindex="0"

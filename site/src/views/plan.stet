@@ -16,7 +16,7 @@ import ./view_box { ViewBox }
 fn box_around(paper: Paper) -> ViewBox {
   (from, to) = paper.whole().corners_in_mm()
   border = Vector { x: 1.0, y: 1.0 } * max(to.x, to.y) * 0.05
-  ViewBox.around(from - border, to + border, 4.0 / 3.0)
+  ViewBox.around(from - border, to + border, 1.3)
 }
 
 // The real eye is far outside the picture, so it's shown where its direction leaves the sheet.

@@ -11,16 +11,16 @@ import ./paths
 import ./surface { Surface }
 import ./view_box { ViewBox }
 
-const aspect = 1.6
+const aspect = 1.85
 
 fn place_of(eye: Eye) -> Vector { Vector { x: F64(eye.distance), y: -F64(eye.height) } * 10.0 }
 
 // The picture backs away as the eye nears its edge.
 fn box_around(eye: Eye) -> ViewBox {
   place = place_of(eye)
-  height = max(520.0, max(-place.y / 0.76, place.x / 0.72 / aspect))
+  height = max(480.0, max(-place.y / 0.73, place.x / 0.72 / aspect))
   size = Vector { x: height * aspect, y: height }
-  ViewBox { corner: Vector { x: -0.18 * size.x, y: -0.87 * height }, size }
+  ViewBox { corner: Vector { x: -0.18 * size.x, y: -0.85 * height }, size }
 }
 
 // The sight line through some height in the middle of the drawing: to the can, and on to the paper.
@@ -39,7 +39,7 @@ fn paper_end(setup: Setup, way: F64) -> F64 {
 
 pub view SideView(setup: Setup) {
   live box = box_around(setup.eye)
-  live unit = @box.size.y / 250.0
+  live unit = @box.size.y / 215.0
   live eye = place_of(setup.eye)
   live corner = Vector { x: setup.can.radius(), y: -F64(setup.can.height) }
   var pressed: TableGrip? = none
@@ -58,8 +58,8 @@ pub view SideView(setup: Setup) {
     }
     <rect class="can" x={-@corner.x} y={@corner.y} width={2.0 * @corner.x} height={-@corner.y}/>
     <g font-size={12.0 * @unit}>
-      <text x={@eye.x + 7.0 * @unit} y={@eye.y / 2.0}>"{setup.eye.height} cm"</text>
-      <text x={@eye.x / 2.0} y={25.0 * @unit} text-anchor="middle">"{setup.eye.distance} cm"</text>
+      <text x={@eye.x + 7.0 * @unit} y={@eye.y / 2.0}>"{setup.eye.height} cm up"</text>
+      <text x="0" y={25.0 * @unit}>"{setup.eye.distance} cm from the can's middle"</text>
     </g>
     <Knob
       at={@corner}

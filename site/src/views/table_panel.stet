@@ -9,7 +9,6 @@ pub view TablePanel() {
     <div class="measures">
       <h2 id="table-heading">"Place the eye and size the can"</h2>
       for quantity in Quantity.all if quantity != :pen_width { <Measure quantity={quantity}/> }
-      <small class="muted">"The eye is measured from the middle of the can's base."</small>
     </div>
   </section>
 }
