@@ -86,6 +86,10 @@
   align-items: center;
 }
 
+/* There's always room for every fault, so that the sliders below don't move while they're held. */
+.findings { display: flex; justify-content: space-between; align-items: start; gap: 8px; min-height: 4.7em }
+.findings button { flex: none }
+
 .measures { display: grid; gap: 6px }
 
 .hint { display: flex; justify-content: space-between; align-items: baseline; gap: 8px; margin-top: -4px }
@@ -156,7 +160,7 @@
 /* Smaller screens. */
 
 @media (width < 1180px) {
-  .studio > main { grid-template: "draw sheet" auto "table look" auto / 1fr 1fr }
+  .studio > main { grid-template: "draw sheet" auto "look table" auto / 1fr 1fr }
   .table-panel { grid-template-columns: 1fr; align-content: start }
   .table-panel .measures { order: -1 }
 }
@@ -164,6 +168,6 @@
 @media (width < 780px) {
   .studio { padding-inline: 8px }
   .studio > header .row { flex: 1; flex-wrap: nowrap; justify-content: space-between; --gap: 0px }
-  .studio > main { grid-template: "draw" "sheet" "table" "look" / minmax(0, 1fr) }
+  .studio > main { grid-template: "draw" "sheet" "look" "table" / minmax(0, 1fr) }
   .print-dialog, .help-dialog { grid-template-columns: minmax(0, 1fr) }
 }

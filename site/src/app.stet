@@ -19,8 +19,8 @@ view Page() {
       <main>
         <DrawPanel/>
         <SheetPanel/>
-        <TablePanel/>
         <LookPanel/>
+        <TablePanel/>
       </main>
       if printing.is_open { <printing.PrintDialog/> }
       if keys.shows_help { <keys.HelpDialog/> }

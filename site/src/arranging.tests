@@ -138,7 +138,7 @@ test "a can that's too short for the drawing is marked" {
   tab = open_tab("/")
   write(tab, "LO")
   tab.type("Can height slider", "50")
-  expect tab.texts(css(".faults b")) == ["1 stroke goes above the can's top"]
+  expect tab.texts(css(".faults b")) == ["1 stroke goes over the rim"]
   expect tab.count(css("#plan .mark.over_top")) == 1
 }
 
@@ -161,4 +161,15 @@ test "Make it fit says so when it can't" {
   tab.type("Eye height slider", "90")
   tab.click("Make it fit")
   expect tab.is_visible("It won't fit with this can, eye and paper. Try changing one of them.")
+}
+
+test "the sliders stay put when faults appear" {
+  tab = open_tab("/")
+  tab.resize(each(390, 1280), 2400)
+  before = tab.bounding_box("Can width slider")
+  drag(tab, "#editor", (70.0, 800.0), (30.0, 990.0))
+  tab.type("Can width slider", "96")
+  tab.type("Can height slider", "70")
+  expect tab.count(css(".faults .fault")) == 3
+  expect tab.bounding_box("Can width slider").y.is_near(before.y, 1.0)
 }

@@ -60,7 +60,7 @@ test "dragging a stroke moves all that's joined to it" {
 test "a part that's dragged below the can's foot is marked on the drawing and on the sheet" {
   tab = open_with_t()
   drag(tab, "#editor", (500.0, 800.0), (30.0, 990.0))
-  expect tab.texts(css(".faults b")) == ["1 stroke goes under the can, hidden"]
+  expect tab.texts(css(".faults b")) == ["1 stroke goes under the can"]
   [_, top, right, _] = bounds(points_of(tab, "#editor .mark.hidden"))
   expect top > 800 and right < 150
   expect tab.count(css("#plan .mark.hidden")) == 1

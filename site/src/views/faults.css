@@ -1,8 +1,9 @@
-.faults { display: grid; gap: 4px; margin: 0; padding: 0; list-style: none }
+.faults { display: grid; gap: 1px; margin: 0; padding: 0; list-style: none }
 
 li { display: flex; flex-wrap: wrap; align-items: center; gap: 0 8px }
 b { font-weight: 500 }
-small { color: var(--muted-foreground) }
+small { flex-basis: 100%; color: var(--muted-foreground) }
+.brief li:not(:only-child) small { display: none }
 i { width: 16px; height: 7px; border-radius: 4px; background: var(--fault) }
 
 .clean { color: #7fdca4 }

@@ -7,14 +7,14 @@ import ./view_box { ViewBox }
 
 table problem(fault: Fault) -> Str {
   :off_paper => "off the paper"
-  :hidden    => "under the can, hidden"
-  :over_top  => "above the can's top"
+  :hidden    => "under the can"
+  :over_top  => "over the rim"
 }
 
 table remedy(fault: Fault) -> Str {
-  :off_paper => "Move the can, raise the eye or use larger paper."
-  :hidden    => "Lift the drawing clear of the can's foot."
-  :over_top  => "Lower the drawing, or use a taller can."
+  :off_paper => "Move the can, or raise the eye."
+  :hidden    => "Lift it clear of the can's foot."
+  :over_top  => "Lower it, or use a taller can."
 }
 
 // The marks on a picture of the paper. Ink that lands beyond the picture is marked at its edge.
@@ -26,8 +26,9 @@ pub view Marks(sheet: Sheet, within: ViewBox) {
   }
 }
 
-pub view FaultList(sheet: Sheet) {
-  <ul class="faults">
+// A brief list gives a remedy only if there's one kind of fault, so it never takes over three lines.
+pub view FaultList(sheet: Sheet, is_brief: Bool = false) {
+  <ul class="faults" class.brief={is_brief}>
     if sheet.smears.is_empty() {
       <li><Icon name={icons.pen_tool}/><b>"Nothing is drawn yet"</b></li>
     } else if marks.is_clean(sheet) {

@@ -1,4 +1,5 @@
-#preview { cursor: grab }
+/* A finger that moves up or down scrolls the page, and one that moves sideways walks round. */
+#preview { cursor: grab; touch-action: pan-y }
 #preview:active { cursor: grabbing }
 
 .caption { display: flex; justify-content: space-between; align-items: baseline; gap: 8px; margin: 0 }

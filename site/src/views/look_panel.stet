@@ -45,7 +45,7 @@ pub view LookPanel() {
     <h2 id="look-heading">"Look in the can"</h2>
     <svg
       id="preview"
-      class="picture draggable"
+      class="picture"
       viewBox={whole_can(@camera, 1.04).attribute()}
       role="img"
       aria-label="The can on its sheet. Drag it or use the arrow keys to look from elsewhere."
@@ -109,5 +109,5 @@ fn describe(stray: Stray) -> Text {
   moves = parts
     .filter(part => part.0 != 0)
     .map(((amount, more, less)) => "{amount.abs()}{if amount > 0 { more } else { less }}")
-  if moves.is_empty() { "The intended eye. Drag to look around." } else { moves.join(", ") }
+  if moves.is_empty() { "Drag to look from somewhere else." } else { moves.join(", ") }
 }

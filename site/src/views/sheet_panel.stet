@@ -44,13 +44,13 @@ pub view SheetPanel() {
           </button>
         }
       </div>
-      if not marks.is_clean(workshop.sheet) {
-        <button class="end" on.click={make_it_fit()}>
-          <Icon name={icons.wand_sparkles}/>"Make it fit"
-        </button>
-      }
     </div>
     <Plan sheet={workshop.sheet}/>
-    <div role="status"><FaultList sheet={workshop.sheet}/></div>
+    <div class="findings">
+      <div role="status"><FaultList sheet={workshop.sheet} is_brief={true}/></div>
+      if not marks.is_clean(workshop.sheet) {
+        <button on.click={make_it_fit()}><Icon name={icons.wand_sparkles}/>"Make it fit"</button>
+      }
+    </div>
   </section>
 }
