@@ -20,7 +20,7 @@ test "each stroke of a typed answer becomes one smear" {
 }
 
 test "choosing a layout rewrites the answer, and the weakest one comes with a warning" {
-  warning = "Writing that goes across can often be read without the can."
+  warning = "This may be readable without the can. Try Sideways."
   tab = open_tab("/")
   stacked = tab.attribute(css("#plan .gaze + .ink"), "d")
   expect not tab.is_visible(warning)

@@ -108,3 +108,12 @@ test "Ctrl+P shows the marks first" {
   tab.press("ctrl+p")
   expect tab.is_visible("Check the sheet")
 }
+
+test "the setter is told when the page doesn't know the answer" {
+  notice = "The page can't read your drawing, so check that no words give it away."
+  is_cleared = each(false, true)
+  tab = open_tab("/")
+  if is_cleared { tab.click("Clear") }
+  tab.click("Print…")
+  expect tab.is_visible(notice) == is_cleared
+}

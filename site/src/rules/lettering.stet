@@ -31,7 +31,7 @@ pub table Layout | label: Str {
 }
 
 pub fn write(answer: Str, layout: Layout) -> Drawing {
-  words = answer.upper_ascii().words().list().map(word => Text(word))
+  words = words_of(answer)
   tidy = words.join(" ")
   if tidy.is_empty() { fail Refusal.blank }
   for letter in tidy.chars {
@@ -44,6 +44,16 @@ pub fn write(answer: Str, layout: Layout) -> Drawing {
     :sideways => write_lines(lines_of(words), on_its_side)
     :across => write_lines(lines_of(words), upright)
   }
+}
+
+fn words_of(answer: Str) -> List<Text> { answer.upper_ascii().words().list().map(word => Text(word)) }
+
+// With three or more letters side by side, each is narrow enough to keep its shape on the paper.
+pub fn is_easy_to_spot(answer: Str, layout: Layout) -> Bool {
+  words = words_of(answer)
+  if words.is_empty() or layout == :sideways { return false }
+  rows = if layout == :stacked { stack_of(words) } else { lines_of(words) }
+  rows.any(row => row.size >= 3)
 }
 
 // A phrase that would be cramped on one line is broken at the space that's nearest its middle.

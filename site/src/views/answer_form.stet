@@ -44,8 +44,8 @@ pub view AnswerForm() {
     <button>"Write it"</button>
     if not @problem.is_empty() {
       <small class="danger" role="alert">{@problem}</small>
-    } else if workshop.design.layout == :across {
-      <small class="warning">"Writing that goes across can often be read without the can."</small>
+    } else if lettering.is_easy_to_spot(workshop.design.answer, workshop.design.layout) {
+      <small class="warning">"This may be readable without the can. Try Sideways."</small>
     }
   </form>
 }
