@@ -17,6 +17,8 @@ pub view Surface(box: ViewBox, on.press: PointerEvent, on.finish, children: view
   var anchor = Anchor {}
 
   fn press(event: PointerEvent) {
+    // If this pointer's last release went missing, as under a context menu, that drag ends here.
+    _ = workshop.release(event.id)
     if workshop.can_grab(event) {
       @anchor = Anchor {
         client: client_place(event),
