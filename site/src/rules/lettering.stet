@@ -46,7 +46,9 @@ pub fn write(answer: Str, layout: Layout) -> Drawing {
   }
 }
 
-fn words_of(answer: Str) -> List<Text> { answer.upper_ascii().words().list().map(word => Text(word)) }
+fn words_of(answer: Str) -> List<Text> {
+  answer.upper_ascii().words().list().map(word => Text(word))
+}
 
 // With three or more letters side by side, each is narrow enough to keep its shape on the paper.
 pub fn is_easy_to_spot(answer: Str, layout: Layout) -> Bool {

@@ -21,18 +21,21 @@ pub data Smear { spine: List<Speck>, edge: List<Speck> }
 
 pub type Sheet { pub readonly setup: Setup, pub readonly smears: List<Smear> }
   claim every smear in @smears {
-    (every speck in smear.spine { is_marked_or_safe(speck, @setup) })
-      and (every speck in smear.edge { is_marked_or_safe(speck, @setup) })
+    (every speck in smear.spine { is_judged_rightly(speck, @setup) })
+      and (every speck in smear.edge { is_judged_rightly(speck, @setup) })
   }
 
-// What has no mark is at least 8 mm from each edge of the paper, and is outside the can.
-spec fn is_marked_or_safe(speck: Speck, setup: Setup) -> Bool {
+// What has no fault is at least 8 mm from each edge of the paper, and is outside the can. And there
+// are no false alarms about either.
+spec fn is_judged_rightly(speck: Speck, setup: Setup) -> Bool {
   (x, y) = (speck.at.x - setup.can.x * 100, speck.at.y - setup.can.y * 100)
-  radius = setup.can.diameter * 50
-  speck.fault is not none
-    or (800 <= speck.at.x <= setup.paper.width() - 800
-      and 800 <= speck.at.y <= setup.paper.height() - 800
-      and x * x + y * y > radius * radius)
+  (width, height, radius) = (setup.paper.width(), setup.paper.height(), setup.can.diameter * 50)
+  is_on_paper = 800 <= speck.at.x <= width - 800 and 800 <= speck.at.y <= height - 800
+  match speck.fault {
+    none | some(:over_top) => is_on_paper and x * x + y * y > radius * radius
+    some(:off_paper) => not is_on_paper or speck.at.y > height - 2000
+    some(:hidden) => x * x + y * y <= (radius + 100) * (radius + 100)
+  }
 }
 
 pub fn warp(drawing: Drawing, setup: Setup) -> Sheet {
@@ -45,8 +48,8 @@ pub fn warp(drawing: Drawing, setup: Setup) -> Sheet {
 
 fn smear(stroke: Stroke, pen: Int, setup: Setup) -> Smear {
   claim passes_through_nodes(result, stroke, setup)
-  claim every speck in result.spine { is_marked_or_safe(speck, setup) }
-  claim every speck in result.edge { is_marked_or_safe(speck, setup) }
+  claim every speck in result.spine { is_judged_rightly(speck, setup) }
+  claim every speck in result.edge { is_judged_rightly(speck, setup) }
 
   camera = Camera(setup.can, setup.eye)
   spine = ink.spine(stroke)

@@ -29,7 +29,12 @@ action open(file: File) {
 }
 
 pub view DesignFiles() {
-  <uploads.FileButton class="ghost" accept=".json" multiple={false} on.files={for file in value { open(file) }}>
+  <uploads.FileButton
+    class="ghost"
+    accept=".json"
+    multiple={false}
+    on.files={for file in value { open(file) }}
+  >
     <Icon name={icons.folder_open}/>
     "Open"
   </uploads.FileButton>

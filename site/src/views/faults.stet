@@ -26,7 +26,8 @@ pub view Marks(sheet: Sheet, within: ViewBox) {
   }
 }
 
-// A brief list gives a remedy only if there's one kind of fault, so it never takes over three lines.
+// A brief list gives a remedy only if there's one kind of fault, so it never takes over three
+// lines.
 pub view FaultList(sheet: Sheet, is_brief: Bool = false) {
   <ul class="faults" class.brief={is_brief}>
     if sheet.smears.is_empty() {

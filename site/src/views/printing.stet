@@ -105,7 +105,9 @@ view Wording() {
     "Tell solvers about the can"
   </label>
   if workshop.design.answer.is_empty() {
-    <small class="muted">"The page can't read your drawing, so check that no words give it away."</small>
+    <small class="muted">
+      "The page can't read your drawing, so check that no words give it away."
+    </small>
   }
   if @printout.title is none {
     <p class="warning" role="alert">"The title spells the answer, so it's left off."</p>
