@@ -1,7 +1,9 @@
 import json
 import test_tabs { css, open_blank_tab, open_tab, role }
 import ./reading { write }
-import ./rules/design { example }
+import ./rules/design { Design, example }
+import ./rules/drawing { Drawing }
+import ./rules/samples { corners }
 
 with test_tabs
 
@@ -115,6 +117,15 @@ test "a file that isn't a possible design is refused" {
   tab.add_file("bad.json", "application/json", bad.bytes)
   tab.type("Open", "bad.json")
   expect tab.is_visible("That isn't a design that this page saved.") and tab.is_disabled("Undo")
+}
+
+test "a file that would hang the page is refused" {
+  zigzag = corners(List.filled_by(60, i => (i % 2 * 1000, i % 2 * 1000)))
+  design = Design { ..example(), drawing: Drawing { strokes: List.filled(100, zigzag) } }
+  tab = open_tab("/")
+  tab.add_file("huge.json", "application/json", json.encode(design).bytes)
+  tab.type("Open", "huge.json")
+  expect tab.is_visible("That drawing is too intricate to open.") and tab.is_disabled("Undo")
 }
 
 test "the page and its dialogs fit a phone and a tablet" {

@@ -1,6 +1,6 @@
 // Turns a stroke into points that are close enough together to be warped one at a time.
 import math { pi }
-import ./drawing { Node, Stroke, along_curve }
+import ./drawing { Drawing, Node, Stroke, along_curve }
 import ./vector { Vector, down }
 
 // The usual gap between points, in the frame's units. The mirror bends straight lines too, so
@@ -30,11 +30,9 @@ pub fn spine(stroke: Stroke) -> List<Vector> {
 
 // The points along a curve, without its two ends.
 pub fn between(from: Node, to: Node) -> List<Vector> {
-  legs = [(from.at, from.after), (from.after, to.before), (to.before, to.at)]
-  longest = legs.sum(((start, end)) => start.vector().distance_to(end.vector()))
   is_straight = from.after == from.at and to.before == to.at
   fewest = if is_straight { 1 } else { fewest_curve_steps }
-  steps = (longest / spacing).ceil().to_int_clamped(fewest, 1000)
+  steps = (length_bound(from, to) / spacing).ceil().to_int_clamped(fewest, 1000)
   List.filled_by(steps - 1, i => {
     share = F64(i + 1) / F64(steps)
     if is_straight {
@@ -43,6 +41,23 @@ pub fn between(from: Node, to: Node) -> List<Vector> {
       along_curve(from, to, share)
     }
   })
+}
+
+// A curve is never longer than the path through its handles.
+fn length_bound(from: Node, to: Node) -> F64 {
+  legs = [(from.at, from.after), (from.after, to.before), (to.before, to.at)]
+  legs.sum(((start, end)) => start.vector().distance_to(end.vector()))
+}
+
+// Whether a drawing has so much line in it that warping it would hang the page. This is enough line
+// to black out the frame several times over with the finest pen.
+pub fn is_too_intricate(drawing: Drawing) -> Bool {
+  var length = 0.0
+  for stroke in drawing.strokes {
+    for i in 1..stroke.nodes.size { length += length_bound(stroke.nodes[i - 1], stroke.nodes[i]) }
+  }
+
+  length > 400_000.0
 }
 
 // One closed loop round all the ink that a round pen leaves along a spine. It may cross itself, and

@@ -5,6 +5,7 @@ import json
 import uploads
 import widgets/toasts
 import ../rules/design { Design }
+import ../rules/ink
 import ../sketching
 import ../workshop
 
@@ -20,11 +21,14 @@ action open(file: File) {
   queue if running
 
   text = if Files.size(file) <= max_bytes { await Files.read_text(file) } else { none }
-  if json.try_decode<Design>(text else "") is some(design) {
-    sketching.deselect()
-    workshop.apply(design)
-  } else {
-    toasts.show("That isn't a design that this page saved.", kind: :error)
+  match json.try_decode<Design>(text else "") {
+    none => toasts.show("That isn't a design that this page saved.", kind: :error)
+    some(design) if ink.is_too_intricate(design.drawing) =>
+      toasts.show("That drawing is too intricate to open.", kind: :error)
+    some(design) => {
+      sketching.deselect()
+      workshop.apply(design)
+    }
   }
 }
 
