@@ -63,3 +63,43 @@ test "from behind the sheet, much of the answer is out of sight" {
   expect tab.texts(css("#viewpoint")) == ["1 cm higher, 170° to the right"]
   expect tab.has_text(css(".caption .verdict"), "% out of sight")
 }
+
+test "the figures agree with a separate ray tracer's" {
+  tab = open_tab("/")
+  write(tab, "T")
+
+  // It gave 10.7% for an eye that's 55 cm up.
+  expect tab.texts(css(".viewer .verdict"))[1] == "11% distorted"
+}
+
+test "each tile shows what its own viewer sees" {
+  tab = open_tab("/")
+  write(tab, "L")
+  tiles =
+    Viewer.all.map(viewer => points_of(tab, `.viewer[aria-label="` + viewer.label + `"] .ink`))
+  for i, viewer in Viewer.all {
+    tab.click(viewer.label)
+    expect points_of(tab, "#preview .reflection .ink") == tiles[i]
+  }
+}
+
+test "the ink on the table lies between the can and the eye, whichever side that's on" {
+  tab = open_tab("/")
+  write(tab, "T")
+  tab.type("Eye direction slider", each("0", "60"))
+
+  // The stem's ink begins 49.3 mm from the can's middle, which is 191 units below its foot.
+  [left, top, right, bottom] = bounds(points_of(tab, "#preview > .ink + .ink"))
+  expect [left + right, top, bottom] == [1000, 1191, 2301]
+}
+
+test "ink that wouldn't be printed is cut out of the reflection" {
+  tab = open_tab("/")
+  drag(tab, "#plan", (148.0, 52.0), (148.0, 127.0))
+  expect tab.attribute(css("#preview .reflection"), "clip-path") == "url(#printed-0)"
+
+  // The printed area now ends 30 mm before the can. That's 23.5 mm up it, or 329 units up the
+  // picture.
+  middle = points_of(tab, "#printed-0 path").filter(point => point.x == 500.0)
+  expect bounds(middle) == [500, 1000 - 329, 500, 1000]
+}

@@ -1,5 +1,5 @@
 import test_tabs { BrowserTab, css, open_tab, role }
-import ./reading { drag, write }
+import ./reading { bounds, drag, points_of, write }
 
 with test_tabs
 
@@ -30,6 +30,19 @@ test "the sheet, the can's outline and the ruler are printed at their true sizes
   expect (sheet.height / pixels_per_mm).is_near(height, 0.05)
   expect (tab.bounding_box(css("#printout .outline")).width / pixels_per_mm).is_near(66.0, 0.3)
   expect (tab.bounding_box(css("#printout .ruler")).width / pixels_per_mm).is_near(50.0, 0.3)
+}
+
+test "a stroke is printed where its sight lines land" {
+  tab = open_tab("/")
+  write(tab, "T")
+
+  // The stem's ends land 50.9 mm and 128.6 mm before the middle of the can, which is at (148, 52).
+  spine = "#printout .smear + .smear path + path"
+  expect bounds(points_of(tab, spine)) == [148, 103, 148, 181]
+  tab.set_printing(true)
+  printed = tab.bounding_box(css("#printout .smear + .smear"))
+  expect ((printed.x + printed.width / 2.0) / pixels_per_mm).is_near(148.0, 0.2)
+  expect (printed.y / pixels_per_mm).is_near(52.0 + 49.3, 0.3)
 }
 
 test "nothing but the sheet is printed, whether or not the dialog is open" {
