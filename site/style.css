@@ -87,12 +87,26 @@
 }
 
 /* There's always room for every fault, so that the sliders below don't move while they're held. */
-.findings { display: flex; justify-content: space-between; align-items: start; gap: 8px; min-height: 4.7em }
+.findings {
+  display: flex;
+  justify-content: space-between;
+  align-items: start;
+  gap: 8px;
+  min-height: 4.7em;
+}
+
 .findings button { flex: none }
 
 .measures { display: grid; gap: 6px }
 
-.hint { display: flex; justify-content: space-between; align-items: baseline; gap: 8px; margin-top: -4px }
+.hint {
+  display: flex;
+  justify-content: space-between;
+  align-items: baseline;
+  gap: 8px;
+  margin-top: -4px;
+}
+
 .toolbar { display: flex; flex-wrap: wrap; align-items: center; gap: 6px }
 .toolbar select { width: auto }
 
@@ -126,7 +140,14 @@
   & ul { padding-inline-start: 1.2em; color: var(--muted-foreground) }
 }
 
-#proof { width: auto; max-width: 100%; height: auto; max-height: 66dvh; margin: auto; background: white }
+#proof {
+  width: auto;
+  max-width: 100%;
+  height: auto;
+  max-height: 66dvh;
+  margin: auto;
+  background: white;
+}
 
 /* What all the pictures share. */
 

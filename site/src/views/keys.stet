@@ -58,7 +58,8 @@ pub view HelpDialog() {
     <h2 id="help-heading">"How it works"</h2>
     <div class="stack">
       <p>
-        "Each point of your drawing is a line of sight. The page follows it from the eye, off the can and down to the paper, and puts ink where it lands."
+        "Each point of your drawing is a line of sight. The page follows it from the eye, off the "
+        "can and down to the paper, and puts ink where it lands."
       </p>
       <h3>"Making a good puzzle"</h3>
       <ul>
