@@ -48,8 +48,9 @@ the code returns. No proof covers what a view draws, so page tests read that bac
 **The printed sheet never includes the unwarped answer.**
 - Proved: the strokes of a printout are the warped points and no others, and none of its lines of
   text contains the typed answer, in any mix of capitals.
-- Only tested: that the browser prints that sheet and nothing else of the page, even from its own
-  menu, and that spaces or punctuation don't get an answer past the check.
+- Only tested: that the warp puts each point where its sight line lands, that the browser prints
+  that sheet and nothing else of the page, even from its own menu, and that spaces or punctuation
+  don't get an answer past the check.
 - The page can't read a hand-drawn answer, so it can't check a title against one. Nor can it promise
   that nobody will make out the smears. It warns of typed answers whose letters are too narrow.
 

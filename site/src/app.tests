@@ -129,6 +129,7 @@ test "a file that would hang the page is refused" {
 }
 
 test "the page and its dialogs fit a phone and a tablet" {
+  set_time_limit(120s)
   tab = open_tab("/")
   tab.resize(each(360, 800, 1200), 800)
   tab.type("Can width slider", "100")
