@@ -1,4 +1,5 @@
 import ./drawing { Spot }
+import ./onlooker { lowest }
 import ./samples { Wish }
 import ./setup { Can, Eye, Setup }
 
@@ -49,16 +50,6 @@ fn path_length(camera: Camera, place: Vector, angle: F64, height: F64) -> F64 {
 fn length_from_above(camera: Camera, place: Vector, angle: F64) -> F64 {
   point = on_can(camera, angle)
   point.distance_to(Vector { y: camera.distance() }) + point.distance_to(place)
-}
-
-fn lowest(from: F64, to: F64, cost: fn(F64) -> F64) -> F64 {
-  var low = from, high = to
-  for _ in 0..50 {
-    third = (high - low) / 3.0
-    if cost(low + third) < cost(high - third) { high -= third } else { low += third }
-  }
-
-  low
 }
 
 // A slow model that knows nothing of angles of incidence: light takes the shortest path.

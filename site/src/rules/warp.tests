@@ -1,5 +1,6 @@
 import ./drawing { Node, PenWidth, Spot }
-import ./samples { Wish, corners, is_filled }
+import ./onlooker { drawn_line, sighting }
+import ./samples { Wish, corners, distance_to_line, is_filled }
 import ./setup { Eye, usual }
 
 fn faults_of(stroke: Stroke, setup: Setup) -> List<Fault> {
@@ -51,5 +52,47 @@ test "a stroke that ends in the middle of another still touches it on the paper"
   if tip.fault == :hidden { return }
   for smear in sheet.smears {
     expect is_filled(smear.edge.map(speck => speck.at.in_mm()), tip.at.in_mm())
+  }
+}
+
+test "each point on the paper is seen where it was drawn, and is called too high just if it is" (
+  wish: Wish,
+  from: Node,
+  to: Node,
+  pen: PenWidth,
+) {
+  table_top = wish.setup()
+  smear = warp(Drawing { strokes: [Stroke { nodes: [from, to] }], pen }, table_top).smears[0]
+  specks = smear.spine + smear.edge
+  for i in 0..specks.size by 7 {
+    if specks[i].fault == :hidden { continue }
+    seen = sighting(table_top, specks[i].at.in_mm())
+    expect seen.place.distance_to(specks[i].source) < 0.5
+    if specks[i].fault is none { expect seen.height < F64(table_top.can.height) + 0.02 }
+    if specks[i].fault == :over_top { expect seen.height > F64(table_top.can.height) - 0.02 }
+  }
+}
+
+test "the paper is inked just where the can shows the pen's track" (
+  wish: Wish,
+  nodes: (Node, Node, Node),
+  pen: PenWidth,
+  probes: [(u16, i8, i8); 8],
+) {
+  (table_top, stroke) = (wish.setup(), Stroke { nodes: [nodes.0, nodes.1, nodes.2] })
+  smear = warp(Drawing { strokes: [stroke], pen }, table_top).smears[0]
+  (edge, track) = (smear.edge.map(speck => speck.at.in_mm()), drawn_line(stroke.nodes))
+  for (step, across, along) in probes {
+    near = smear.spine[Int(step) % smear.spine.size]
+    place = near.at.in_mm() + Vector { x: F64(across) + 0.37, y: F64(along) + 0.11 } * 0.03
+    if near.fault is not none
+        or place.distance_to(table_top.can.middle()) < table_top.can.radius() + 1.0 {
+      continue
+    }
+
+    // The ink's edge is made of straight pieces, so it's allowed a 500th of the frame's width.
+    stray = distance_to_line(track, sighting(table_top, place).place) - F64(pen) / 2.0
+    if stray < -2.0 { expect is_filled(edge, place) }
+    if stray > 2.0 { expect not is_filled(edge, place) }
   }
 }
