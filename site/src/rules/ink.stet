@@ -1,6 +1,6 @@
 // Turns a stroke into points that are close enough together to be warped one at a time.
 import math { pi }
-import ./drawing { Drawing, Node, Stroke, along_curve }
+import ./drawing { Drawing, Node, Spot, Stroke, along_curve }
 import ./vector { Vector, down }
 
 // The usual gap between points, in the frame's units. The mirror bends straight lines too, so
@@ -15,12 +15,15 @@ const arc_step = pi / 10.0
 
 // The line down the middle of a stroke.
 pub fn spine(stroke: Stroke) -> List<Vector> {
+  claim identical(result, in_order(stroke.nodes))
   claim every node in stroke.nodes {
     any point in result { identical(point, node.at.vector()) }
   }
 
   var points = List<Vector>()
   for i, node in stroke.nodes {
+    invariant identical(points, in_order(stroke.nodes[..i]))
+
     if i > 0 { points.append(between(stroke.nodes[i - 1], node)) }
     points.push(node.at.vector())
   }
@@ -28,8 +31,25 @@ pub fn spine(stroke: Stroke) -> List<Vector> {
   points
 }
 
+// Each node in turn, with the whole of each curve between its two nodes, and nothing else.
+pub spec fn in_order(nodes: [Node]) -> [Vector] {
+  last = nodes.last() else return []
+  earlier = nodes[..nodes.size - 1]
+  previous = earlier.last() else return [last.at.vector()]
+  in_order(earlier) + between(previous, last) + [last.at.vector()]
+}
+
 // The points along a curve, without its two ends.
 pub fn between(from: Node, to: Node) -> List<Vector> {
+  claim never panics
+  claim every i, point in result {
+    identical(point, on_curve(from, to, F64(i + 1) / F64(result.size + 1)))
+  }
+
+  // There's a piece for every ten units across or down, and a bent curve has at least eight.
+  claim (result.size + 1) * 10 >= span(from.at, to.at)
+  claim if from.after != from.at or to.before != to.at { result.size + 1 >= 8 }
+
   is_straight = from.after == from.at and to.before == to.at
   fewest = if is_straight { 1 } else { fewest_curve_steps }
   steps = (length_bound(from, to) / spacing).ceil().to_int_clamped(fewest, 1000)
@@ -43,10 +63,59 @@ pub fn between(from: Node, to: Node) -> List<Vector> {
   })
 }
 
+// A straight line if both handles are pulled right in, and otherwise a cubic Bézier curve.
+spec fn on_curve(from: Node, to: Node, t: F64) -> Vector {
+  (a, b, c, d) = (from.at.vector(), from.after.vector(), to.before.vector(), to.at.vector())
+  if from.after == from.at and to.before == to.at { return a + (d - a) * t }
+  s = 1.0 - t
+  a * (s * s * s) + b * (3.0 * s * s * t) + c * (3.0 * s * t * t) + d * (t * t * t)
+}
+
 // A curve is never longer than the path through its handles.
 fn length_bound(from: Node, to: Node) -> F64 {
-  legs = [(from.at, from.after), (from.after, to.before), (to.before, to.at)]
-  legs.sum(((start, end)) => start.vector().distance_to(end.vector()))
+  claim F64(span(from.at, to.at)) - 0.01 <= result <= 4500.0
+
+  proof detour(
+    span(from.at, to.at),
+    span(from.at, from.after),
+    span(from.after, to.before),
+    span(to.before, to.at),
+    leg(from.at, from.after),
+    leg(from.after, to.before),
+    leg(to.before, to.at),
+  )
+  leg(from.at, from.after) + leg(from.after, to.before) + leg(to.before, to.at)
+}
+
+proof fn detour(direct: Int, i: Int, j: Int, k: Int, a: F64, b: F64, c: F64) {
+  require 0 <= direct <= 1000, 0 <= i <= 1000, 0 <= j <= 1000, 0 <= k <= 1000, direct <= i + j + k
+  require F64(i) - 0.001 <= a <= 1450.0,
+    F64(j) - 0.001 <= b <= 1450.0,
+    F64(k) - 0.001 <= c <= 1450.0
+  claim F64(direct) - 0.01 <= a + b + c <= 4500.0
+
+  prove F64(direct) <= F64(i + j + k)
+  prove F64(i + j + k) <= F64(i) + F64(j) + F64(k) + 0.001
+}
+
+fn leg(from: Spot, to: Spot) -> F64 {
+  claim F64(span(from, to)) - 0.001 <= result <= 1450.0
+
+  (x, y) = (F64((to.x - from.x).abs()), F64((to.y - from.y).abs()))
+  prove 0.0 <= x <= 1000.0 and 0.0 <= y <= 1000.0
+  length = (x * x + y * y).sqrt()
+  prove length <= 1450.0
+  prove length >= x - 0.0005
+  prove length >= y - 0.0005
+  length
+}
+
+spec fn span(from: Spot, to: Spot) -> Int {
+  opaque
+
+  claim 0 <= result <= 1000
+
+  max((to.x - from.x).abs(), (to.y - from.y).abs())
 }
 
 // Whether a drawing has so much line in it that warping it would hang the page. This is enough line
@@ -61,12 +130,20 @@ pub fn is_too_intricate(drawing: Drawing) -> Bool {
 }
 
 // One closed loop round all the ink that a round pen leaves along a spine. It may cross itself, and
-// has to be filled by the nonzero rule.
+// has to be filled by the nonzero rule. It ends with its first point, so that the line which closes
+// it is judged and marked like any other.
 pub fn outline(spine: [Vector], pen: F64) -> List<Vector> {
+  claim result.size >= 3 and identical(result[result.size - 1], result[0])
+
   points = without_repeats(spine)
   radius = pen / 2.0
-  if points.size == 1 { return arc(points[0], down * radius, 2.0 * pi) }
-  one_side(points, radius) + one_side(points.reversed(), radius)
+  edge = if points.size == 1 {
+    arc(points[0], down * radius, 2.0 * pi)
+  } else {
+    one_side(points, radius) + one_side(points.reversed(), radius)
+  }
+
+  edge + [edge[0]]
 }
 
 fn without_repeats(points: [Vector]) -> List<Vector> {

@@ -1,4 +1,5 @@
 import ./drawing { PenWidth, Spot }
+import ./onlooker { drawn_line }
 import ./samples { corners, distance_to_line, is_filled }
 
 test "a straight line is cut into even pieces" {
@@ -50,4 +51,12 @@ test "the outline holds just what a round pen would ink" (
   // A round end is drawn as a polygon, which strays from the circle by just over 1%.
   if distance_to_line(line, place) < radius * 0.98 { expect is_inked }
   if distance_to_line(line, place) > radius * 1.02 { expect not is_inked }
+}
+
+test "the spine and the drawn curve never stray from each other" (from: Node, to: Node) {
+  (line, curve) = (spine(Stroke { nodes: [from, to] }), drawn_line([from, to]))
+  for point in line { expect distance_to_line(curve, point) < 0.1 }
+
+  // That's a third of the finest pen's radius.
+  for point in curve { expect distance_to_line(line, point) < 2.0 }
 }

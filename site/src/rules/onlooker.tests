@@ -32,7 +32,12 @@ fn photographed(setup: Setup, place: Place) -> Vector {
   (eye, bearing) = (eye_of(setup), bearing_of(setup))
   gaze = round_can(setup, 0.0, 0.0, 0.0) - eye
   right = Place { x: bearing.cos(), y: -bearing.sin(), z: 0.0 }
-  below = Place { x: right.y * gaze.z, y: -right.x * gaze.z, z: right.x * gaze.y - right.y * gaze.x }
+  below = Place {
+    x: right.y * gaze.z,
+    y: -right.x * gaze.z,
+    z: right.x * gaze.y - right.y * gaze.x,
+  }
+
   ray = (place - eye) * (gaze.dot(gaze) / (place - eye).dot(gaze))
   Vector { x: ray.dot(right), y: ray.dot(below) / below.length() }
     * (1120.0 / F64(setup.can.diameter))

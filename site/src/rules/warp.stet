@@ -42,12 +42,16 @@ pub fn warp(drawing: Drawing, setup: Setup) -> Sheet {
   claim result.setup == setup
   claim result.smears.size == drawing.strokes.size
   claim every i, stroke in drawing.strokes { passes_through_nodes(result.smears[i], stroke, setup) }
+  claim every i, stroke in drawing.strokes {
+    is_warp_of(result.smears[i], stroke, drawing.pen, setup)
+  }
 
   Sheet { setup, smears: drawing.strokes.map(stroke => smear(stroke, drawing.pen, setup)) }
 }
 
 fn smear(stroke: Stroke, pen: Int, setup: Setup) -> Smear {
   claim passes_through_nodes(result, stroke, setup)
+  claim is_warp_of(result, stroke, pen, setup)
   claim every speck in result.spine { is_judged_rightly(speck, setup) }
   claim every speck in result.edge { is_judged_rightly(speck, setup) }
 
@@ -60,10 +64,27 @@ fn smear(stroke: Stroke, pen: Int, setup: Setup) -> Smear {
 }
 
 spec fn passes_through_nodes(smear: Smear, stroke: Stroke, setup: Setup) -> Bool {
-  camera = Camera(setup.can, setup.eye)
   every node in stroke.nodes {
-    any speck in smear.spine { speck.at == land(node.at.vector(), camera, setup).at }
+    any speck in smear.spine { speck.at == end_of_sight_line(node.at.vector(), setup) }
   }
+}
+
+spec fn is_warp_of(smear: Smear, stroke: Stroke, pen: Int, setup: Setup) -> Bool {
+  are_landings_of(smear.spine, ink.in_order(stroke.nodes), setup)
+    and are_landings_of(smear.edge, ink.outline(ink.spine(stroke), F64(pen)), setup)
+}
+
+// There's one speck for each source, in the same order, at the end of that source's sight line.
+spec fn are_landings_of(specks: [Speck], sources: [Vector], setup: Setup) -> Bool {
+  specks.size == sources.size and every i, speck in specks {
+    identical(speck.source, sources[i]) and speck.at == end_of_sight_line(sources[i], setup)
+  }
+}
+
+// This doesn't call `land`, which it's there to check.
+spec fn end_of_sight_line(source: Vector, setup: Setup) -> Point {
+  camera = Camera(setup.can, setup.eye)
+  Point.from_mm(camera.to_paper(mirror.follow(camera, source).place))
 }
 
 fn land(source: Vector, camera: Camera, setup: Setup) -> Speck {
