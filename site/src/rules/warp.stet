@@ -1,18 +1,17 @@
 // Warps a drawing onto the paper, and finds the parts of it that won't be seen in the can.
 import ./camera { Camera }
 import ./drawing { Drawing, Stroke }
+import ./footprint { is_covered, is_partly_covered }
 import ./ink
 import ./mirror
-import ./paper { Point, per_mm }
-import ./setup { Can, Setup }
+import ./paper { Point }
+import ./setup { Setup }
 import ./vector { Vector }
-
-// Nobody stands a can exactly on its mark, so ink that's this close to it counts as hidden.
-const clearance = 1 * per_mm
 
 pub type Fault = off_paper | hidden | over_top
 
 // One point of a stroke: where it's drawn, where that lands, and what's wrong there, if anything.
+// It also answers for the line that leads to it, if only the middle of that is under the can.
 pub data Speck { source: Vector, at: Point, fault: Fault? }
 
 // A warped stroke. Its ink fills the loop `edge`. Its spine is printed too, as a hairline, so the
@@ -21,21 +20,31 @@ pub data Smear { spine: List<Speck>, edge: List<Speck> }
 
 pub type Sheet { pub readonly setup: Setup, pub readonly smears: List<Smear> }
   claim every smear in @smears {
-    (every speck in smear.spine { is_judged_rightly(speck, @setup) })
-      and (every speck in smear.edge { is_judged_rightly(speck, @setup) })
+    are_judged_rightly(smear.spine, @setup) and are_judged_rightly(smear.edge, @setup)
   }
 
-// What has no fault is at least 8 mm from each edge of the paper, and is outside the can. And there
-// are no false alarms about either.
-spec fn is_judged_rightly(speck: Speck, setup: Setup) -> Bool {
-  (x, y) = (speck.at.x - setup.can.x * 100, speck.at.y - setup.can.y * 100)
-  (width, height, radius) = (setup.paper.width(), setup.paper.height(), setup.can.diameter * 50)
-  is_on_paper = 800 <= speck.at.x <= width - 800 and 800 <= speck.at.y <= height - 800
-  match speck.fault {
-    none | some(:over_top) => is_on_paper and x * x + y * y > radius * radius
-    some(:off_paper) => not is_on_paper or speck.at.y > height - 2000
-    some(:hidden) => x * x + y * y <= (radius + 100) * (radius + 100)
+pub spec fn are_judged_rightly(specks: [Speck], setup: Setup) -> Bool {
+  every i, speck in specks {
+    speck.fault == due_fault(speck, specks[max(i - 1, 0)].at, setup)
   }
+}
+
+// Each fault is found wherever it applies and nowhere else. Where several do, it's the first.
+pub spec fn due_fault(speck: Speck, previous: Point, setup: Setup) -> Fault? {
+  (at, can) = (speck.at, setup.can)
+  if is_covered(at, can) { return :hidden }
+  if not is_covered(previous, can) and is_partly_covered(previous, at, can) { return :hidden }
+
+  // The margin is 8 mm, and the footer is 12 mm more.
+  if not (800 <= at.x <= setup.paper.width() - 800) { return :off_paper }
+  if not (800 <= at.y <= setup.paper.height() - 2000) { return :off_paper }
+  if not is_below_rim(speck, setup) { return :over_top }
+  none
+}
+
+// Whether a speck's sight line meets the can, and doesn't pass over it.
+pub spec fn is_below_rim(speck: Speck, setup: Setup) -> Bool {
+  mirror.follow(Camera(setup.can, setup.eye), speck.source).height <= F64(setup.can.height)
 }
 
 pub fn warp(drawing: Drawing, setup: Setup) -> Sheet {
@@ -52,15 +61,10 @@ pub fn warp(drawing: Drawing, setup: Setup) -> Sheet {
 fn smear(stroke: Stroke, pen: Int, setup: Setup) -> Smear {
   claim passes_through_nodes(result, stroke, setup)
   claim is_warp_of(result, stroke, pen, setup)
-  claim every speck in result.spine { is_judged_rightly(speck, setup) }
-  claim every speck in result.edge { is_judged_rightly(speck, setup) }
+  claim are_judged_rightly(result.spine, setup) and are_judged_rightly(result.edge, setup)
 
-  camera = Camera(setup.can, setup.eye)
   spine = ink.spine(stroke)
-  Smear {
-    spine: spine.map(source => land(source, camera, setup)),
-    edge: ink.outline(spine, F64(pen)).map(source => land(source, camera, setup)),
-  }
+  Smear { spine: land(spine, setup), edge: land(ink.outline(spine, F64(pen)), setup) }
 }
 
 spec fn passes_through_nodes(smear: Smear, stroke: Stroke, setup: Setup) -> Bool {
@@ -87,23 +91,31 @@ spec fn end_of_sight_line(source: Vector, setup: Setup) -> Point {
   Point.from_mm(camera.to_paper(mirror.follow(camera, source).place))
 }
 
-fn land(source: Vector, camera: Camera, setup: Setup) -> Speck {
-  landing = mirror.follow(camera, source)
-  at = Point.from_mm(camera.to_paper(landing.place))
-  Speck { source, at, fault: fault_at(at, landing.height, setup) }
+fn land(sources: [Vector], setup: Setup) -> List<Speck> {
+  claim are_landings_of(result, sources, setup)
+  claim are_judged_rightly(result, setup)
+
+  camera = Camera(setup.can, setup.eye)
+  var specks = List<Speck>()
+  for i, source in sources {
+    invariant are_landings_of(specks, sources[..i], setup) and are_judged_rightly(specks, setup)
+
+    landing = mirror.follow(camera, source)
+    at = Point.from_mm(camera.to_paper(landing.place))
+    previous = specks.last()?.at else at
+    specks.push(Speck { source, at, fault: fault_at(at, previous, landing.height, setup) })
+  }
+
+  specks
 }
 
-fn fault_at(at: Point, height: F64, setup: Setup) -> Fault? {
-  if is_under(at, setup.can) { return :hidden }
+fn fault_at(at: Point, previous: Point, height: F64, setup: Setup) -> Fault? {
+  if footprint.covers(setup.can, at) or footprint.cuts_across(setup.can, previous, at) {
+    return :hidden
+  }
+
   if not setup.paper.ink_area().has(at) { return :off_paper }
-  if height > F64(setup.can.height) { return :over_top }
-  none
-}
-
-fn is_under(at: Point, can: Can) -> Bool {
-  (x, y) = (at.x - can.x * per_mm, at.y - can.y * per_mm)
-  reach = can.diameter * per_mm / 2 + clearance
-  x * x + y * y <= reach * reach
+  if height <= F64(setup.can.height) { none } else { :over_top }
 }
 
 // Strokes that share a node in the drawing share a point on the paper.

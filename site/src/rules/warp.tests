@@ -1,7 +1,7 @@
 import ./drawing { Node, PenWidth, Spot }
 import ./onlooker { drawn_line, sighting }
 import ./samples { Wish, corners, distance_to_line, is_filled }
-import ./setup { Eye, usual }
+import ./setup { Can, Eye, usual }
 
 fn faults_of(stroke: Stroke, setup: Setup) -> List<Fault> {
   edge = warp(Drawing { strokes: [stroke] }, setup).smears[0].edge
