@@ -7,29 +7,38 @@ import math { pi }
 import ./camera { Camera }
 import ./vector { Vector, down }
 
-// Where a sight line comes down, and the height at which it met the can. A height below zero means
+// Where a sight line comes down, and where and how high it met the can. A height below zero means
 // that the line passed under the can's foot.
-pub data Landing { place: Vector, height: F64 }
+pub data Landing { place: Vector, hit: Vector, height: F64 }
 
 // Follows the sight line through a place in the picture, off the can and down to the table.
 pub fn follow(camera: Camera, place: Vector) -> Landing {
-  radius = camera.can.radius()
-  eye = Vector { y: camera.distance() }
-  sight = camera.aim(place) - eye
+  claim identical(
+    result,
+    reflect(camera.distance(), camera.height(), camera.can.radius(), camera.aim(place)),
+  )
+
+  reflect(camera.distance(), camera.height(), camera.can.radius(), camera.aim(place))
+}
+
+// `aim` is where the line would come down if the can weren't there.
+pub fn reflect(eye_distance: F64, eye_height: F64, radius: F64, aim: Vector) -> Landing {
+  eye = Vector { y: eye_distance }
+  sight = aim - eye
   heading = sight.with_length(1.0)
   miss = eye.cross(heading)
   to_can = -eye.dot(heading) - max(radius * radius - miss * miss, 0.0).sqrt()
   hit = eye + heading * to_can
   left_to_go = sight.length() - to_can
-  height = camera.height() * left_to_go / sight.length()
+  height = eye_height * left_to_go / sight.length()
 
   // No ink can be seen there. Tucking it under the can keeps its stroke in one piece, and keeps it
   // out of the rest of the reflection.
   if left_to_go < 0.0 {
-    return Landing { place: hit.with_length(radius * radius / (radius - left_to_go)), height }
+    return Landing { place: hit.with_length(radius * radius / (radius - left_to_go)), hit, height }
   }
 
-  Landing { place: hit + bounce(heading, hit) * left_to_go, height }
+  Landing { place: hit + bounce(heading, hit) * left_to_go, hit, height }
 }
 
 // Which way a line goes on after it meets the can at `hit`.

@@ -72,3 +72,18 @@ test "ink that's put where a line lands is seen along that line" (wish: Wish, sp
   expect glint(camera, Polar.of(landing.place)).place.distance_to(place) < 0.01
   expect seen_by_fermat(camera, landing.place).distance_to(place) < 0.5
 }
+
+test "each line that meets a can is one that `reflects_as_a_mirror` covers" (
+  wish: Wish,
+  spot: Spot,
+) {
+  table_top = wish.setup()
+  camera = Camera(table_top.can, table_top.eye)
+  place = spot.vector() * 1.062 - Vector { x: 31.0, y: 31.0 }
+  (eye, aim, radius) = (Vector { y: camera.distance() }, camera.aim(place), camera.can.radius())
+  expect 200.0 <= eye.y <= 900.0 and 250.0 <= camera.height() <= 900.0 and 15.0 <= radius <= 60.0
+  expect aim.x.abs() <= 1000.0 and -1000.0 <= aim.y <= 100.0
+  if follow(camera, place).height > 0.0 {
+    expect eye.cross((aim - eye).with_length(1.0)).abs() <= radius
+  }
+}
