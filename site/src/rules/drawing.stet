@@ -53,6 +53,24 @@ pub data Drawing { strokes: List<Stroke> = [], pen: PenWidth = 30 }
 
 pub Drawing is Json
 
+// Every node is still there, and any two that were at one spot still are, even in the same stroke.
+pub spec fn keeps_joins(before: Drawing, after: Drawing) -> Bool {
+  keeps_nodes(before, after) and every i, first in before.strokes {
+    every k, second in before.strokes {
+      every j, a in first.nodes {
+        every l, b in second.nodes {
+          if a.at == b.at { after.strokes[i].nodes[j].at == after.strokes[k].nodes[l].at }
+        }
+      }
+    }
+  }
+}
+
+spec fn keeps_nodes(before: Drawing, after: Drawing) -> Bool {
+  before.strokes.size <= after.strokes.size
+    and every i, stroke in before.strokes { stroke.nodes.size <= after.strokes[i].nodes.size }
+}
+
 // The point that's a share of the way along the curve between two nodes.
 pub fn along_curve(from: Node, to: Node, share: F64) -> Vector {
   rest = 1.0 - share

@@ -1,5 +1,5 @@
 // Reshaping a drawing, in ways that keep its strokes joined.
-import ./drawing { Drawing, Node, Spot, Stroke, along_curve, frame_size, max_nodes }
+import ./drawing { Drawing, Node, Spot, Stroke, along_curve, frame_size, keeps_joins, max_nodes }
 import ./vector { Vector }
 
 // Which node of which stroke.
@@ -22,6 +22,7 @@ pub fn node_ids(drawing: Drawing) -> List<NodeId> {
 
 // Moves all the nodes that are at one spot, so that no join comes apart.
 pub fn move_joint(drawing: Drawing, from: Spot, to: Spot) -> Drawing {
+  claim keeps_joins(drawing, result)
   claim result.strokes.size == drawing.strokes.size
   claim every i, stroke in drawing.strokes {
     result.strokes[i].nodes.size == stroke.nodes.size and every j, node in stroke.nodes {
@@ -60,6 +61,8 @@ pub fn move_handle(
   to: Spot,
   is_alone: Bool,
 ) -> Drawing {
+  claim keeps_joins(old drawing, result)
+
   edit node = drawing.strokes[id.stroke].nodes[id.node]
   is_linked = is_smooth(node) and not is_alone and to != node.at
   if side == :before {
@@ -86,10 +89,23 @@ fn opposite(handle: Spot, at: Spot, other: Spot) -> Spot {
 
 // A stroke and all those that are joined to it, however indirectly, such as the three of an H.
 pub fn figure_of(drawing: Drawing, stroke: Int) -> List<Int> {
+  claim result.has(stroke)
+  claim every member in result { has_neighbors_in(drawing, member, result) }
+
   var figure: List<Int> = [stroke], done = 0
   while done < figure.size {
-    spots = Set.of(drawing.strokes[figure[done]].nodes.map(node => node.at))
+    invariant 0 <= done <= figure.size and figure.has(stroke)
+    invariant every n in 0..done { has_neighbors_in(drawing, figure[n], figure) }
+
+    member = figure[done]
+    spots = Set.of(drawing.strokes[member].nodes.map(node => node.at))
     for i, other in drawing.strokes {
+      invariant done < figure.size and figure[done] == member and figure.has(stroke)
+      invariant every n in 0..done { has_neighbors_in(drawing, figure[n], figure) }
+      invariant every k in 0..i {
+        if are_joined(drawing.strokes[member], drawing.strokes[k]) { figure.has(k) }
+      }
+
       if not figure.has(i) and other.nodes.any(node => spots.has(node.at)) { figure.push(i) }
     }
 
@@ -99,8 +115,22 @@ pub fn figure_of(drawing: Drawing, stroke: Int) -> List<Int> {
   figure
 }
 
+spec fn are_joined(first: Stroke, second: Stroke) -> Bool {
+  any a in first.nodes {
+    any b in second.nodes { a.at == b.at }
+  }
+}
+
+spec fn has_neighbors_in(drawing: Drawing, member: Int, figure: [Int]) -> Bool {
+  0 <= member < drawing.strokes.size and every k, other in drawing.strokes {
+    if are_joined(drawing.strokes[member], other) { figure.has(k) }
+  }
+}
+
 // Moves a figure without changing its shape, so it stops where it reaches the frame.
-pub fn move_figure(take drawing: Drawing, stroke: Int, wish: Vector) -> Drawing {
+pub fn move_figure(drawing: Drawing, stroke: Int, wish: Vector) -> Drawing {
+  claim keeps_joins(drawing, result)
+
   figure = figure_of(drawing, stroke)
   var offset = Vector { x: wish.x.round(), y: wish.y.round() }
   for i in figure {
@@ -110,16 +140,32 @@ pub fn move_figure(take drawing: Drawing, stroke: Int, wish: Vector) -> Drawing 
     }
   }
 
-  for i in figure {
-    drawing.strokes[i] = drawing.strokes[i].mapped(place => place + offset)
-  }
+  strokes = List.filled_by(drawing.strokes.size, i => {
+    if figure.has(i) {
+      drawing.strokes[i].mapped(place => place + offset)
+    } else {
+      drawing.strokes[i]
+    }
+  })
 
-  drawing
+  Drawing { ..drawing, strokes }
 }
 
 // Adds a node partway along the curve that follows `id`, and leaves the curve's shape as it was.
 pub fn split(take drawing: Drawing, id: NodeId, share: F64) -> Drawing {
   require drawing.strokes[id.stroke].nodes.size < max_nodes
+
+  // No node moves, so no join comes apart.
+  claim result.strokes.size == old drawing.strokes.size
+  claim every i, stroke in old drawing.strokes {
+    if i == id.stroke {
+      result.strokes[i].nodes.size == stroke.nodes.size + 1 and every j, node in stroke.nodes {
+        result.strokes[i].nodes[if j > id.node { j + 1 } else { j }].at == node.at
+      }
+    } else {
+      result.strokes[i] == stroke
+    }
+  }
 
   var nodes = drawing.strokes[id.stroke].nodes
   (from, to) = (nodes[id.node], nodes[id.node + 1])
@@ -141,6 +187,12 @@ pub fn split(take drawing: Drawing, id: NodeId, share: F64) -> Drawing {
 
 // Removes every node at a spot. The strokes close up over the gap.
 pub fn remove_joint(drawing: Drawing, spot: Spot) -> Drawing {
+  // Every other node stays where it was, in its stroke, so no other join comes apart.
+  claim result.strokes.map(stroke => stroke.nodes)
+    == drawing.strokes
+      .map(stroke => stroke.nodes.filter(node => node.at != spot))
+      .filter(nodes => nodes.size > 0)
+
   strokes = drawing.strokes.filter_map(stroke => {
     nodes = stroke.nodes.filter(node => node.at != spot)
     if nodes.is_empty() { none } else { Stroke { nodes } }
@@ -150,6 +202,8 @@ pub fn remove_joint(drawing: Drawing, spot: Spot) -> Drawing {
 }
 
 pub fn remove_stroke(take drawing: Drawing, stroke: Int) -> Drawing {
+  claim result.strokes == (old drawing.strokes).without(stroke)
+
   _ = drawing.strokes.remove(stroke)
   drawing
 }

@@ -63,3 +63,36 @@ test "removing a joint closes up its strokes, and drops one that has nothing lef
   expect rest.strokes
     == [corners([(100, 100), (100, 500)]), corners([(400, 100), (400, 500)]), letter.strokes[2]]
 }
+
+// With four spots to choose from, strokes often meet, and often only by way of a third.
+type Peg = Int where 0 <= it < 4
+
+test "a figure keeps its shape as it moves, and nothing else moves" (
+  pegs: [(Peg, Peg); 4],
+  wish: (i16, i16),
+) {
+  strokes = pegs.map(((a, b)) => corners([(200 + a * 100, 300), (200 + b * 100, 300)]))
+  var reached = Set.of([pegs[0].0, pegs[0].1])
+  for _ in pegs {
+    for (a, b) in pegs {
+      if reached.has(a) or reached.has(b) {
+        reached.add(a)
+        reached.add(b)
+      }
+    }
+  }
+
+  after = move_figure(Drawing { strokes }, 0, Vector { x: F64(wish.0), y: F64(wish.1) }).strokes
+  xs = pegs.flat_map(((a, b)) => [a, b]).filter(peg => reached.has(peg)).map(peg => 200 + peg * 100)
+  across = Int(wish.0).clamp(-(xs.min() else 0), 1000 - (xs.max() else 0))
+  y = (300 + Int(wish.1)).clamp(0, 1000)
+  for i, (a, b) in pegs {
+    moved = reached.has(a)
+    expect after[i]
+      == if moved {
+        corners([(200 + a * 100 + across, y), (200 + b * 100 + across, y)])
+      } else {
+        strokes[i]
+      }
+  }
+}

@@ -1,6 +1,6 @@
 // Looks for the least change that clears a sheet's marks.
 import ./design { Design }
-import ./drawing { Drawing, frame_size, thickest_pen, thinnest_pen }
+import ./drawing { Drawing, frame_size, keeps_joins, thickest_pen, thinnest_pen }
 import ./marks { is_clean, strokes_with }
 import ./setup { Can, Setup }
 import ./vector { Vector }
@@ -10,6 +10,15 @@ import ./warp { warp }
 // and the eye are real things that the setter has measured, so those are left alone.
 pub fn fit(design: Design) -> Design? {
   claim if result is some(fitted) { is_clean(warp(fitted.drawing, fitted.setup)) }
+  claim if result is some(fitted) {
+    keeps_joins(design.drawing, fitted.drawing)
+      and fitted.drawing.strokes.size == design.drawing.strokes.size
+  }
+
+  claim if result is some(fitted) {
+    fitted == Design { ..design, drawing: fitted.drawing, setup: fitted.setup }
+      and has_same_measurements(design.setup, fitted.setup)
+  }
 
   for percent in reverse 20..=100 by 5 {
     smaller = scaled(design.drawing, F64(percent) / 100.0)
@@ -20,6 +29,12 @@ pub fn fit(design: Design) -> Design? {
   }
 
   none
+}
+
+spec fn has_same_measurements(a: Setup, b: Setup) -> Bool {
+  a.paper == b.paper
+    and a.eye == b.eye
+    and (a.can.diameter, a.can.height) == (b.can.diameter, b.can.height)
 }
 
 data Bounds { from: Vector, to: Vector }
@@ -46,6 +61,8 @@ fn mapped(drawing: Drawing, move: fn(Vector) -> Vector) -> Drawing {
 }
 
 fn scaled(drawing: Drawing, scale: F64) -> Drawing {
+  claim keeps_joins(drawing, result) and result.strokes.size == drawing.strokes.size
+
   middle = bounds_of(drawing).middle()
   pen = (F64(drawing.pen) * scale).round().to_int_clamped(thinnest_pen, thickest_pen)
   Drawing { ..mapped(drawing, place => middle.toward(place, scale)), pen }
@@ -54,6 +71,8 @@ fn scaled(drawing: Drawing, scale: F64) -> Drawing {
 // The lower a drawing is on the can, the less paper it takes. This puts it in the middle, as low as
 // it can go without being hidden.
 fn lowered(drawing: Drawing, setup: Setup) -> Drawing {
+  claim keeps_joins(drawing, result) and result.strokes.size == drawing.strokes.size
+
   bounds = bounds_of(drawing)
   size = F64(frame_size)
   var offset = Vector { x: (size / 2.0 - bounds.middle().x).round(), y: size - bounds.to.y }
@@ -68,6 +87,8 @@ fn lowered(drawing: Drawing, setup: Setup) -> Drawing {
 
 // Moves the can so that it and the ink are in the middle of the paper.
 fn centered(drawing: Drawing, setup: Setup) -> Setup {
+  claim has_same_measurements(setup, result)
+
   can = setup.can
   reach = Vector { x: can.radius(), y: can.radius() }
   ink = warp(drawing, setup).smears.flat_map(smear => smear.edge.map(speck => speck.at.in_mm()))

@@ -47,3 +47,18 @@ test "fitting keeps the joins, and all that the setter has measured" (
   expect after.drawing.strokes[0].nodes[1].at == after.drawing.strokes[1].nodes[0].at
   expect after.setup.with_can(Can { ..after.setup.can, x: before.can.x, y: before.can.y }) == before
 }
+
+// Squashing a drawing flat would keep its joins too.
+test "fitting only scales and moves the drawing" (wish: Wish) {
+  before = Design { ..example(), setup: wish.setup() }
+  after = fit(before) else return
+  (from, to) = (bounds_of(before.drawing), bounds_of(after.drawing))
+  scale = (to.to.x - to.from.x) / (from.to.x - from.from.x)
+  expect 0.19 < scale <= 1.0
+  for i, stroke in before.drawing.strokes {
+    for j, spot in stroke.spots() {
+      expected = to.middle() + (spot.vector() - from.middle()) * scale
+      expect after.drawing.strokes[i].spots()[j].vector().distance_to(expected) < 2.0
+    }
+  }
+}

@@ -2,7 +2,7 @@
 // the press, so nothing is lost by dragging against a limit and back, and it can be called off.
 import ./arranging { TableGrip, rearranged }
 import ./design { Design }
-import ./drawing { Drawing, Spot }
+import ./drawing { Drawing, Spot, keeps_joins }
 import ./editing { NodeId }
 import ./pen
 import ./picking { Handle, snap }
@@ -28,6 +28,9 @@ fn Gesture.end(self) -> Vector { @trail[@trail.size - 1] }
 fn Gesture.is_click(self) -> Bool { @trail.all(place => place.distance_to(@start()) < wobble) }
 
 pub fn Gesture.applied_to(self, design: Design) -> Design {
+  // Only a node that's dragged alone, with Alt, comes away from its join.
+  claim @grip is :node(_, true) or keeps_joins(design.drawing, result.drawing)
+
   if @grip is :on_table(grip) {
     return Design { ..design, setup: rearranged(design.setup, grip, @start(), @end()) }
   }

@@ -1,5 +1,5 @@
 // Adding to a drawing, a node at a time or freehand.
-import ./drawing { Drawing, Node, Spot, Stroke, max_nodes, max_strokes }
+import ./drawing { Drawing, Node, Spot, Stroke, keeps_joins, max_nodes, max_strokes }
 import ./picking { snap }
 import ./vector { Vector }
 
@@ -19,6 +19,7 @@ pub fn has_room(drawing: Drawing, stroke: Int?) -> Bool {
 // the node's handles.
 pub fn add_node(take drawing: Drawing, stroke: Int?, place: Vector, pull: Vector) -> Drawing {
   require has_room(drawing, stroke)
+  claim keeps_joins(old drawing, result)
 
   at = snap(drawing, place)
   node = Node {
@@ -39,6 +40,7 @@ pub fn add_node(take drawing: Drawing, stroke: Int?, place: Vector, pull: Vector
 // Adds a smooth stroke that follows a trail. Its ends join any nodes that they're near.
 pub fn add_freehand(take drawing: Drawing, trail: [Vector]) -> Drawing {
   require has_room(drawing, none), trail.size >= 1
+  claim keeps_joins(old drawing, result)
 
   var spots = turning_points(trail.map(place => Spot.nearest(place).vector())).map(Spot.nearest)
   spots[0] = snap(drawing, spots[0].vector())
