@@ -1,5 +1,10 @@
+import json
 import test_tabs { BrowserTab, css, open_tab, role }
 import ./reading { bounds, drag, points_of, write }
+import ./rules/design { Design, example }
+import ./rules/drawing { Drawing, Node, Stroke }
+import ./rules/samples { Wish }
+import ./rules/warp { warp }
 
 with test_tabs
 
@@ -58,6 +63,67 @@ test "nothing but the sheet is printed, whether or not the dialog is open" {
     "50 mm",
   ]
   expect tab.is_visible(css("#printout .smear"))
+}
+
+test "the instructions give the can and the eye as they've been set" {
+  tab = open_tab("/")
+  tab.type("Can width slider", "104")
+  tab.type("Can height slider", "171")
+  tab.type("Eye distance slider", "62")
+  tab.type("Eye height slider", "83")
+  expect tab.attribute(css("#printout .outline"), "r") == "52"
+  tab.click("Print…")
+  expect words_on(tab, "#proof")[1]
+    == "Stand a shiny can, 104 mm wide, on the circle. Look from the dot's side, 62 cm away and 83 cm up."
+}
+
+test "any design is printed with its own points, can and figures" (
+  wish: Wish,
+  from: Node,
+  to: Node,
+) {
+  (table_top, drawing) = (wish.setup(), Drawing { strokes: [Stroke { nodes: [from, to] }] })
+  (can, eye) = (table_top.can, table_top.eye)
+  tab = open_tab("/")
+  tab.store(:local, "design", json.encode(Design { ..example(), drawing, setup: table_top }))
+  smear = warp(drawing, table_top).smears[0]
+  expect tab.count(css("#printout path")) == 3
+  expect points_of(tab, "#printout .smear path:first-child") == smear.edge.map(it => it.at.in_mm())
+  expect points_of(tab, "#printout .smear path + path") == smear.spine.map(it => it.at.in_mm())
+  expect ["cx", "cy", "r"].map(name => tab.attribute(css("#printout .outline"), name)?.to_float())
+    == [some(F64(can.x)), some(F64(can.y)), some(F64(can.diameter) / 2.0)]
+
+  tab.click("Print…")
+  [_, instructions, ruler] = words_on(tab, "#proof") else panic("there are three lines")
+  expect instructions.words().list().filter_map(word => word.to_int())
+    == [can.diameter, eye.distance, eye.height]
+  expect ruler == "50 mm"
+}
+
+test "ink stops at the margin and above the footer" {
+  tab = open_tab("/")
+  expect ["x", "y", "width", "height", "viewBox"].map(name => {
+    tab.attribute(css("#printout > svg:has(.smear)"), name) else ""
+  }) == ["8", "8", "281", "182", "8 8 281 182"]
+}
+
+test "the setter is told when the instructions are left off" {
+  tab = open_tab("/")
+  write(tab, "Circle")
+  tab.click("Print…")
+  expect words_on(tab, "#proof") == ["A Moment of Reflection", "50 mm"]
+  expect tab.texts(role(:alert)) == ["The instructions spell the answer, so they're left off."]
+}
+
+test "each kind of fault is marked in the print dialog" {
+  (can_height, eye_height, fault) =
+    each(("40", "35", "over_top"), ("115", "25", "off_paper"), ("240", "90", "hidden"))
+  tab = open_tab("/")
+  tab.type("Can height slider", can_height)
+  tab.type("Eye height slider", eye_height)
+  tab.click("Print…")
+  expect tab.count(css("#proof .mark")) == 1 and tab.is_visible(css("#proof .mark.{fault}"))
+  expect tab.is_visible(css("dialog .fault.{fault}")) and tab.is_visible("Print anyway")
 }
 
 test "the dot is on the side that the eye looks from" {

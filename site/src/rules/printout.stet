@@ -27,7 +27,15 @@ pub fn Printout.new(sheet: Sheet, title: Str, has_instructions: Bool, answer: St
   claim keeps_secret(result.title, answer)
     and keeps_secret(result.instructions, answer)
     and keeps_secret(result.ruler_label, answer)
-  claim if not gives_away(title, answer) { result.title == title }
+
+  // And nothing is left off for any other reason.
+  claim is_printed_unless_it_spells(result.title, title, answer)
+  claim is_printed_unless_it_spells(result.ruler_label, "50 mm", answer)
+  claim is_printed_unless_it_spells(
+    result.instructions,
+    if has_instructions { wording(sheet.setup) } else { "" },
+    answer,
+  )
 
   Printout {
     setup: sheet.setup,
@@ -47,11 +55,41 @@ spec fn keeps_secret(words: Text?, answer: Str) -> Bool {
   }
 }
 
+spec fn is_printed_unless_it_spells(printed: Text?, words: [u8], answer: Str) -> Bool {
+  match printed {
+    some(text) => text.bytes == words and not spells(words, answer)
+    none => spells(words, answer)
+  }
+}
+
+// Whether the answer is in some words, either as it was typed or by its letters and digits alone.
+spec fn spells(words: [u8], answer: [u8]) -> Bool {
+  (answer.size > 0 and words.lower_ascii().contains(answer.lower_ascii()))
+    or (letters_of(answer).size > 0 and letters_of(words).contains(letters_of(answer)))
+}
+
+spec fn letters_of(words: [u8]) -> [u8] {
+  words.lower_ascii().filter(byte => 'a' <= byte <= 'z' or '0' <= byte <= '9')
+}
+
+spec fn wording(setup: Setup) -> [u8] {
+  "Stand a shiny can, ".bytes
+    + signed_decimal(setup.can.diameter)
+    + " mm wide, on the circle. ".bytes
+    + "Look from the dot's side, ".bytes
+    + signed_decimal(setup.eye.distance)
+    + " cm away and ".bytes
+    + signed_decimal(setup.eye.height)
+    + " cm up.".bytes
+}
+
 fn ink_of(smear: Smear) -> Ink {
   Ink { spine: smear.spine.map(speck => speck.at), edge: smear.edge.map(speck => speck.at) }
 }
 
 fn instructions_for(setup: Setup) -> Text {
+  claim result.bytes == wording(setup)
+
   "Stand a shiny can, {setup.can.diameter} mm wide, on the circle. "
     + "Look from the dot's side, {setup.eye.distance} cm away and {setup.eye.height} cm up."
 }
@@ -62,6 +100,8 @@ fn censored(words: Str, answer: Str) -> Text? {
 
 // Capitals, spaces and punctuation don't disguise an answer.
 fn gives_away(words: Str, answer: Str) -> Bool {
+  claim result == spells(words, answer)
+
   letters = bare_letters(answer)
   (not answer.is_empty() and words.lower_ascii().contains(answer.lower_ascii()))
     or (not letters.is_empty() and bare_letters(words).contains(letters))
