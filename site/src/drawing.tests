@@ -1,8 +1,10 @@
 import json
-import test_tabs { BrowserTab, css, open_tab }
+import test_tabs { BrowserTab, css, open_blank_tab, open_tab }
 import ./reading { bounds, drag, hold, points_of, write }
 import ./rules/design { Design, example }
+import ./rules/design_file
 import ./rules/drawing { Drawing, Node, Spot, Stroke }
+import ./rules/samples { corners, dense_drawing }
 
 with test_tabs
 
@@ -173,6 +175,48 @@ test "a full stroke isn't split, and says so" {
   tab.point_at(css("#editor"), 500.0, 400.0)
   tab.double_click(css("#editor"))
   expect tab.is_visible("A stroke can have 60 points at most.") and tab.count(css(".node")) == 2
+}
+
+fn open_dense(length: Int) -> BrowserTab {
+  tab = open_blank_tab()
+  tab.store(:local, "design", json.encode(Design { ..example(), drawing: dense_drawing(length) }))
+  tab.visit("/")
+  tab
+}
+
+fn saved_drawing(tab: BrowserTab) -> Drawing {
+  tab.click("Save")
+  design_file.read(tab.downloads().last()?.text() else "").drawing
+}
+
+test "the tools stop at the most line that can be opened again" {
+  set_time_limit(120s)
+  tab = open_dense(399_500)
+  hold(tab, "#editor", (500.0, 500.0), (900.0, 500.0))
+  tab.point_at(css("#editor"), 990.0, 900.0)
+  tab.pointer_up()
+  expect tab.is_visible("The drawing has no room for more line.")
+  tab.click("Freehand")
+  drag(tab, "#editor", (100.0, 700.0), (300.0, 700.0))
+
+  // The drag stayed where it last had room, and of the new stroke there's only its first dot.
+  expect saved_drawing(tab).strokes == dense_drawing(399_900).strokes + [corners([(100, 700)])]
+}
+
+test "a drawing that's already too intricate can lose line but not gain it, and is saved once it fits" {
+  set_time_limit(120s)
+  tab = open_dense(400_008)
+  tab.press_in("Clear", "b")
+  tab.press("right")
+  expect tab.is_visible("The drawing has no room for more line.") and tab.is_disabled("Undo")
+  tab.press("left")
+  tab.click("Save")
+  expect tab.downloads().is_empty()
+  expect tab.is_visible(
+    "This drawing is too intricate to open again. Delete some of it, and then save."
+  )
+  tab.press_in("The drawing", "left")
+  expect saved_drawing(tab).strokes.last()?.nodes.last()?.at == Spot { x: 0, y: 500 }
 }
 
 test "a drawing can be reshaped with the keyboard alone" {

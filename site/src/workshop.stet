@@ -1,8 +1,10 @@
 // The design that's being worked on, and the only ways to change it.
 import storage
 import extra/undo
+import widgets/toasts
 import ./rules/design { Design, example }
 import ./rules/gesture { Gesture, Grip }
+import ./rules/ink
 import ./rules/setup { Setup }
 import ./rules/vector { Vector }
 import ./rules/warp { warp }
@@ -40,13 +42,20 @@ pub fn abandon() {
 
 // Makes a change, as one step for Undo.
 pub fn apply(changed: Design) {
-  if changed != @saved.value {
+  if is_too_much(changed) {
+    explain_limit()
+  } else if changed != @saved.value {
     @history.record(@saved.value)
     @saved.set(changed)
   }
 
   abandon()
 }
+
+// The tools stop where Open does, so that what's drawn can be saved and opened again.
+fn is_too_much(changed: Design) -> Bool { ink.adds_too_much(@saved.value.drawing, changed.drawing) }
+
+fn explain_limit() { toasts.show("The drawing has no room for more line.") }
 
 pub fn set_up(setup: Setup) { apply(Design { ..@design, setup }) }
 
@@ -77,15 +86,20 @@ pub fn grab(press: PointerEvent, grip: Grip, place: Vector) {
 
 fn is_held_by(pointer: Int) -> Bool { @gesture?.pointer == pointer }
 
+fn dragged() -> Design? { @gesture?.applied_to(@saved.value) }
+
 pub fn drag(pointer: Int, place: Vector) {
   if not is_held_by(pointer) { return }
   if edit @gesture is some(gesture) { gesture.trail.push(place) }
-  @draft = @gesture?.applied_to(@saved.value)
+
+  // A drag that goes past the limit stays where it last had room.
+  if dragged() is some(changed) and not is_too_much(changed) { @draft = changed }
 }
 
 // Returns whether that was the end of a drag.
 pub fn release(pointer: Int) -> Bool {
   if not is_held_by(pointer) { return false }
+  if dragged() is some(changed) and is_too_much(changed) { explain_limit() }
   apply(@design)
   true
 }

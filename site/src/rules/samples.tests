@@ -1,11 +1,19 @@
 // Drawings and measures that several files' tests share.
-import ./drawing { Node, Spot, Stroke }
+import ./drawing { Drawing, Node, Spot, Stroke }
 import ./paper { Paper }
 import ./setup { Can, Eye, Limits, Setup }
 import ./vector { Vector }
 
 pub fn corners(places: [(Int, Int)]) -> Stroke {
   Stroke { nodes: places.map(((x, y)) => Node.corner(Spot { x, y })) }
+}
+
+// So much line, in passes along the top of the frame. What's left over is a last stroke, which goes
+// right from (0, 500).
+pub fn dense_drawing(length: Int) -> Drawing {
+  passes = List.filled_by(length / 1000, i => i).chunks(50)
+  strokes = passes.map(some_of => corners(List.filled_by(some_of.size + 1, i => (i % 2 * 1000, 0))))
+  Drawing { strokes: strokes + [corners([(0, 500), (length % 1000, 500)])] }
 }
 
 // Whether a browser would paint a place when it fills a loop by the nonzero rule.

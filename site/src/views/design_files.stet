@@ -1,35 +1,45 @@
 // Saving a design to a file and opening one, for a setter who has several puzzles.
 import browser
 import icons { Icon }
-import json
 import uploads
 import widgets/toasts
-import ../rules/design { Design }
-import ../rules/ink
+import ../rules/design_file
 import ../sketching
 import ../workshop
 
-// Several times the size of the largest design.
-const max_bytes = 2_000_000
-
 fn save() {
-  Files.download(File([json.encode(workshop.design)], "mirror-design.json"))
+  text = design_file.write(workshop.design) catch refusal {
+    return toasts.show(
+      if refusal == :too_intricate {
+        "This drawing is too intricate to open again. Delete some of it, and then save."
+      } else {
+        "This design's title or answer is too long to save."
+      },
+      kind: :error,
+    )
+  }
+
+  Files.download(File([text], "mirror-design.json"))
   toasts.show("That file has the answer in it, so keep it from the solvers.")
 }
 
 action open(file: File) {
   queue if running
 
-  text = if Files.size(file) <= max_bytes { await Files.read_text(file) } else { none }
-  match json.try_decode<Design>(text else "") {
-    none => toasts.show("That isn't a design that this page saved.", kind: :error)
-    some(design) if ink.is_too_intricate(design.drawing) =>
-      toasts.show("That drawing is too intricate to open.", kind: :error)
-    some(design) => {
-      sketching.deselect()
-      workshop.apply(design)
-    }
+  text = if Files.size(file) <= design_file.max_bytes { await Files.read_text(file) } else { none }
+  design = design_file.read(text else "") catch refusal {
+    return toasts.show(
+      if refusal == :too_intricate {
+        "That drawing is too intricate to open."
+      } else {
+        "That isn't a design that this page saved."
+      },
+      kind: :error,
+    )
   }
+
+  sketching.deselect()
+  workshop.apply(design)
 }
 
 pub view DesignFiles() {
