@@ -1,7 +1,8 @@
 #!/usr/bin/env python3
 """Prints the built page from Chromium on each kind of paper, and measures the PDF.
 
-Page tests see the print styles, but not how the browser puts the result on sheets.
+Page tests see the print styles, but not how the browser puts the result on sheets. Nor can they see
+the Print button call the browser, so that's checked here too.
 """
 import functools
 import http.server
@@ -12,6 +13,7 @@ import shutil
 import subprocess
 import tempfile
 import threading
+import urllib.parse
 import zlib
 from pathlib import Path
 
@@ -19,28 +21,45 @@ PAPERS = {"a4": (210, 297), "a3": (297, 420), "letter": (215.9, 279.4), "tabloid
 MM_PER_POINT = 25.4 / 72
 SITE = Path(os.environ["SITE"])
 
+# Presses the buttons that the address lists after "#", and logs them and each call of print.
+PRESS_BUTTONS = """
+addEventListener("load", async () => {
+  const log = [];
+  const pause = () => new Promise(resume => setTimeout(resume, 200));
+  window.print = () => log.push(`printed ${document.querySelectorAll("#printout .smear").length} smear`);
+  for (const label of JSON.parse(decodeURIComponent(location.hash.slice(1) || "[]"))) {
+    await pause();
+    const button = [...document.querySelectorAll("button")].find(it => it.textContent.trim() == label);
+    log.push(button ? label : `no ${label}`);
+    button?.click();
+  }
+  await pause();
+  document.documentElement.dataset.log = log.join(", ");
+});
+"""
 
-def design(paper, is_landscape):
+
+def design(paper, is_landscape, can_y=60):
     nodes = [dict.fromkeys(["at", "before", "after"], {"x": x, "y": 500}) for x in (200, 800)]
     return {
         "drawing": {"strokes": [{"nodes": nodes}]},
         "setup": {
             "paper": {"format": paper, "is_landscape": is_landscape},
-            "can": {"diameter": 66, "height": 115, "x": 100, "y": 60},
+            "can": {"diameter": 66, "height": 115, "x": 100, "y": int(can_y)},
             "eye": {"distance": 45, "height": 35},
         },
     }
 
 
 class Site(http.server.SimpleHTTPRequestHandler):
-    """Serves the page at /?PAPER-ORIENTATION with a design for that paper already saved."""
+    """Serves the page at /?PAPER-ORIENTATION[-CAN_Y] with a design for that paper already saved."""
 
     def do_GET(self):
         if not self.path.startswith("/?"):
             return super().do_GET()
-        paper, orientation = self.path[2:].split("-")
-        saved = json.dumps(json.dumps(design(paper, orientation == "landscape")))
-        seed = f"<head><script>localStorage.setItem('design', {saved})</script>"
+        paper, orientation, *can_y = self.path[2:].split("-")
+        saved = json.dumps(json.dumps(design(paper, orientation == "landscape", *can_y)))
+        seed = f"<head><script>localStorage.setItem('design', {saved});{PRESS_BUTTONS}</script>"
         self.send_response(200)
         self.send_header("Content-Type", "text/html; charset=utf-8")
         self.end_headers()
@@ -50,14 +69,35 @@ class Site(http.server.SimpleHTTPRequestHandler):
         pass
 
 
+def run_chromium(chromium, folder, *arguments):
+    return subprocess.run(
+        [chromium, "--headless", "--no-sandbox", f"--user-data-dir={folder}", *arguments],
+        check=True, capture_output=True, timeout=120,
+    ).stdout.decode()
+
+
 def print_page(chromium, address):
     with tempfile.TemporaryDirectory() as folder:
-        subprocess.run(
-            [chromium, "--headless", "--no-sandbox", f"--user-data-dir={folder}",
-             f"--print-to-pdf={folder}/sheet.pdf", address],
-            check=True, capture_output=True, timeout=120,
-        )
+        run_chromium(chromium, folder, f"--print-to-pdf={folder}/sheet.pdf", address)
         return Path(folder, "sheet.pdf").read_bytes()
+
+
+def press(chromium, address, labels):
+    with tempfile.TemporaryDirectory() as folder:
+        page = run_chromium(chromium, folder, "--virtual-time-budget=10000", "--dump-dom",
+                            f"{address}#{urllib.parse.quote(json.dumps(labels))}")
+    return re.search(r'data-log="(.*?)"', page)[1]
+
+
+def check_buttons(chromium, site):
+    # With the can 150 mm down the sheet, the stroke runs off it.
+    for paper, labels, expected in (
+        ("a4-landscape", ["Print…", "Print"], "Print…, Print, printed 1 smear"),
+        ("a4-landscape-150", ["Print…", "Print anyway"], "Print…, Print anyway, printed 1 smear"),
+        ("a4-landscape-150", ["Print…", "Back"], "Print…, Back"),
+    ):
+        log = press(chromium, f"{site}/?{paper}", labels)
+        assert log == expected, f"pressing {labels} gave: {log}"
 
 
 def drawing_commands(pdf):
@@ -91,11 +131,12 @@ def main():
     handler = functools.partial(Site, directory=SITE)
     server = http.server.ThreadingHTTPServer(("127.0.0.1", 0), handler)
     threading.Thread(target=server.serve_forever, daemon=True).start()
+    site = f"http://127.0.0.1:{server.server_port}"
+    check_buttons(chromium, site)
     for paper, size in PAPERS.items():
         for orientation, sides in (("portrait", size), ("landscape", size[::-1])):
             print(paper, orientation, flush=True)
-            address = f"http://127.0.0.1:{server.server_port}/?{paper}-{orientation}"
-            check(print_page(chromium, address), sides)
+            check(print_page(chromium, f"{site}/?{paper}-{orientation}"), sides)
 
 
 main()

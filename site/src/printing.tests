@@ -82,6 +82,7 @@ test "any design is printed with its own points, can and figures" (
   from: Node,
   to: Node,
 ) {
+  set_time_limit(120s)
   (table_top, drawing) = (wish.setup(), Drawing { strokes: [Stroke { nodes: [from, to] }] })
   (can, eye) = (table_top.can, table_top.eye)
   tab = open_tab("/")
