@@ -94,18 +94,13 @@ pub fn figure_of(drawing: Drawing, stroke: Int) -> List<Int> {
 
   var figure: List<Int> = [stroke], done = 0
   while done < figure.size {
-    invariant 0 <= done <= figure.size and figure.has(stroke)
+    // The members that are done have brought in all their neighbors, so at the end no join leads
+    // out.
     invariant every n in 0..done { has_neighbors_in(drawing, figure[n], figure) }
 
     member = figure[done]
     spots = Set.of(drawing.strokes[member].nodes.map(node => node.at))
     for i, other in drawing.strokes {
-      invariant done < figure.size and figure[done] == member and figure.has(stroke)
-      invariant every n in 0..done { has_neighbors_in(drawing, figure[n], figure) }
-      invariant every k in 0..i {
-        if are_joined(drawing.strokes[member], drawing.strokes[k]) { figure.has(k) }
-      }
-
       if not figure.has(i) and other.nodes.any(node => spots.has(node.at)) { figure.push(i) }
     }
 

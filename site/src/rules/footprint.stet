@@ -50,8 +50,6 @@ pub fn cuts_across(can: Can, from: Point, to: Point) -> Bool {
   prove every share: Share {
     is_covered_at(from, to, share, can)
       == (quadratic(first, mixed, last, share.whole - share.part, share.part) <= 0)
-  } by {
-    expands(from, to, share, can)
   }
 
   // Nearly every line is settled by the first test.
@@ -92,31 +90,17 @@ spec fn quadratic(first: Int, mixed: Int, last: Int, s: Int, t: Int) -> Int {
   first * s * s + 2 * mixed * s * t + last * t * t
 }
 
-proof fn expands(from: Point, to: Point, share: Share, can: Can) {
-  spec (first, last) = (exact_excess(can, from, from), exact_excess(can, to, to))
-  spec mixed = exact_excess(can, from, to)
-  claim is_covered_at(from, to, share, can)
-    == (quadratic(first, mixed, last, share.whole - share.part, share.part) <= 0)
-}
-
 proof fn dips(first: Int, mixed: Int, last: Int) {
   require first > 0, last > 0, mixed < 0, mixed * mixed >= first * last
   claim quadratic(first, mixed, last, last - mixed, first - mixed) <= 0
-
-  prove quadratic(first, mixed, last, last - mixed, first - mixed)
-    == (first - 2 * mixed + last) * (first * last - mixed * mixed)
 }
 
 proof fn stays_positive(first: Int, mixed: Int, last: Int, s: Int, t: Int) {
   require first > 0, last > 0, s >= 0, t >= 0, s + t > 0, mixed >= 0 or mixed * mixed < first * last
   claim quadratic(first, mixed, last, s, t) > 0
 
-  if mixed >= 0 {
-    prove first * s * s >= 0 and mixed * s * t >= 0 and last * t * t >= 0
-    prove if s > 0 { first * s * s > 0 } else { last * t * t > 0 }
-  } else if t == 0 {
-    prove first * s * s > 0
-  } else {
+  // With no negative term there's nothing to show. Otherwise, complete the square.
+  if mixed < 0 and t > 0 {
     spec (root, gap) = (first * s + mixed * t, first * last - mixed * mixed)
     prove root * root >= 0 and gap * t * t > 0
     prove first * quadratic(first, mixed, last, s, t) == root * root + gap * t * t

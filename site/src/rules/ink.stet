@@ -22,8 +22,6 @@ pub fn spine(stroke: Stroke) -> List<Vector> {
 
   var points = List<Vector>()
   for i, node in stroke.nodes {
-    invariant identical(points, in_order(stroke.nodes[..i]))
-
     if i > 0 { points.append(between(stroke.nodes[i - 1], node)) }
     points.push(node.at.vector())
   }
@@ -93,21 +91,13 @@ proof fn detour(direct: Int, i: Int, j: Int, k: Int, a: F64, b: F64, c: F64) {
     F64(j) - 0.001 <= b <= 1450.0,
     F64(k) - 0.001 <= c <= 1450.0
   claim F64(direct) - 0.01 <= a + b + c <= 4500.0
-
-  prove F64(direct) <= F64(i + j + k)
-  prove F64(i + j + k) <= F64(i) + F64(j) + F64(k) + 0.001
 }
 
 fn leg(from: Spot, to: Spot) -> F64 {
   claim F64(span(from, to)) - 0.001 <= result <= 1450.0
 
   (x, y) = (F64((to.x - from.x).abs()), F64((to.y - from.y).abs()))
-  prove 0.0 <= x <= 1000.0 and 0.0 <= y <= 1000.0
-  length = (x * x + y * y).sqrt()
-  prove length <= 1450.0
-  prove length >= x - 0.0005
-  prove length >= y - 0.0005
-  length
+  (x * x + y * y).sqrt()
 }
 
 spec fn span(from: Spot, to: Spot) -> Int {

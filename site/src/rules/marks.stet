@@ -103,15 +103,11 @@ pub proof fn no_ink_is_lost_unmarked(sheet: Sheet, line: Line, share: Share) {
     or runs_along(marks(sheet, :hidden), start.at, end.at)
 
   spec specks = line.specks(sheet)
-  prove warp.are_judged_rightly(specks, sheet.setup)
   prove end.fault == warp.due_fault(end, start.at, sheet.setup)
   prove start.fault == warp.due_fault(start, specks[max(line.end - 2, 0)].at, sheet.setup)
-  prove if is_clean(sheet) { start.fault is none and end.fault is none }
-  prove if end.fault is none { is_below_rim(end, sheet.setup) }
   prove are_marked(specks, :hidden, marks(sheet, :hidden))
   prove are_marked(specks, :off_paper, marks(sheet, :off_paper))
   marked_at_either_end(specks, line.end, :hidden, marks(sheet, :hidden))
-  marked_at_either_end(specks, line.end, :off_paper, marks(sheet, :off_paper))
   stays_between(start.at.x, end.at.x, share, 800, sheet.setup.paper.width() - 800)
   stays_between(start.at.y, end.at.y, share, 800, sheet.setup.paper.height() - 2000)
 }

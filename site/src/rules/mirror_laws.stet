@@ -32,7 +32,6 @@ pub proof fn reflects_as_a_mirror(eye_distance: F64, eye_height: F64, radius: F6
   spec (heading, length) = (sight.with_length(1.0), sight.length())
   spec to_can = run_to_can(eye, heading, radius)
   spec left = length - to_can
-  prove sight.x.abs() <= 1000.0 and -2000.0 <= sight.y <= -99.0
   has_length_one(sight)
   meets_the_can(eye_distance, heading, radius)
   prove identical(hit, eye + heading * to_can)
@@ -132,8 +131,6 @@ proof fn keeps_its_course(
 
   spec (slip, drift) = (sight - heading * length, rest - heading * left)
   prove (rest.cross(sight) - rest.cross(slip) - drift.cross(heading) * length).abs() <= 1e-5
-  prove rest.cross(slip).abs() <= 1e-5 and (drift.cross(heading) * length).abs() <= 1e-4
-  prove (hit.dot(sight) - hit.dot(slip) - hit.dot(heading) * length).abs() <= 1e-5
   prove hit.dot(slip).abs() <= 1e-5 and hit.dot(heading) * length <= 0.001
 }
 

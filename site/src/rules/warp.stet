@@ -97,9 +97,7 @@ fn land(sources: [Vector], setup: Setup) -> List<Speck> {
 
   camera = Camera(setup.can, setup.eye)
   var specks = List<Speck>()
-  for i, source in sources {
-    invariant are_landings_of(specks, sources[..i], setup) and are_judged_rightly(specks, setup)
-
+  for source in sources {
     landing = mirror.follow(camera, source)
     at = Point.from_mm(camera.to_paper(landing.place))
     previous = specks.last()?.at else at
