@@ -26,37 +26,62 @@ That file has the answer in it. Press ? for the keys.
 ## The rules that it keeps
 
 A warped stroke is a closed outline and a hairline down its middle. Each is a list of points, about a
-hundredth of the can's width apart in the drawing. The proofs are about those points, and assume that
-the code returns. No proof covers what a view draws, so page tests read that back.
+hundredth of the can's width apart in the drawing, and the printer draws straight lines between them.
+The proofs assume that the code returns. No proof covers what a view draws, or which values the page
+passes to these rules, so page tests read that back.
 
 **Each stroke becomes one warped stroke, with its joins preserved.**
 - Proved: there's one warped stroke for each drawn one, in order, and the printout has the same
-  points. Strokes that share a point in the drawing share one on the paper. Moving a joined point
-  moves every stroke that meets there.
-- Only tested: that the outline holds just what a round pen would ink, that a stroke which ends
-  partway along another still touches it, and that the other edits keep joins.
+  points. Its hairline goes through the stroke's points in order, with each curve sampled in even
+  steps between them, at least one step for each hundredth of the frame that its ends are apart across
+  or down. Its outline is closed, and is the pen's outline, warped point for point.
+- Proved: strokes that share a point in the drawing share one on the paper. Such a join outlasts
+  every drag, except pulling a point away with Alt. It outlasts moving a figure, adding a point or a
+  stroke, and "Make it fit". Deleting a point or a stroke moves no other point.
+- Only tested: that the pen's outline holds just what a round pen would ink, in the drawing and on
+  the paper, and that the lines between the points stay close to the curve. Also that adding a point,
+  moving a figure and "Make it fit" keep the drawing's shape.
+- A stroke that ends partway along another, with no shared point, is tested to touch it on the paper.
+  The edits don't treat that as a join.
 
 **Any part that would be off the paper or hidden by the can is marked before printing.**
-- Proved: every point that's less than 8 mm from an edge of the paper, or beyond it, or under the
-  can, gets a mark. A point is only called off the paper if it's in that margin, beyond it or in the
-  footer, and only called hidden if it's within 1 mm of the can. The sheet is called clean just when
-  no point has a fault. The can always stands wholly on the paper.
-- Only tested: finding the parts that would be reflected over the can's rim, and showing the marks on
-  the drawing, on the sheet and in the print dialog.
-- "Make it fit" checks its own answer on every call, and says so if it finds none.
+- Proved, of every place on every line of a hairline or an outline: if it's under the can or within
+  1 mm of it, or in the 8 mm margin, the footer or beyond, a mark runs along that line.
+- Proved: each point has the first of these faults that applies to it, and otherwise none: hidden, off
+  the paper, and reflected over the can's rim. A point is also called hidden if only the middle of the
+  line to it is. The sheet is called clean just when no point has a fault, and the counts of faulty
+  strokes are right. The can always stands wholly on the paper.
+- Only tested: the rim between two points, where it's held to 0.1 mm, and that no outline is filled
+  in over the can. Also showing the marks on the drawing, on the sheet and in the print dialog.
+- "Make it fit" checks on every call that its answer is clean, and says so if it finds none. It's
+  proved to leave the paper, the eye and the can's size alone. That it finds an answer is only tested.
 
 **The printed sheet never includes the unwarped answer.**
-- Proved: the strokes of a printout are the warped points and no others, and none of its lines of
-  text contains the typed answer, in any mix of capitals.
-- Only tested: that the warp puts each point where its sight line lands, that the browser prints
-  that sheet and nothing else of the page, even from its own menu, and that spaces or punctuation
-  don't get an answer past the check.
+- Proved: the strokes of a printout are the warped points and no others, and each of those is where
+  the mirror sends that point's sight line. The optics below say how far that's proved in turn.
+- Proved: the title, the instructions and the ruler's label are each left off if they spell the typed
+  answer, whatever the capitals, spaces or punctuation, and otherwise aren't. That goes by A to Z and
+  the digits, one line at a time. The instructions give the can's width and the eye's distance and
+  height, unless the setter turns them off.
+- Only tested: that the Print button calls the browser's print, and that the browser prints that
+  sheet and nothing else of the page, even from its own menu.
 - The page can't read a hand-drawn answer, so it can't check a title against one. Nor can it promise
   that nobody will make out the smears. It warns of typed answers whose letters are too narrow.
 
-**The optics and the true size are only tested.** On generated cans and eyes, the reflection is
-compared with a slow model that looks for light's shortest path. A script prints from Chromium on all
-eight sizes and orientations, and measures the PDF. It hasn't been tried with a real can.
+**The optics are partly proved, and the true size is only tested.**
+- Proved, allowing for rounding: a sight line that meets the can does so on its near surface, falls
+  steadily, and comes down at the mirror image of where it was going.
+- Only tested: the perspective that turns a place in the drawing into a sight line, that those lines
+  are within the ranges that the proof covers, and turning the result to the eye's side of the sheet.
+  On generated cans and eyes, the whole warp is compared with a slow model that starts from the paper
+  and looks for light's shortest path. The previews are only tested too.
+- A script prints from Chromium on all eight sizes and orientations, and measures the PDF. It hasn't
+  been tried with a real can.
+
+**Every design that Save writes can be opened again.**
+- Proved: the text that Save writes is small enough for Open, and reads back as the same design. Save
+  checks the size and the amount of line on every call, and refuses for no other reason.
+- Only tested: that the tools stop at that amount of line, and the browser's download and upload.
 
 ## What was decided
 
@@ -70,10 +95,14 @@ eight sizes and orientations, and measures the PDF. It hasn't been tried with a 
 - "Distorted" is the error that's left after the reflection is moved and scaled to match the drawing
   as well as it can, as a share of the drawing's size.
 - A drawing has up to 100 strokes of 60 points, and a typed answer up to 20 characters.
+- A drawing has up to 400 frame widths of line, measured through its handles, since more would hang
+  the page. A drag stops where it last had room. If the browser holds a drawing from before the tools
+  had that limit, it can be edited down, and can't be saved to a file until then.
 
 ## The code
 
 - site/src/rules/ has no vars or views. Start with warp.stet, mirror.stet and printout.stet.
+  mirror_laws.stet is all proof, and onlooker.tests is the slow model.
 - site/src/workshop.stet has the design, its history and the drag in progress, and sketching.stet has
   the drawing tools.
 - site/src/views/ draws it all, in SVG. site/print.css decides what's printed.
