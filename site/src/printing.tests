@@ -197,3 +197,14 @@ test "the setter is told when the page doesn't know the answer" {
   tab.click("Print…")
   expect tab.is_visible(notice) == is_cleared
 }
+
+test "the setter is told when the typed answer has been rubbed out and another drawn by hand" {
+  tab = open_tab("/")
+  write(tab, "L")
+  drag(tab, "#editor", (70.0, 400.0), (70.0, 400.0))
+  tab.click("Delete")
+  tab.click("Freehand")
+  drag(tab, "#editor", (200.0, 700.0), (800.0, 200.0))
+  tab.click("Print…")
+  expect tab.is_visible("The page can't read your drawing, so check that no words give it away.")
+}
