@@ -2,13 +2,16 @@ import json
 import test_tabs { BrowserTab, css, open_tab, role }
 import ./reading { bounds, drag, points_of, write }
 import ./rules/design { Design, example }
-import ./rules/drawing { Drawing, Node, Stroke }
+import ./rules/drawing { Drawing, Node, Spot, Stroke }
+import ./rules/lettering { Layout }
 import ./rules/samples { Wish }
+import ./rules/setup { Eye }
 import ./rules/warp { warp }
 
 with test_tabs
 
 const pixels_per_mm = 96.0 / 25.4
+const unread_notice = "The page can't read your drawing, so check that no words give it away."
 
 fn words_on(tab: BrowserTab, sheet: Str) -> List<Text> {
   tab.texts(css("{sheet} text")).filter(words => not words.is_empty())
@@ -190,12 +193,11 @@ test "Ctrl+P shows the marks first" {
 }
 
 test "the setter is told when the page doesn't know the answer" {
-  notice = "The page can't read your drawing, so check that no words give it away."
   is_cleared = each(false, true)
   tab = open_tab("/")
   if is_cleared { tab.click("Clear") }
   tab.click("Print…")
-  expect tab.is_visible(notice) == is_cleared
+  expect tab.is_visible(unread_notice) == is_cleared
 }
 
 test "the setter is told when the typed answer has been rubbed out and another drawn by hand" {
@@ -206,5 +208,33 @@ test "the setter is told when the typed answer has been rubbed out and another d
   tab.click("Freehand")
   drag(tab, "#editor", (200.0, 700.0), (800.0, 200.0))
   tab.click("Print…")
-  expect tab.is_visible("The page can't read your drawing, so check that no words give it away.")
+  expect tab.is_visible(unread_notice)
+}
+
+type Touch = table_only | pen_width | add(Node) | remove(u8) | move(u8, Spot)
+
+fn touched(take design: Design, touch: Touch) -> Design {
+  edit strokes = design.drawing.strokes
+  match touch {
+    :table_only => design.setup = design.setup.with_eye(Eye { distance: 60, height: 50 })
+    :pen_width => design.drawing.pen = 20
+    :add(node) => strokes.push(Stroke { nodes: [node] })
+    :remove(pick) => _ = strokes.remove(Int(pick) % strokes.size)
+    :move(pick, spot) => strokes[Int(pick) % strokes.size].nodes[0].at = spot
+  }
+
+  design
+}
+
+test "the dialog keeps quiet only while the strokes are just those that were typed" (
+  layout: Layout,
+  touch: Touch,
+) {
+  set_time_limit(120s)
+  typed = example().lettered("Hi", layout)
+  design = touched(typed, touch)
+  tab = open_tab("/")
+  tab.store(:local, "design", json.encode(design))
+  tab.click("Print…")
+  expect tab.is_visible(unread_notice) == (design.drawing.strokes != typed.drawing.strokes)
 }
