@@ -24,3 +24,9 @@ pub fn example() -> Design {
 pub fn Design.lettered(self, answer: Str, layout: Layout) -> Design {
   Design { ..self, drawing: lettering.write(answer, layout), answer: answer.trim(), layout }
 }
+
+// The page knows what a drawing says only while its strokes are just as they were lettered.
+pub fn Design.is_as_typed(self) -> Bool {
+  typed = lettering.write(@answer, @layout) catch _ { return false }
+  typed.strokes == @drawing.strokes
+}

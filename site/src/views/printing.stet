@@ -104,7 +104,7 @@ view Wording() {
     />
     "Tell solvers about the can"
   </label>
-  if workshop.design.answer.is_empty() {
+  if not workshop.design.is_as_typed() {
     <small class="muted">
       "The page can't read your drawing, so check that no words give it away."
     </small>
