@@ -17,3 +17,7 @@ test "the page's own words are left off if they hold the answer" {
   expect Printout(blank, "", true, "50").ruler_label is none
   expect Printout(blank, "", true, "owl").ruler_label == "50 mm"
 }
+
+test "accents don't disguise an answer" {
+  expect Printout(blank, "Café de Paris", false, "CAFE").title is none
+}
