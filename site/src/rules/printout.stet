@@ -1,5 +1,6 @@
 // All that's printed. A Printout has places on the paper and a few words, and nothing that says
 // where a point was in the drawing, so no view of one can draw the unwarped answer.
+import text_search
 import ./paper { Point }
 import ./setup { Setup }
 import ./warp { Sheet, Smear }
@@ -28,8 +29,12 @@ pub fn Printout.new(sheet: Sheet, title: Str, has_instructions: Bool, answer: St
     and keeps_secret(result.instructions, answer)
     and keeps_secret(result.ruler_label, answer)
 
+  // Only the title is the setter's own words, so only it can have accents.
+  claim if result.title is some(text) { not spells_without_accents(text, answer) }
+
   // And nothing is left off for any other reason.
-  claim is_printed_unless_it_spells(result.title, title, answer)
+  claim spells_without_accents(title, answer)
+    or is_printed_unless_it_spells(result.title, title, answer)
   claim is_printed_unless_it_spells(result.ruler_label, "50 mm", answer)
   claim is_printed_unless_it_spells(
     result.instructions,
@@ -66,6 +71,10 @@ spec fn is_printed_unless_it_spells(printed: Text?, words: [u8], answer: Str) ->
 spec fn spells(words: [u8], answer: [u8]) -> Bool {
   (answer.size > 0 and words.lower_ascii().contains(answer.lower_ascii()))
     or (letters_of(answer).size > 0 and letters_of(words).contains(letters_of(answer)))
+}
+
+spec fn spells_without_accents(words: Str, answer: Str) -> Bool {
+  spells(text_search.fold(words), text_search.fold(answer))
 }
 
 spec fn letters_of(words: [u8]) -> [u8] {
