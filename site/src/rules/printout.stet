@@ -45,7 +45,11 @@ pub fn Printout.new(sheet: Sheet, title: Str, has_instructions: Bool, answer: St
   Printout {
     setup: sheet.setup,
     inks: sheet.smears.map(ink_of),
-    title: censored(title, answer),
+    title: if gives_away(text_search.fold(title), text_search.fold(answer)) {
+      none
+    } else {
+      censored(title, answer)
+    },
     instructions: censored(
       if has_instructions { instructions_for(sheet.setup) } else { "" },
       answer,

@@ -20,4 +20,6 @@ test "the page's own words are left off if they hold the answer" {
 
 test "accents don't disguise an answer" {
   expect Printout(blank, "Café de Paris", false, "CAFE").title is none
+  expect Printout(blank, "Año nuevo", false, "A O").title is none
+  expect Printout(blank, "Café de Paris", false, "CAFES").title == "Café de Paris"
 }
