@@ -211,30 +211,27 @@ test "the setter is told when the typed answer has been rubbed out and another d
   expect tab.is_visible(unread_notice)
 }
 
-type Touch = table_only | pen_width | add(Node) | remove(u8) | move(u8, Spot)
+type Touch = table_only | pen_width | add | remove | move | bend
 
 fn touched(take design: Design, touch: Touch) -> Design {
   edit strokes = design.drawing.strokes
+  spot = Spot { x: 333, y: 444 }
   match touch {
     :table_only => design.setup = design.setup.with_eye(Eye { distance: 60, height: 50 })
     :pen_width => design.drawing.pen = 20
-    :add(node) => strokes.push(Stroke { nodes: [node] })
-    :remove(pick) => _ = strokes.remove(Int(pick) % strokes.size)
-    :move(pick, spot) => strokes[Int(pick) % strokes.size].nodes[0].at = spot
+    :add => strokes.push(Stroke { nodes: [Node.corner(spot)] })
+    :remove => _ = strokes.pop()
+    :move => strokes[0].nodes[0] = Node.corner(spot)
+    :bend => strokes[0].nodes[0].after = spot
   }
 
   design
 }
 
-test "the dialog keeps quiet only while the strokes are just those that were typed" (
-  layout: Layout,
-  touch: Touch,
-) {
-  set_time_limit(120s)
-  typed = example().lettered("Hi", layout)
-  design = touched(typed, touch)
+test "the dialog keeps quiet only while the strokes are just those that were typed" {
+  (layout, touch) = (Layout.all[each(0..Layout.all.size)], Touch.all[each(0..Touch.all.size)])
   tab = open_tab("/")
-  tab.store(:local, "design", json.encode(design))
+  tab.store(:local, "design", json.encode(touched(example().lettered("Hi", layout), touch)))
   tab.click("Print…")
-  expect tab.is_visible(unread_notice) == (design.drawing.strokes != typed.drawing.strokes)
+  expect tab.is_visible(unread_notice) == (touch is not (:table_only | :pen_width))
 }
