@@ -32,6 +32,14 @@ test "choosing a layout rewrites the answer, and the weakest one comes with a wa
   expect tab.value("Layout") == "stacked"
 }
 
+test "letters that Make it fit has shrunk come with the warning" {
+  tab = open_tab("/")
+  tab.type("Can width slider", "100")
+  tab.type("Can height slider", "50")
+  tab.click("Make it fit")
+  expect tab.is_visible("This may be readable without the can. Try Sideways.")
+}
+
 test "an answer that can't be written is explained, and the drawing stays" {
   (answer, message) = each(
     (" ", "Type an answer first."),
