@@ -1,4 +1,5 @@
 // The field in which an answer is typed, to be written out as strokes.
+import ../rules/disguise
 import ../rules/lettering { Layout, Refusal, max_letters }
 import ../sketching
 import ../workshop
@@ -44,7 +45,7 @@ pub view AnswerForm() {
     <button>"Write it"</button>
     if not @problem.is_empty() {
       <small class="danger" role="alert">{@problem}</small>
-    } else if lettering.is_easy_to_spot(workshop.design.answer, workshop.design.layout) {
+    } else if disguise.is_easy_to_spot(workshop.settled) {
       <small class="warning">"This may be readable without the can. Try Sideways."</small>
     }
   </form>

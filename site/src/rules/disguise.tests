@@ -1,0 +1,36 @@
+import ./design { example }
+import ./drawing { Drawing }
+import ./lettering { Layout, max_letters }
+import ./vector { Vector }
+
+// Each of these has a stroke that's as wide as the letter, whichever way up it is.
+const full_letters = "BCDEGHLMNOPRSTUZ"
+
+type Percent = Int where 20 <= it <= 100
+
+test "narrow letters are easy to spot and wide ones aren't, however they came to be so" (
+  picks: List<u8>,
+  layout: Layout,
+  percent: Percent,
+) {
+  var answer = "H"
+  for pick in picks[..min(picks.size, max_letters - 1)] {
+    answer.push(if pick % 7 == 0 { ' ' } else { full_letters[Int(pick) % full_letters.size] })
+  }
+
+  typed = example().lettered(answer, layout)
+  strokes = typed.drawing.strokes.map(stroke => {
+    stroke.mapped(place => Vector { x: 500.0, y: 500.0 }.toward(place, F64(percent) / 100.0))
+  })
+
+  widths = strokes.map(stroke => {
+    xs = stroke.nodes.map(node => Int(node.at.x)).sorted()
+    xs[xs.size - 1] - xs[0]
+  })
+
+  // At full size, letters are 218 wide when there are three to a row, and 348 when there are two.
+  letter_width = widths.max() else 0
+  is_spotted = is_easy_to_spot(Design { ..typed, drawing: Drawing { strokes } })
+  if letter_width <= 240 { expect is_spotted }
+  if letter_width >= 290 { expect not is_spotted }
+}
