@@ -30,7 +30,27 @@ test "narrow letters are easy to spot and wide ones aren't, however they came to
 
   // At full size, letters are 218 wide when there are three to a row, and 348 when there are two.
   letter_width = widths.max() else 0
-  is_spotted = is_easy_to_spot(Design { ..typed, drawing: Drawing { strokes } })
-  if letter_width <= 240 { expect is_spotted }
-  if letter_width >= 290 { expect not is_spotted }
+  shrunk = Design { ..typed, drawing: Drawing { strokes } }
+  if letter_width <= 240 { expect is_easy_to_spot(shrunk) }
+  if letter_width >= 290 { expect not is_easy_to_spot(shrunk) }
+}
+
+fn is_spotted(answer: Str, layout: Layout) -> Bool {
+  is_easy_to_spot(example().lettered(answer, layout))
+}
+
+test "rows of three letters are easy to spot, unless they're sideways" {
+  expect not is_spotted("LANTERNS", :stacked) and is_spotted("LIGHTHOUSE", :stacked)
+  expect not is_spotted("GO", :across) and is_spotted("OWL", :across)
+  expect not is_spotted("LIGHTHOUSE", :sideways)
+}
+
+test "a very long word is narrow even sideways, and punctuation doesn't make a word so" {
+  expect is_spotted("ELECTROCARDIOGRAPHS", :sideways)
+  expect not is_spotted("I'M IN!", :sideways) and not is_spotted("HI!!", :stacked)
+}
+
+test "nothing is said of an empty drawing, or of one that wasn't typed" {
+  expect not is_easy_to_spot(Design { ..example(), drawing: Drawing {} })
+  expect not is_easy_to_spot(Design { ..example().lettered("OWL", :across), answer: "" })
 }

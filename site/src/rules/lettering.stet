@@ -50,14 +50,6 @@ fn words_of(answer: Str) -> List<Text> {
   answer.upper_ascii().words().list().map(word => Text(word))
 }
 
-// With three or more letters side by side, each is narrow enough to keep its shape on the paper.
-pub fn is_easy_to_spot(answer: Str, layout: Layout) -> Bool {
-  words = words_of(answer)
-  if words.is_empty() or layout == :sideways { return false }
-  rows = if layout == :stacked { stack_of(words) } else { lines_of(words) }
-  rows.any(row => row.size >= 3)
-}
-
 // A phrase that would be cramped on one line is broken at the space that's nearest its middle.
 fn lines_of(words: [Text]) -> List<Text> {
   whole = words.join(" ")

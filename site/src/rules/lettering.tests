@@ -57,9 +57,3 @@ test "the tail of a Q in the bottom row clears the can's foot" {
 test "every glyph can be written" {
   expect write("{Char(alphabet[each(0..alphabet.size)])}", :across).strokes.size >= 1
 }
-
-test "rows of three letters are easy to spot, unless they're sideways" {
-  expect not is_easy_to_spot("LANTERNS", :stacked) and is_easy_to_spot("LIGHTHOUSE", :stacked)
-  expect not is_easy_to_spot("GO", :across) and is_easy_to_spot("OWL", :across)
-  expect not is_easy_to_spot("LIGHTHOUSE", :sideways) and not is_easy_to_spot("", :stacked)
-}

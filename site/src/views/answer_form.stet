@@ -46,7 +46,10 @@ pub view AnswerForm() {
     if not @problem.is_empty() {
       <small class="danger" role="alert">{@problem}</small>
     } else if disguise.is_easy_to_spot(workshop.settled) {
-      <small class="warning">"This may be readable without the can. Try Sideways."</small>
+      <small class="warning">
+        "This may be readable without the can."
+        if workshop.settled.layout != :sideways { " Try Sideways." }
+      </small>
     }
   </form>
 }
