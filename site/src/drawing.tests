@@ -143,6 +143,16 @@ test "after Undo, the pen goes on from the node before" {
   expect tab.count(css("#plan .ink")) == 1 and seen(tab, 1) == [200, 300, 400, 600]
 }
 
+test "the pen doesn't carry on a stroke that Undo has brought back" {
+  tab = open_with_t()
+  tab.click("Clear")
+  tab.click("Pen")
+  click_at(tab, 200.0, 300.0)
+  for _ in 0..2 { tab.click("Undo") }
+  click_at(tab, 800.0, 600.0)
+  expect seen(tab, 1) == [70, 40, 930, 40] and tab.count(css("#plan .ink")) == 3
+}
+
 test "a freehand stroke shows as it's drawn, and an interrupted one leaves nothing" {
   tab = open_with_tool("Freehand")
   tab.finger_down(css("#editor"), 200.0, 200.0)
