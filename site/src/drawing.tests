@@ -153,6 +153,36 @@ test "the pen doesn't carry on a stroke that Undo has brought back" {
   expect seen(tab, 1) == [70, 40, 930, 40] and tab.count(css("#plan .ink")) == 3
 }
 
+type Replacement = undo | redo | write | open | other_tab
+
+test "however the drawing is replaced, the pen's next click begins a stroke of its own" {
+  set_time_limit(120s)
+  replacement = Replacement.all[each(0..Replacement.all.size)]
+  letter = example().lettered(each("L", "T"), :stacked)
+  tab = open_with_tool("Reshape")
+  write(tab, letter.answer)
+  tab.click(if replacement == :redo { "Undo" } else { "Clear" })
+  tab.click("Pen")
+  hold(tab, "#editor", (200.0, 300.0), (200.0, 300.0))
+
+  // A press that's called off leaves Redo as it was.
+  if replacement == :redo { tab.press("escape") }
+  tab.pointer_up()
+  match replacement {
+    :undo => for _ in 0..2 { tab.click("Undo") }
+    :redo => tab.click("Redo")
+    :write => write(tab, letter.answer)
+    :open => {
+      tab.add_file("letter.json", "application/json", json.encode(letter).bytes)
+      tab.type("Open", "letter.json")
+    }
+    :other_tab => tab.store(:local, "design", json.encode(letter))
+  }
+
+  click_at(tab, 800.0, 600.0)
+  expect saved_drawing(tab).strokes == letter.drawing.strokes + [corners([(800, 600)])]
+}
+
 test "a freehand stroke shows as it's drawn, and an interrupted one leaves nothing" {
   tab = open_with_tool("Freehand")
   tab.finger_down(css("#editor"), 200.0, 200.0)
