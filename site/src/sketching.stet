@@ -21,6 +21,13 @@ pub type Selection = nothing | node(NodeId) | stroke(Int)
 // Undo may have removed what this names, so it's read through the live values below.
 var selection = Selection.nothing
 
+// Otherwise the pen would carry on whichever stroke now has its stroke's number.
+task forget_renumbered {
+  restart on workshop.renumberings
+
+  deselect()
+}
+
 live drawing = workshop.design.drawing
 
 // The stroke that the pen is in the middle of.

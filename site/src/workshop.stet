@@ -17,6 +17,9 @@ live saved = storage.slot("design", example(), on.outside_change: start_afresh()
 var draft: Design? = none
 pub var gesture: Gesture? = none
 
+// Counts the times that Undo, Redo or another tab may have given a stroke's number to another one.
+pub var renumberings = 0
+
 pub live settled = @saved.value
 pub live design = @draft else @saved.value
 pub live sheet = warp(@design.drawing, @design.setup)
@@ -31,6 +34,7 @@ pub live can_redo = @history.can_redo()
 fn start_afresh() {
   abandon()
   @history.clear()
+  @renumberings += 1
 }
 
 pub fn try_out(changed: Design) { @draft = changed }
@@ -64,13 +68,18 @@ pub fn undo_step() {
   if @gesture is not none { return abandon() }
   abandon()
   var earlier = copy @saved.value
-  if @history.undo(edit earlier) { @saved.set(earlier) }
+  if @history.undo(edit earlier) { restore(earlier) }
 }
 
 pub fn redo_step() {
   abandon()
   var later = copy @saved.value
-  if @history.redo(edit later) { @saved.set(later) }
+  if @history.redo(edit later) { restore(later) }
+}
+
+fn restore(version: Design) {
+  if version.drawing.strokes.size != @saved.value.drawing.strokes.size { @renumberings += 1 }
+  @saved.set(version)
 }
 
 // A drag is made with the main button, and by one finger at a time.
