@@ -59,6 +59,13 @@ test "dragging a stroke moves all that's joined to it" {
   expect seen(tab, 1) == [100, 90, 960, 90] and seen(tab, 2) == [530, 90, 530, 850]
 }
 
+test "dragging a Q takes its tail along" {
+  tab = open_tab("/")
+  write(tab, "Q")
+  drag(tab, "#editor", (70.0, 420.0), (40.0, 420.0))
+  expect seen(tab, 2) == [578, 515, 900, 800]
+}
+
 test "a part that's dragged below the can's foot is marked on the drawing and on the sheet" {
   tab = open_with_t()
   drag(tab, "#editor", (500.0, 800.0), (30.0, 990.0))
