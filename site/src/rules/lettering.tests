@@ -1,4 +1,7 @@
+import ./editing { figure_of }
+import ./ink
 import ./marks
+import ./samples { distance_to_line }
 import ./setup { usual }
 import ./warp { warp }
 
@@ -56,4 +59,15 @@ test "the tail of a Q in the bottom row clears the can's foot" {
 
 test "every glyph can be written" {
   expect write("{Char(alphabet[each(0..alphabet.size)])}", :across).strokes.size >= 1
+}
+
+test "the strokes of a glyph move together if their ink touches" {
+  letter = write("{Char(alphabet[each(0..alphabet.size)])}", each(Layout.stacked, Layout.sideways))
+  for i, stroke in letter.strokes {
+    for j, other in letter.strokes {
+      line = ink.spine(other)
+      touches = ink.spine(stroke).any(point => distance_to_line(line, point) <= F64(letter.pen))
+      if touches { expect figure_of(letter, i).has(j) }
+    }
+  }
 }
