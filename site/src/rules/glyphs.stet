@@ -21,7 +21,7 @@ pub table glyph(letter: Char) -> Str? {
   'N'  => "08 00 88 80"
   'O'  => "40 ~80 82 86 ~88 48 ~08 06 02 ~00 40"
   'P'  => "08 04 00 30 ~80 82 ~84 34 04"
-  'Q'  => "40 ~80 82 86 ~88 48 ~08 06 02 ~00 40, 55 88"
+  'Q'  => "40 ~80 82 85 ~86 77 ~68 48 ~08 06 02 ~00 40, 55 77 88"
   'R'  => "08 04 00 30 ~80 82 ~84 34 04, 34 88"
   'S'  => "81 ~70 40 ~00 02 ~03 44 ~85 86 ~88 48 ~18 07"
   'T'  => "00 40 80, 40 48"
