@@ -128,6 +128,15 @@ test "the pen makes corners by clicking and curves by dragging" {
   expect seen(tab, 1) == [200, 340, 800, 500] and seen(tab, 2) == [200, 700, 400, 750]
 }
 
+test "a stroke that was begun with a curve can be moved back the way it came" {
+  tab = open_with_tool("Pen")
+  drag(tab, "#editor", (300.0, 300.0), (600.0, 300.0))
+  click_at(tab, 700.0, 700.0)
+  tab.click("Reshape")
+  drag(tab, "#editor", (612.0, 500.0), (412.0, 500.0))
+  expect seen(tab, 1) == [100, 300, 500, 700]
+}
+
 test "the pen closes a loop on its first node, and ends a stroke on its last" {
   tab = open_with_tool("Pen")
   for (x, y) in [(200.0, 200.0), (600.0, 200.0), (400.0, 500.0), (205.0, 195.0)] {
