@@ -1,5 +1,5 @@
 import ./ink
-import ./samples { corners, distance_to_line }
+import ./samples { corners, distance_to_line, without_loose_handles }
 
 // The letter H, and a dash that's apart from it.
 const letter = Drawing {
@@ -48,6 +48,15 @@ test "a figure moves as a whole, and stops at the frame" {
   expect shifted.strokes[1] == corners([(300, 120), (300, 320), (300, 520)])
   expect shifted.strokes[2] == letter.strokes[2]
   expect shifted.strokes[3] == corners([(0, 320), (300, 320)])
+}
+
+test "strokes that look alike move alike" (from: Node, to: Node, wish: (i16, i16)) {
+  stroke = Stroke { nodes: [from, to] }
+  [loose, tidy] = [stroke, without_loose_handles(stroke)].map(it => {
+    move_figure(Drawing { strokes: [it] }, 0, Vector { x: F64(wish.0), y: F64(wish.1) }).strokes[0]
+  }) else panic("there are two")
+
+  expect without_loose_handles(loose) == tidy
 }
 
 test "splitting a curve doesn't change its shape" (from: Node, to: Node, share: u8) {

@@ -1,6 +1,6 @@
 import ./design { example }
 import ./drawing { Node, Stroke }
-import ./samples { Wish, corners }
+import ./samples { Wish, corners, without_loose_handles }
 import ./setup { Eye, usual }
 
 fn fitted(design: Design) -> Design { fit(design) else panic("it should fit") }
@@ -46,6 +46,18 @@ test "fitting keeps the joins, and all that the setter has measured" (
   after = fit(Design { drawing: Drawing { strokes }, setup: before }) else return
   expect after.drawing.strokes[0].nodes[1].at == after.drawing.strokes[1].nodes[0].at
   expect after.setup.with_can(Can { ..after.setup.can, x: before.can.x, y: before.can.y }) == before
+}
+
+test "strokes that look alike are fitted alike" (wish: Wish, from: Node, to: Node) {
+  stroke = Stroke { nodes: [from, to] }
+  loose = fit(Design { drawing: Drawing { strokes: [stroke] }, setup: wish.setup() })
+  tidy = fit(Design {
+    drawing: Drawing { strokes: [without_loose_handles(stroke)] },
+    setup: wish.setup(),
+  })
+
+  expect loose.map(it => without_loose_handles(it.drawing.strokes[0]))
+    == tidy.map(it => it.drawing.strokes[0])
 }
 
 // Squashing a drawing flat would keep its joins too.

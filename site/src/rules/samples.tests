@@ -8,6 +8,14 @@ pub fn corners(places: [(Int, Int)]) -> Stroke {
   Stroke { nodes: places.map(((x, y)) => Node.corner(Spot { x, y })) }
 }
 
+// The same stroke to look at, with the two handles pulled in that have no curve to bend.
+pub fn without_loose_handles(take stroke: Stroke) -> Stroke {
+  last = stroke.nodes.size - 1
+  stroke.nodes[0].before = stroke.nodes[0].at
+  stroke.nodes[last].after = stroke.nodes[last].at
+  stroke
+}
+
 // So much line, in passes along the top of the frame. What's left over is a last stroke, which goes
 // right from (0, 500).
 pub fn dense_drawing(length: Int) -> Drawing {
