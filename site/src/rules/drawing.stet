@@ -33,9 +33,11 @@ pub fn Node.corner(at: Spot) -> Node { Node { at, before: at, after: at } }
 // A stroke of one node is a dot.
 pub data Stroke { nodes: List<Node> } where 1 <= nodes.size <= max_nodes
 
-// Its nodes and their handles. The curves never leave the box round these.
+// Its nodes and their handles, less the two at its ends that have no curve to bend and aren't
+// shown. The curves never leave the box round these.
 pub fn Stroke.spots(self) -> List<Spot> {
-  @nodes.flat_map(node => [node.before, node.at, node.after])
+  spots = @nodes.flat_map(node => [node.before, node.at, node.after])
+  copy spots[1..spots.size - 1]
 }
 
 pub fn Stroke.mapped(self, move: fn(Vector) -> Vector) -> Stroke {
