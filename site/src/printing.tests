@@ -186,6 +186,14 @@ test "the download is the sheet alone, in millimeters" {
   expect not file.text().lower_ascii().contains("owl")
 }
 
+test "a title that's pasted with a slide's line break doesn't spoil the download" {
+  tab = open_tab("/")
+  tab.click("Print…")
+  tab.paste("Title", "\u{b}Round 3")
+  tab.click("Download SVG")
+  expect tab.downloads()[0].text().contains(">A Moment of Reflection Round 3</text>")
+}
+
 test "Ctrl+P shows the marks first" {
   tab = open_tab("/")
   tab.press("ctrl+p")
