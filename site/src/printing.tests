@@ -194,6 +194,19 @@ test "a title that's pasted with a slide's line break doesn't spoil the download
   expect tab.downloads()[0].text().contains(">A Moment of Reflection Round 3</text>")
 }
 
+test "whatever the title holds, the download has only characters that XML allows" {
+  var title = "\u{fffe}\u{ffff}"
+  for code in 0..256 { title.push_char(Char(u8(code))) }
+  tab = open_tab("/")
+  tab.store(:local, "design", json.encode(Design { ..example(), title: title + "é猫🦉" }))
+  tab.click("Print…")
+  tab.click("Download SVG")
+  text = tab.downloads()[0].text()
+  expect text.bytes.all(byte => byte >= 32 or byte is 9 | 10 | 13)
+  expect not text.contains("\u{fffe}") and not text.contains("\u{ffff}")
+  expect text.contains("é猫🦉</text>")
+}
+
 test "Ctrl+P shows the marks first" {
   tab = open_tab("/")
   tab.press("ctrl+p")
