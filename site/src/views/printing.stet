@@ -41,8 +41,18 @@ pub view ForThePrinter() {
 
 // The file's name is fixed, since solvers may see it.
 fn download() {
-  sheet = document.element("svg#printout")
-  Files.download(File([XMLSerializer().serialize_to_string(sheet)], "puzzle-sheet.svg"))
+  svg = XMLSerializer().serialize_to_string(document.element("svg#printout"))
+  Files.download(File([with_xml_characters(svg)], "puzzle-sheet.svg"))
+}
+
+// The browser lets through characters that no XML file may hold, and a pasted title can have them.
+fn with_xml_characters(text: Str) -> Text {
+  var allowed = ""
+  for char in text.chars {
+    allowed.push_char(if char < ' ' or char is '\u{fffe}' | '\u{ffff}' { ' ' } else { char })
+  }
+
+  allowed
 }
 
 pub view PrintDialog() {
