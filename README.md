@@ -21,7 +21,11 @@ It's written in Stet. Stet's pages are experimental, and this one has only been 
 
 Then print at 100%, or download the sheet as an SVG. A 50 mm bar on it shows whether the printer
 kept the scale. The design is kept in the browser, and Save and Open move it to and from a file.
-That file has the answer in it. Press ? for the keys.
+That file has the answer in it. The browser keeps one design for all its tabs, and Undo doesn't
+outlast a reload, so save one puzzle before you start or open another.
+
+Press ? for the keys. They can select, move and delete points. It takes a pointer to draw, to bend a
+curve, to add a point or to pull a join apart.
 
 ## The rules that it keeps
 
@@ -42,7 +46,7 @@ passes to these rules, so page tests read that back.
   the paper, and that the lines between the points stay close to the curve. Also that adding a point,
   moving a figure and "Make it fit" keep the drawing's shape.
 - A stroke that ends partway along another, with no shared point, is tested to touch it on the paper.
-  The edits don't treat that as a join.
+  The edits don't treat that as a join. In a typed letter, strokes that touch are tested to be joined.
 
 **Any part that would be off the paper or hidden by the can is marked before printing.**
 - Proved, of every place on every line of a hairline or an outline: if it's under the can or within
@@ -60,13 +64,16 @@ passes to these rules, so page tests read that back.
 - Proved: the strokes of a printout are the warped points and no others, and each of those is where
   the mirror sends that point's sight line. The optics below say how far that's proved in turn.
 - Proved: the title, the instructions and the ruler's label are each left off if they spell the typed
-  answer, whatever the capitals, spaces or punctuation, and otherwise aren't. That goes by A to Z and
-  the digits, one line at a time. The instructions give the can's width and the eye's distance and
-  height, unless the setter turns them off.
+  answer, whatever the capitals, accents, spaces or punctuation, and otherwise aren't. That goes by A
+  to Z and the digits, one line at a time, and taking the accents off is only tested. The instructions
+  give the can's width and the eye's distance and height, unless the setter turns them off.
 - Only tested: that the Print button calls the browser's print, and that the browser prints that
   sheet and nothing else of the page, even from its own menu.
-- The page can't read a hand-drawn answer, so it can't check a title against one. Nor can it promise
-  that nobody will make out the smears. It warns of typed answers whose letters are too narrow.
+- The page can't read a drawing, so it checks the words only against what was last typed. The print
+  dialog says so whenever the strokes aren't just as they were typed, which is only tested.
+- Nor can it promise that nobody will make out the smears. It warns when a typed answer's letters are
+  mostly under a quarter of the frame wide, even if it was "Make it fit" that shrank them. That's only
+  tested, and a hand-drawn answer gets no such warning.
 
 **The optics are partly proved, and the true size is only tested.**
 - Proved, allowing for rounding: a sight line that meets the can does so on its near surface, falls
