@@ -30,7 +30,7 @@ pub fn Printout.new(sheet: Sheet, title: Str, has_instructions: Bool, answer: St
     and keeps_secret(result.ruler_label, answer)
 
   // Only the title is the setter's own words, so only it can have accents.
-  claim if result.title is some(text) { not spells_without_accents(text, answer) }
+  claim if spells_without_accents(title, answer) { result.title is none }
 
   // And nothing is left off for any other reason.
   claim spells_without_accents(title, answer)
