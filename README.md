@@ -27,6 +27,29 @@ outlast a reload, so save one puzzle before you start or open another.
 Press ? for the keys. They can select, move and delete points. It takes a pointer to draw, to bend a
 curve, to add a point or to pull a join apart.
 
+## Several sheets
+
+A puzzle has from one to ten sheets, on which solvers stand the can in turn. Each has its own strokes
+and pen width. They share the paper, the can and its place, the eye, the title and the instructions.
+
+- **Typing.** "Sheet by sheet" cuts the answer at its spaces, and cuts a word of over eight characters
+  into the fewest parts of at most eight, as equal as possible, longer ones first. Each part gets a
+  sheet, lettered as Stacked would. The other layouts write one sheet. Writing replaces all the sheets.
+- **By hand.** "Add sheet" puts a blank one after the current one. "Remove sheet" shows the one before,
+  or else the new first. These, and moving a sheet earlier or later, are each one step for Undo.
+- **Showing.** The numbered row switches sheets and shows which have marks. Switching isn't a step for
+  Undo. It drops the selection and ends any stroke in progress. When Undo or Redo changes just one
+  sheet's drawing, it shows that sheet.
+- **Marks.** All is clear only when every sheet is, and otherwise the marked sheets are named. "Make it
+  fit" clears them all with the can in one place, or changes nothing. The warning about readable
+  letters names the sheets at risk, on the page and in the print dialog.
+- **Printing.** Each sheet is one page, and the dialog names any that are blank. The footer says "Sheet
+  2 of 3" unless "Number the sheets" is off. Download SVG gives the sheet that the dialog shows. A
+  puzzle of one sheet has no number.
+- **Giveaways.** A sheet's number is left off if it spells the answer. For an answer written sheet by
+  sheet, the title is also left off every sheet if it spells a part with four or more letters or digits.
+- **Keeping.** Save, Open and the browser keep all the sheets in order. An older design is one sheet.
+
 ## The rules that it keeps
 
 A warped stroke is a closed outline and a hairline down its middle. Each is a list of points, about a
@@ -101,10 +124,11 @@ passes to these rules, so page tests read that back.
   at the margin.
 - "Distorted" is the error that's left after the reflection is moved and scaled to match the drawing
   as well as it can, as a share of the drawing's size.
-- A drawing has up to 100 strokes of 60 points, and a typed answer up to 20 characters.
-- A drawing has up to 400 frame widths of line, measured through its handles, since more would hang
-  the page. A drag stops where it last had room. If the browser holds a drawing from before the tools
-  had that limit, it can be edited down, and can't be saved to a file until then.
+- The sheets have up to 100 strokes between them, of 60 points each, and a typed answer has up to 20
+  characters.
+- The sheets have up to 400 frame widths of line between them, measured through the handles, since more
+  would hang the page. A drag stops where it last had room. If the browser holds a drawing from before
+  the tools had that limit, it can be edited down, and can't be saved to a file until then.
 
 ## The code
 
