@@ -129,7 +129,7 @@ test "a file that isn't a possible design is refused" {
 
 test "a file that would hang the page is refused" {
   zigzag = corners(List.filled_by(60, i => (i % 2 * 1000, i % 2 * 1000)))
-  design = Design { ..example(), drawing: Drawing { strokes: List.filled(100, zigzag) } }
+  design = Design { ..example(), drawings: [Drawing { strokes: List.filled(100, zigzag) }] }
   tab = open_tab("/")
   tab.add_file("huge.json", "application/json", json.encode(design).bytes)
   tab.type("Open", "huge.json")

@@ -1,8 +1,7 @@
 import json
 import test_tabs { BrowserTab, css, open_blank_tab, open_tab }
-import ./reading { bounds, drag, hold, points_of, write }
+import ./reading { bounds, drag, hold, points_of, saved_design, write }
 import ./rules/design { Design, example }
-import ./rules/design_file
 import ./rules/drawing { Drawing, Node, Spot, Stroke }
 import ./rules/samples { corners, dense_drawing }
 
@@ -196,7 +195,7 @@ test "however the drawing is replaced, the pen's next click begins a stroke of i
   }
 
   click_at(tab, 800.0, 600.0)
-  expect saved_drawing(tab).strokes == letter.drawing.strokes + [corners([(800, 600)])]
+  expect saved_drawing(tab).strokes == letter.drawings[0].strokes + [corners([(800, 600)])]
 }
 
 test "a freehand stroke shows as it's drawn, and an interrupted one leaves nothing" {
@@ -215,7 +214,7 @@ test "a full drawing says so" {
   dots = List.filled(100, Stroke { nodes: [Node.corner(Spot { x: 500, y: 500 })] })
   tab.store(:local, "design", json.encode(Design {
     ..example(),
-    drawing: Drawing { strokes: dots },
+    drawings: [Drawing { strokes: dots }],
   }))
 
   click_at(tab, 200.0, 200.0)
@@ -227,7 +226,7 @@ test "a full stroke isn't split, and says so" {
   tab = open_tab("/")
   nodes = List.filled_by(60, i => Node.corner(Spot { x: 500, y: if i == 0 { 100 } else { 700 } }))
   full = Drawing { strokes: [Stroke { nodes }] }
-  tab.store(:local, "design", json.encode(Design { ..example(), drawing: full }))
+  tab.store(:local, "design", json.encode(Design { ..example(), drawings: [full] }))
   tab.point_at(css("#editor"), 500.0, 400.0)
   tab.double_click(css("#editor"))
   expect tab.is_visible("A stroke can have 60 points at most.") and tab.count(css(".node")) == 2
@@ -235,15 +234,16 @@ test "a full stroke isn't split, and says so" {
 
 fn open_dense(length: Int) -> BrowserTab {
   tab = open_blank_tab()
-  tab.store(:local, "design", json.encode(Design { ..example(), drawing: dense_drawing(length) }))
+  tab.store(:local, "design", json.encode(Design {
+    ..example(),
+    drawings: [dense_drawing(length)],
+  }))
+
   tab.visit("/")
   tab
 }
 
-fn saved_drawing(tab: BrowserTab) -> Drawing {
-  tab.click("Save")
-  design_file.read(tab.downloads().last()?.text() else "").drawing
-}
+fn saved_drawing(tab: BrowserTab) -> Drawing { saved_design(tab).drawings[0] }
 
 test "the tools stop at the most line that can be opened again" {
   set_time_limit(120s)

@@ -89,7 +89,12 @@ test "any design is printed with its own points, can and figures" (
   (table_top, drawing) = (wish.setup(), Drawing { strokes: [Stroke { nodes: [from, to] }] })
   (can, eye) = (table_top.can, table_top.eye)
   tab = open_tab("/")
-  tab.store(:local, "design", json.encode(Design { ..example(), drawing, setup: table_top }))
+  tab.store(:local, "design", json.encode(Design {
+    ..example(),
+    drawings: [drawing],
+    setup: table_top,
+  }))
+
   smear = warp(drawing, table_top).smears[0]
   expect tab.count(css("#printout path")) == 3
   expect points_of(tab, "#printout .smear path:first-child") == smear.edge.map(it => it.at.in_mm())
@@ -235,11 +240,11 @@ test "the setter is told when the typed answer has been rubbed out and another d
 type Touch = table_only | pen_width | add | remove | move | bend
 
 fn touched(take design: Design, touch: Touch) -> Design {
-  edit strokes = design.drawing.strokes
+  edit strokes = design.drawings[0].strokes
   spot = Spot { x: 333, y: 444 }
   match touch {
     :table_only => design.setup = design.setup.with_eye(Eye { distance: 60, height: 50 })
-    :pen_width => design.drawing.pen = 20
+    :pen_width => design.drawings[0].pen = 20
     :add => strokes.push(Stroke { nodes: [Node.corner(spot)] })
     :remove => _ = strokes.pop()
     :move => strokes[0].nodes[0] = Node.corner(spot)

@@ -1,5 +1,7 @@
 // Steps and questions that the page's tests share.
 import test_tabs { BrowserTab, css }
+import ./rules/design { Design }
+import ./rules/design_file
 import ./rules/vector { Vector }
 
 pub fn write(tab: BrowserTab, answer: Str) {
@@ -45,4 +47,10 @@ pub fn drag(tab: BrowserTab, picture: Str, from: (F64, F64), to: (F64, F64)) {
 // The middle and the radius of the can on the sheet.
 pub fn can_on_sheet(tab: BrowserTab) -> List<Text> {
   ["cx", "cy", "r"].map(name => tab.attribute(css(".can-top"), name) else "")
+}
+
+// The design that the Save button writes.
+pub fn saved_design(tab: BrowserTab) -> Design {
+  tab.click("Save")
+  design_file.read(tab.downloads().last()?.text() else "")
 }

@@ -28,7 +28,7 @@ task forget_renumbered {
   deselect()
 }
 
-live drawing = workshop.design.drawing
+live drawing = workshop.drawing
 
 // The stroke that the pen is in the middle of.
 pub live open_stroke: Int? = if @tool == :pen { @selected_stroke } else { none }
@@ -58,7 +58,7 @@ pub fn choose(chosen: Tool) {
 }
 
 fn redraw(changed: Drawing) {
-  workshop.apply(Design { ..workshop.design, drawing: changed })
+  workshop.apply(workshop.design.with_drawing(workshop.current, changed))
 }
 
 // A fingertip is less exact than a mouse.
@@ -159,6 +159,7 @@ pub fn delete() {
 
 // The answer goes too, since the drawing no longer shows it.
 pub fn clear() {
-  workshop.apply(Design { ..workshop.design, drawing: Drawing { pen: @drawing.pen }, answer: "" })
+  cleared = workshop.design.with_drawing(workshop.current, Drawing { pen: @drawing.pen })
+  workshop.apply(Design { ..cleared, answer: "" })
   deselect()
 }

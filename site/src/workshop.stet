@@ -22,10 +22,14 @@ pub var renumberings = 0
 
 pub live settled = @saved.value
 pub live design = @draft else @saved.value
-pub live sheet = warp(@design.drawing, @design.setup)
+
+// Which sheet is on show, counting from 0.
+pub live current = 0
+pub live drawing = @design.drawings[@current]
+pub live sheet = warp(@drawing, @design.setup)
 
 // What isn't being watched during a drag uses this, so that the drag stays smooth.
-pub live settled_sheet = warp(@settled.drawing, @settled.setup)
+pub live settled_sheet = warp(@settled.drawings[@current], @settled.setup)
 
 pub live can_undo = @history.can_undo()
 pub live can_redo = @history.can_redo()
@@ -57,7 +61,9 @@ pub fn apply(changed: Design) {
 }
 
 // The tools stop where Open does, so that what's drawn can be saved and opened again.
-fn is_too_much(changed: Design) -> Bool { ink.adds_too_much(@saved.value.drawing, changed.drawing) }
+fn is_too_much(changed: Design) -> Bool {
+  ink.adds_too_much(@saved.value.drawings, changed.drawings)
+}
 
 fn explain_limit() { toasts.show("The drawing has no room for more line.") }
 
@@ -78,7 +84,7 @@ pub fn redo_step() {
 }
 
 fn restore(version: Design) {
-  if version.drawing.strokes.size != @saved.value.drawing.strokes.size { @renumberings += 1 }
+  if version.drawings[@current].strokes.size != @drawing.strokes.size { @renumberings += 1 }
   @saved.set(version)
 }
 
@@ -95,7 +101,7 @@ pub fn grab(press: PointerEvent, grip: Grip, place: Vector) {
 
 fn is_held_by(pointer: Int) -> Bool { @gesture?.pointer == pointer }
 
-fn dragged() -> Design? { @gesture?.applied_to(@saved.value) }
+fn dragged() -> Design? { @gesture?.applied_to(@saved.value, @current) }
 
 pub fn drag(pointer: Int, place: Vector) {
   if not is_held_by(pointer) { return }

@@ -1,11 +1,40 @@
 // Everything that the setter has chosen, which is what's saved and what Undo goes back through.
 import json { Json }
-import ./drawing { Drawing }
+import ./drawing { Drawing, max_strokes }
 import ./lettering { Layout }
 import ./setup { Setup }
 
-// `answer` and `layout` are what the drawing was lettered from. The answer is empty if it wasn't.
+pub const max_sheets = 10
+
+// There's a drawing for each sheet. `answer` and `layout` are what the drawings were lettered from.
+// The answer is empty if they weren't.
 pub data Design {
+  drawings: List<Drawing>,
+  setup: Setup,
+  answer: Text = "",
+  layout: Layout = :stacked,
+  title: Text = "",
+  has_instructions: Bool = true,
+} where 1 <= drawings.size <= max_sheets and strokes_in(drawings) <= max_strokes
+
+pub Design is Json {
+  is_saved = true
+  version = 2
+
+  fn upgrade(take old: DesignV1) -> Design {
+    Design {
+      drawings: [old.drawing],
+      setup: old.setup,
+      answer: old.answer,
+      layout: old.layout,
+      title: old.title,
+      has_instructions: old.has_instructions,
+    }
+  }
+}
+
+// A design from when a puzzle had just one sheet.
+data DesignV1 {
   drawing: Drawing,
   setup: Setup,
   answer: Text = "",
@@ -14,19 +43,36 @@ pub data Design {
   has_instructions: Bool = true,
 }
 
-pub Design is Json
+pub DesignV1 is Json
+
+pub fn strokes_in(drawings: [Drawing]) -> Int { drawings.sum(drawing => drawing.strokes.size) }
 
 pub fn example() -> Design {
   drawing = lettering.write("SECRET", :stacked) catch _ { panic("the alphabet has these letters") }
-  Design { drawing, setup: setup.usual, answer: "SECRET", title: "A Moment of Reflection" }
+  Design {
+    drawings: [drawing],
+    setup: setup.usual,
+    answer: "SECRET",
+    title: "A Moment of Reflection",
+  }
+}
+
+// Every tool changes a sheet's drawing through this, so drawing on one never changes another.
+pub fn Design.with_drawing(self, sheet: Int, drawing: Drawing) -> Design {
+  claim result.drawings == @drawings.with_item_at(sheet, drawing)
+  claim result == Design { ..self, drawings: result.drawings }
+
+  var drawings = @drawings
+  drawings[sheet] = drawing
+  Design { ..self, drawings }
 }
 
 pub fn Design.lettered(self, answer: Str, layout: Layout) -> Design {
-  Design { ..self, drawing: lettering.write(answer, layout), answer: answer.trim(), layout }
+  Design { ..self, drawings: [lettering.write(answer, layout)], answer: answer.trim(), layout }
 }
 
-// The page knows what a drawing says only while its strokes are just as they were lettered.
+// The page knows what the drawings say only while their strokes are just as they were lettered.
 pub fn Design.is_as_typed(self) -> Bool {
-  typed = lettering.write(@answer, @layout) catch _ { return false }
-  typed.strokes == @drawing.strokes
+  typed = @lettered(@answer, @layout) catch _ { return false }
+  typed.drawings.map(drawing => drawing.strokes) == @drawings.map(drawing => drawing.strokes)
 }

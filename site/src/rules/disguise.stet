@@ -10,13 +10,13 @@ const narrow = 250.0
 // This measures the drawing, since its letters may have been shrunk since they were typed. It goes
 // by most of the line, so that a dot or an underline doesn't decide it. A hand-drawn letter's
 // strokes needn't be joined, so there's no telling how wide that is.
-pub fn is_easy_to_spot(design: Design) -> Bool {
+pub fn is_easy_to_spot(design: Design, sheet: Int) -> Bool {
   if design.answer.is_empty() { return false }
-  strokes = design.drawing.strokes
+  strokes = design.drawings[sheet].strokes
   var measured = Set<Int>(), narrow_points = 0, wide_points = 0
   for first in 0..strokes.size {
     if measured.has(first) { continue }
-    letter = figure_of(design.drawing, first)
+    letter = figure_of(design.drawings[sheet], first)
     for stroke in letter { measured.add(stroke) }
     xs = letter.flat_map(stroke => ink.spine(strokes[stroke]).map(point => point.x))
     if width_of(xs) < narrow { narrow_points += xs.size } else { wide_points += xs.size }

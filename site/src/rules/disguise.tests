@@ -19,7 +19,7 @@ test "narrow letters are easy to spot and wide ones aren't, however they came to
   }
 
   typed = example().lettered(answer, layout)
-  strokes = typed.drawing.strokes.map(stroke => {
+  strokes = typed.drawings[0].strokes.map(stroke => {
     stroke.mapped(place => Vector { x: 500.0, y: 500.0 }.toward(place, F64(percent) / 100.0))
   })
 
@@ -30,13 +30,13 @@ test "narrow letters are easy to spot and wide ones aren't, however they came to
 
   // At full size, letters are 218 wide when there are three to a row, and 348 when there are two.
   letter_width = widths.max() else 0
-  shrunk = Design { ..typed, drawing: Drawing { strokes } }
-  if letter_width <= 240 { expect is_easy_to_spot(shrunk) }
-  if letter_width >= 290 { expect not is_easy_to_spot(shrunk) }
+  shrunk = Design { ..typed, drawings: [Drawing { strokes }] }
+  if letter_width <= 240 { expect is_easy_to_spot(shrunk, 0) }
+  if letter_width >= 290 { expect not is_easy_to_spot(shrunk, 0) }
 }
 
 fn is_spotted(answer: Str, layout: Layout) -> Bool {
-  is_easy_to_spot(example().lettered(answer, layout))
+  is_easy_to_spot(example().lettered(answer, layout), 0)
 }
 
 test "rows of three letters are easy to spot, unless they're sideways" {
@@ -51,6 +51,6 @@ test "a very long word is narrow even sideways, and punctuation doesn't make a w
 }
 
 test "nothing is said of an empty drawing, or of one that wasn't typed" {
-  expect not is_easy_to_spot(Design { ..example(), drawing: Drawing {} })
-  expect not is_easy_to_spot(Design { ..example().lettered("OWL", :across), answer: "" })
+  expect not is_easy_to_spot(Design { ..example(), drawings: [Drawing {}] }, 0)
+  expect not is_easy_to_spot(Design { ..example().lettered("OWL", :across), answer: "" }, 0)
 }

@@ -1,4 +1,4 @@
-// Looks for the least change that clears a sheet's marks.
+// Looks for the least change that clears every sheet's marks.
 import ./design { Design }
 import ./drawing { Drawing, frame_size, keeps_joins, thickest_pen, thinnest_pen }
 import ./marks { is_clean, strokes_with }
@@ -6,25 +6,32 @@ import ./setup { Can, Setup }
 import ./vector { Vector }
 import ./warp { warp }
 
-// Moves the can, and shrinks or moves the drawing if that isn't enough. The paper, the can's size
+// Moves the can, and shrinks or moves the drawings if that isn't enough. The paper, the can's size
 // and the eye are real things that the setter has measured, so those are left alone.
 pub fn fit(design: Design) -> Design? {
-  claim if result is some(fitted) { is_clean(warp(fitted.drawing, fitted.setup)) }
   claim if result is some(fitted) {
-    keeps_joins(design.drawing, fitted.drawing)
-      and fitted.drawing.strokes.size == design.drawing.strokes.size
+    every drawing in fitted.drawings { is_clean(warp(drawing, fitted.setup)) }
   }
 
   claim if result is some(fitted) {
-    fitted == Design { ..design, drawing: fitted.drawing, setup: fitted.setup }
+    fitted.drawings.size == design.drawings.size and every i, drawing in design.drawings {
+      keeps_joins(drawing, fitted.drawings[i])
+        and fitted.drawings[i].strokes.size == drawing.strokes.size
+    }
+  }
+
+  claim if result is some(fitted) {
+    fitted == Design { ..design, drawings: fitted.drawings, setup: fitted.setup }
       and has_same_measurements(design.setup, fitted.setup)
   }
 
   for percent in reverse 20..=100 by 5 {
-    smaller = scaled(design.drawing, F64(percent) / 100.0)
-    for drawing in [smaller, lowered(smaller, design.setup)] {
-      setup = centered(drawing, design.setup)
-      if is_clean(warp(drawing, setup)) { return Design { ..design, drawing, setup } }
+    smaller = design.drawings.map(drawing => scaled(drawing, F64(percent) / 100.0))
+    for drawings in [smaller, smaller.map(drawing => lowered(drawing, design.setup))] {
+      setup = centered(drawings, design.setup)
+      if drawings.all(drawing => is_clean(warp(drawing, setup))) {
+        return Design { ..design, drawings, setup }
+      }
     }
   }
 
@@ -85,13 +92,14 @@ fn lowered(drawing: Drawing, setup: Setup) -> Drawing {
   }
 }
 
-// Moves the can so that it and the ink are in the middle of the paper.
-fn centered(drawing: Drawing, setup: Setup) -> Setup {
+// Moves the can so that it and the ink of all the sheets are in the middle of the paper.
+fn centered(drawings: [Drawing], setup: Setup) -> Setup {
   claim has_same_measurements(setup, result)
 
   can = setup.can
   reach = Vector { x: can.radius(), y: can.radius() }
-  ink = warp(drawing, setup).smears.flat_map(smear => smear.edge.map(speck => speck.at.in_mm()))
+  smears = drawings.flat_map(drawing => warp(drawing, setup).smears)
+  ink = smears.flat_map(smear => smear.edge.map(speck => speck.at.in_mm()))
   used = Bounds.of(ink + [can.middle() - reach, can.middle() + reach])
   (from, to) = setup.paper.ink_area().corners_in_mm()
   place = can.middle() + from.toward(to, 0.5) - used.middle()

@@ -7,23 +7,23 @@ fn fitted(design: Design) -> Design { fit(design) else panic("it should fit") }
 
 test "if moving the can is enough, the drawing is left alone" {
   design = Design { ..example(), setup: usual.with_can(Can { ..usual.can, x: 60, y: 150 }) }
-  expect fitted(design).drawing == design.drawing
+  expect fitted(design).drawings[0] == design.drawings[0]
   expect 145 <= fitted(design).setup.can.x <= 151
 }
 
 test "a drawing that's only too low is lifted, and not shrunk" {
   sunken = Drawing { strokes: [corners([(100, 990), (900, 990)])] }
-  nodes = fitted(Design { drawing: sunken, setup: usual }).drawing.strokes[0].nodes
+  nodes = fitted(Design { drawings: [sunken], setup: usual }).drawings[0].strokes[0].nodes
   expect nodes.map(node => Int(node.at.x)) == [100, 900] and nodes[0].at.y < 900
 }
 
 test "a drawing that's too large for the paper is shrunk, but no more than it has to be" {
   design = Design { ..example(), setup: usual.with_can(Can { ..usual.can, diameter: 100 }) }
   after = fitted(design)
-  expect after.drawing.pen < design.drawing.pen
+  expect after.drawings[0].pen < design.drawings[0].pen
 
   // The can and the ink together still reach within 5 mm of both ends of the area, at 8 and 190.
-  edges = warp(after.drawing, after.setup).smears.flat_map(smear => smear.edge)
+  edges = warp(after.drawings[0], after.setup).smears.flat_map(smear => smear.edge)
   expect after.setup.can.y - 50 <= 13 and edges.any(speck => speck.at.y >= 18500)
 }
 
@@ -43,34 +43,34 @@ test "fitting keeps the joins, and all that the setter has measured" (
 ) {
   strokes = [Stroke { nodes: [ends.0, joint] }, Stroke { nodes: [joint, ends.1] }]
   before = wish.setup()
-  after = fit(Design { drawing: Drawing { strokes }, setup: before }) else return
-  expect after.drawing.strokes[0].nodes[1].at == after.drawing.strokes[1].nodes[0].at
+  after = fit(Design { drawings: [Drawing { strokes }], setup: before }) else return
+  expect after.drawings[0].strokes[0].nodes[1].at == after.drawings[0].strokes[1].nodes[0].at
   expect after.setup.with_can(Can { ..after.setup.can, x: before.can.x, y: before.can.y }) == before
 }
 
 test "strokes that look alike are fitted alike" (wish: Wish, from: Node, to: Node) {
   stroke = Stroke { nodes: [from, to] }
-  loose = fit(Design { drawing: Drawing { strokes: [stroke] }, setup: wish.setup() })
+  loose = fit(Design { drawings: [Drawing { strokes: [stroke] }], setup: wish.setup() })
   tidy = fit(Design {
-    drawing: Drawing { strokes: [without_loose_handles(stroke)] },
+    drawings: [Drawing { strokes: [without_loose_handles(stroke)] }],
     setup: wish.setup(),
   })
 
-  expect loose.map(it => without_loose_handles(it.drawing.strokes[0]))
-    == tidy.map(it => it.drawing.strokes[0])
+  expect loose.map(it => without_loose_handles(it.drawings[0].strokes[0]))
+    == tidy.map(it => it.drawings[0].strokes[0])
 }
 
 // Squashing a drawing flat would keep its joins too.
 test "fitting only scales and moves the drawing" (wish: Wish) {
   before = Design { ..example(), setup: wish.setup() }
   after = fit(before) else return
-  (from, to) = (bounds_of(before.drawing), bounds_of(after.drawing))
+  (from, to) = (bounds_of(before.drawings[0]), bounds_of(after.drawings[0]))
   scale = (to.to.x - to.from.x) / (from.to.x - from.from.x)
   expect 0.19 < scale <= 1.0
-  for i, stroke in before.drawing.strokes {
+  for i, stroke in before.drawings[0].strokes {
     for j, spot in stroke.spots() {
       expected = to.middle() + (spot.vector() - from.middle()) * scale
-      expect after.drawing.strokes[i].spots()[j].vector().distance_to(expected) < 2.0
+      expect after.drawings[0].strokes[i].spots()[j].vector().distance_to(expected) < 2.0
     }
   }
 }

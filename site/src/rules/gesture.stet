@@ -27,15 +27,19 @@ fn Gesture.start(self) -> Vector { @trail[0] }
 fn Gesture.end(self) -> Vector { @trail[@trail.size - 1] }
 fn Gesture.is_click(self) -> Bool { @trail.all(place => place.distance_to(@start()) < wobble) }
 
-pub fn Gesture.applied_to(self, design: Design) -> Design {
+pub fn Gesture.applied_to(self, design: Design, sheet: Int) -> Design {
   // Only a node that's dragged alone, with Alt, comes away from its join.
-  claim @grip is :node(_, true) or keeps_joins(design.drawing, result.drawing)
+  claim @grip is :node(_, true) or keeps_joins(design.drawings[sheet], result.drawings[sheet])
+
+  // No drag changes another sheet's drawing.
+  claim result.drawings.size == design.drawings.size
+  claim every i, drawing in design.drawings { i == sheet or result.drawings[i] == drawing }
 
   if @grip is :on_table(grip) {
     return Design { ..design, setup: rearranged(design.setup, grip, @start(), @end()) }
   }
 
-  Design { ..design, drawing: @redrawn(design.drawing) }
+  design.with_drawing(sheet, @redrawn(design.drawings[sheet]))
 }
 
 fn Gesture.redrawn(self, drawing: Drawing) -> Drawing {

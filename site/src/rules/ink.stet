@@ -108,22 +108,24 @@ spec fn span(from: Spot, to: Spot) -> Int {
   max((to.x - from.x).abs(), (to.y - from.y).abs())
 }
 
-// Whether a drawing has so much line in it that warping it would hang the page. This is enough line
-// to black out the frame several times over with the finest pen.
-pub fn is_too_intricate(drawing: Drawing) -> Bool { line_in(drawing) > 400_000.0 }
+// Whether some drawings have so much line between them that warping them would hang the page. This
+// is enough line to black out the frame several times over with the finest pen.
+pub fn is_too_intricate(drawings: [Drawing]) -> Bool { line_in(drawings) > 400_000.0 }
 
-// Whether a change would make a drawing too intricate. One that's already so, from before the tools
-// had this limit, may be changed in any way that doesn't add to it.
-pub fn adds_too_much(before: Drawing, after: Drawing) -> Bool {
+// Whether a change would make the drawings too intricate. If they're already so, from before the
+// tools had this limit, they may be changed in any way that doesn't add to them.
+pub fn adds_too_much(before: [Drawing], after: [Drawing]) -> Bool {
   claim if not is_too_intricate(before) { result == is_too_intricate(after) }
 
   is_too_intricate(after) and (not is_too_intricate(before) or line_in(after) > line_in(before))
 }
 
-fn line_in(drawing: Drawing) -> F64 {
+fn line_in(drawings: [Drawing]) -> F64 {
   var length = 0.0
-  for stroke in drawing.strokes {
-    for i in 1..stroke.nodes.size { length += length_bound(stroke.nodes[i - 1], stroke.nodes[i]) }
+  for drawing in drawings {
+    for stroke in drawing.strokes {
+      for i in 1..stroke.nodes.size { length += length_bound(stroke.nodes[i - 1], stroke.nodes[i]) }
+    }
   }
 
   length

@@ -45,7 +45,7 @@ pub view AnswerForm() {
     <button>"Write it"</button>
     if not @problem.is_empty() {
       <small class="danger" role="alert">{@problem}</small>
-    } else if disguise.is_easy_to_spot(workshop.settled) {
+    } else if disguise.is_easy_to_spot(workshop.settled, workshop.current) {
       <small class="warning">
         "This may be readable without the can."
         if workshop.settled.layout != :sideways { " Try Sideways." }

@@ -10,7 +10,7 @@ pub view DrawPanel() {
   <section class="panel draw-panel" aria-labelledby="draw-heading">
     <h2 id="draw-heading">"Draw the answer"</h2>
     <AnswerForm/>
-    <Editor drawing={workshop.design.drawing} sheet={workshop.sheet}/>
+    <Editor drawing={workshop.drawing} sheet={workshop.sheet}/>
     <div class="hint">
       <small class="muted">{sketching.tool.hint}</small>
       if sketching.open_stroke is not none {
@@ -36,7 +36,7 @@ pub view DrawPanel() {
       </button>
       <button
         class="ghost"
-        disabled={workshop.design.drawing.strokes.is_empty()}
+        disabled={workshop.drawing.strokes.is_empty()}
         on.click={sketching.clear()}
       >
         "Clear"

@@ -18,7 +18,7 @@ pub table Quantity | label: Str      | unit: Str | limits: Limits {
 
 fn Quantity.read(self, design: Design) -> Int {
   match self {
-    :pen_width => design.drawing.pen
+    :pen_width => design.drawings[workshop.current].pen
     :can_diameter => design.setup.can.diameter
     :can_height => design.setup.can.height
     :eye_distance => design.setup.eye.distance
@@ -30,9 +30,10 @@ fn Quantity.read(self, design: Design) -> Int {
 fn Quantity.set(self, design: Design, amount: Int) -> Design {
   var can = design.setup.can, eye = design.setup.eye
   match self {
-    :pen_width => return Design {
-      ..design,
-      drawing: Drawing { ..design.drawing, pen: pen_widths.nearest(amount) },
+    :pen_width => {
+      sheet = workshop.current
+      pen = pen_widths.nearest(amount)
+      return design.with_drawing(sheet, Drawing { ..design.drawings[sheet], pen })
     }
     :can_diameter => can.diameter = amount
     :can_height => can.height = amount
