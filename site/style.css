@@ -110,6 +110,20 @@
 .toolbar { display: flex; flex-wrap: wrap; align-items: center; gap: 6px }
 .toolbar select { width: auto }
 
+.sheet-buttons {
+  gap: 0;
+
+  & button:not(.icon) { padding-inline: 8px }
+}
+
+/* There's room for all ten sheets on a phone. */
+.sheet-row {
+  gap: 0;
+
+  & [role=tab] { position: relative; flex: 0 1 36px; justify-content: center; min-width: 0 }
+  & [aria-selected=true] { border-radius: 6px 6px 0 0; background: var(--rule) }
+}
+
 .answer {
   display: grid;
   grid-template-columns: 1fr auto auto;

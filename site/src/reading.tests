@@ -1,7 +1,9 @@
 // Steps and questions that the page's tests share.
-import test_tabs { BrowserTab, css }
-import ./rules/design { Design }
+import json
+import test_tabs { BrowserTab, css, open_blank_tab }
+import ./rules/design { Design, example }
 import ./rules/design_file
+import ./rules/drawing { Drawing }
 import ./rules/vector { Vector }
 
 pub fn write(tab: BrowserTab, answer: Str) {
@@ -53,4 +55,22 @@ pub fn can_on_sheet(tab: BrowserTab) -> List<Text> {
 pub fn saved_design(tab: BrowserTab) -> Design {
   tab.click("Save")
   design_file.read(tab.downloads().last()?.text() else "")
+}
+
+// The sheet that's on show, counting from 1, and how many there are.
+pub fn place_in_row(tab: BrowserTab, row: Str = ".draw-panel") -> (Int, Int) {
+  shown = tab.texts(css("{row} [role=tab][aria-selected=true] .sheet-number"))[0]
+  (shown.to_int() else panic("that isn't a number"), tab.count(css("{row} [role=tab]")))
+}
+
+pub fn switch_to(tab: BrowserTab, sheet: Int, row: Str = ".draw-panel") {
+  tab.click(css("{row} [role=tab]:nth-of-type({sheet})"))
+}
+
+// Opens the page on a design that has these drawings.
+pub fn open_sheets(drawings: [Drawing]) -> BrowserTab {
+  tab = open_blank_tab()
+  tab.store(:local, "design", json.encode(Design { ..example(), drawings: copy drawings }))
+  tab.visit("/")
+  tab
 }

@@ -1,6 +1,6 @@
 // The drawing tools: what's selected, and what a press in the drawing does.
 import widgets/toasts
-import ./rules/design { Design }
+import ./rules/design { Design, strokes_in }
 import ./rules/drawing { Drawing, Spot, max_nodes, max_strokes }
 import ./rules/editing { NodeId }
 import ./rules/pen
@@ -76,12 +76,16 @@ pub fn press(event: PointerEvent, place: Vector) {
 }
 
 fn check_room(stroke: Int?) -> Bool {
-  if pen.has_room(@drawing, stroke) { return true }
+  drawings = workshop.design.drawings
+  is_full = stroke is none and strokes_in(drawings) >= max_strokes
+  if not is_full and pen.has_room(@drawing, stroke) { return true }
   toasts.show(
-    if stroke is none {
+    if stroke is not none {
+      "A stroke can have {max_nodes} points at most."
+    } else if drawings.size == 1 {
       "A drawing can have {max_strokes} strokes at most."
     } else {
-      "A stroke can have {max_nodes} points at most."
+      "The sheets can have {max_strokes} strokes at most, between them."
     }
   )
   false
@@ -157,9 +161,11 @@ pub fn delete() {
   deselect()
 }
 
-// The answer goes too, since the drawing no longer shows it.
+// The answer goes too, once there's no sheet left that could show some of it.
 pub fn clear() {
   cleared = workshop.design.with_drawing(workshop.current, Drawing { pen: @drawing.pen })
-  workshop.apply(Design { ..cleared, answer: "" })
+  workshop.apply(
+    if strokes_in(cleared.drawings) == 0 { Design { ..cleared, answer: "" } } else { cleared }
+  )
   deselect()
 }

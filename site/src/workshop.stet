@@ -6,6 +6,7 @@ import ./rules/design { Design, example }
 import ./rules/gesture { Gesture, Grip }
 import ./rules/ink
 import ./rules/setup { Setup }
+import ./rules/sheet_order
 import ./rules/vector { Vector }
 import ./rules/warp { warp }
 
@@ -17,14 +18,18 @@ live saved = storage.slot("design", example(), on.outside_change: start_afresh()
 var draft: Design? = none
 pub var gesture: Gesture? = none
 
-// Counts the times that Undo, Redo or another tab may have given a stroke's number to another one.
+// The sheet that was last switched to. Another tab may have removed it, so read `current`.
+var chosen = 0
+
+// Counts the times that a switch of sheets, Undo, Redo or another tab may have given a stroke's
+// number to another one.
 pub var renumberings = 0
 
 pub live settled = @saved.value
 pub live design = @draft else @saved.value
 
 // Which sheet is on show, counting from 0.
-pub live current = 0
+pub live current = min(@chosen, @design.drawings.size - 1)
 pub live drawing = @design.drawings[@current]
 pub live sheet = warp(@drawing, @design.setup)
 
@@ -36,8 +41,14 @@ pub live can_redo = @history.can_redo()
 
 // Another tab has saved its work, which Undo mustn't erase.
 fn start_afresh() {
-  abandon()
+  show(@current)
   @history.clear()
+}
+
+// Switches sheets, which isn't a step for Undo.
+pub fn show(index: Int) {
+  abandon()
+  @chosen = index
   @renumberings += 1
 }
 
@@ -69,6 +80,12 @@ fn explain_limit() { toasts.show("The drawing has no room for more line.") }
 
 pub fn set_up(setup: Setup) { apply(Design { ..@design, setup }) }
 
+// Makes a change to which sheets there are, and shows one of them.
+pub fn apply_and_show(changed: Design, index: Int) {
+  apply(changed)
+  show(index)
+}
+
 // In the middle of a drag, the drag is the last thing done.
 pub fn undo_step() {
   if @gesture is not none { return abandon() }
@@ -84,8 +101,12 @@ pub fn redo_step() {
 }
 
 fn restore(version: Design) {
-  if version.drawings[@current].strokes.size != @drawing.strokes.size { @renumberings += 1 }
+  shown = sheet_order.sheet_to_show(@settled.drawings, version.drawings, @current)
+  keeps_selection = shown == @current
+    and version.drawings.size == @settled.drawings.size
+    and version.drawings[shown].strokes.size == @drawing.strokes.size
   @saved.set(version)
+  if not keeps_selection { show(shown) }
 }
 
 // A drag is made with the main button, and by one finger at a time.

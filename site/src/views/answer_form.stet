@@ -26,7 +26,7 @@ pub view AnswerForm() {
   fn write(layout: Layout) {
     @problem = ""
     sketching.deselect()
-    workshop.apply(workshop.design.lettered(@typed, layout)) catch refusal {
+    workshop.apply_and_show(workshop.design.lettered(@typed, layout), 0) catch refusal {
       @problem = explanation(refusal)
     }
   }

@@ -4,7 +4,6 @@ import icons { Icon }
 import uploads
 import widgets/toasts
 import ../rules/design_file
-import ../sketching
 import ../workshop
 
 fn save() {
@@ -38,8 +37,7 @@ action open(file: File) {
     )
   }
 
-  sketching.deselect()
-  workshop.apply(design)
+  workshop.apply_and_show(design, 0)
 }
 
 pub view DesignFiles() {

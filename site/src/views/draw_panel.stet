@@ -1,16 +1,20 @@
 // The answer, and the tools that draw it.
 import icons { Icon }
+import widgets/tabs
 import ../sketching { Tool }
 import ../workshop
 import ./answer_form { AnswerForm }
 import ./editor { Editor }
 import ./measure { Measure }
+import ./sheet_row { SheetButtons, SheetRow }
 
 pub view DrawPanel() {
   <section class="panel draw-panel" aria-labelledby="draw-heading">
     <h2 id="draw-heading">"Draw the answer"</h2>
     <AnswerForm/>
-    <Editor drawing={workshop.drawing} sheet={workshop.sheet}/>
+    <SheetButtons/>
+    <SheetRow id="sheets" on.select={workshop.show(value)}/>
+    <tabs.Panel id="sheets"><Editor drawing={workshop.drawing} sheet={workshop.sheet}/></tabs.Panel>
     <div class="hint">
       <small class="muted">{sketching.tool.hint}</small>
       if sketching.open_stroke is not none {
@@ -42,6 +46,6 @@ pub view DrawPanel() {
         "Clear"
       </button>
     </div>
-    <Measure quantity={:pen_width}/>
+    <Measure key={workshop.current} quantity={:pen_width}/>
   </section>
 }

@@ -1,0 +1,65 @@
+// Adding, removing and moving sheets, and which one to show when Undo or Redo has changed them.
+import ./design { Design, max_sheets }
+import ./drawing { Drawing }
+
+// The blank sheet starts with the pen of the one that it follows.
+pub fn add_after(design: Design, sheet: Int) -> Design {
+  require design.drawings.size < max_sheets
+  claim result.drawings.without(sheet + 1) == design.drawings
+  claim result.drawings[sheet + 1].strokes.is_empty()
+  claim result == Design { ..design, drawings: result.drawings }
+
+  var drawings = design.drawings
+  drawings.insert(sheet + 1, Drawing { pen: design.drawings[sheet].pen })
+  Design { ..design, drawings }
+}
+
+pub fn remove(design: Design, sheet: Int) -> Design {
+  require design.drawings.size > 1
+  claim result.drawings == design.drawings.without(sheet)
+  claim result == Design { ..design, drawings: result.drawings }
+
+  var drawings = design.drawings
+  _ = drawings.remove(sheet)
+  Design { ..design, drawings }
+}
+
+pub fn swap(design: Design, first: Int, second: Int) -> Design {
+  claim result.drawings
+    == design.drawings
+      .with_item_at(first, design.drawings[second])
+      .with_item_at(second, design.drawings[first])
+  claim result == Design { ..design, drawings: result.drawings }
+
+  var drawings = design.drawings
+  drawings.swap(first, second)
+  Design { ..design, drawings }
+}
+
+// A sheet that comes back or goes away is treated as it is by hand. If several sheets change, the
+// one that was on show stays so, wherever it has moved to.
+pub fn sheet_to_show(before: [Drawing], after: [Drawing], shown: Int) -> Int {
+  require 0 <= shown < before.size, after.size >= 1
+  claim 0 <= result < after.size
+  claim if before == after { result == shown }
+  claim every sheet in 0..after.size {
+    if differ_only_at(before, after, sheet) { result == sheet }
+  }
+
+  var alike = 0
+  while alike < min(before.size, after.size) and before[alike] == after[alike] { alike += 1 }
+  if alike < after.size
+      and after.size == before.size
+      and after[alike + 1..] == before[alike + 1..] {
+    return alike
+  }
+
+  if after.size > before.size and after[alike + 1..] == before[alike..] { return alike }
+  if after.size < before.size and after[alike..] == before[alike + 1..] { return max(alike - 1, 0) }
+  if after.get(shown) == before[shown] { return shown }
+  after.find(before[shown]) else min(shown, after.size - 1)
+}
+
+spec fn differ_only_at(before: [Drawing], after: [Drawing], sheet: Int) -> Bool {
+  before.size == after.size and every i, drawing in before { (drawing == after[i]) == (i != sheet) }
+}
