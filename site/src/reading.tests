@@ -1,9 +1,10 @@
 // Steps and questions that the page's tests share.
 import json
-import test_tabs { BrowserTab, css, open_blank_tab }
+import test_tabs { BrowserTab, css, open_blank_tab, open_tab }
 import ./rules/design { Design, example }
 import ./rules/design_file
 import ./rules/drawing { Drawing }
+import ./rules/lettering
 import ./rules/vector { Vector }
 
 pub fn write(tab: BrowserTab, answer: Str) {
@@ -73,4 +74,17 @@ pub fn open_sheets(drawings: [Drawing]) -> BrowserTab {
   tab.store(:local, "design", json.encode(Design { ..example(), drawings: copy drawings }))
   tab.visit("/")
   tab
+}
+
+// Opens the page, and writes an answer sheet by sheet.
+pub fn open_written(answer: Str) -> BrowserTab {
+  tab = open_tab("/")
+  tab.type("Answer", answer)
+  tab.type("Layout", "Sheet by sheet")
+  tab
+}
+
+// What Stacked gives for each of these alone.
+pub fn stacked(parts: [Text]) -> List<Drawing> {
+  parts.map(part => lettering.write(part, :stacked))
 }

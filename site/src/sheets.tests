@@ -1,7 +1,9 @@
 // Adding, removing, moving and switching sheets.
 import json
 import test_tabs { BrowserTab, css, open_tab }
-import ./reading { drag, hold, open_sheets, place_in_row, saved_design, switch_to, write }
+import ./reading {
+  drag, hold, open_sheets, open_written, place_in_row, saved_design, stacked, switch_to, write,
+}
 import ./rules/design { Design, example }
 import ./rules/drawing { Drawing }
 import ./rules/samples { corners, dense_drawing }
@@ -197,4 +199,49 @@ test "another tab can remove the sheet that's being drawn on" {
   tab.store(:local, "design", json.encode(Design { ..example(), drawings: [bars(1), bars(2)] }))
   tab.pointer_up()
   expect place_in_row(tab) == (2, 2) and saved_design(tab).drawings == [bars(1), bars(2)]
+}
+
+test "a long answer gets a sheet for each part, which another layout replaces in one step" {
+  tab = open_written("LIGHTHOUSE KEEPER")
+  three = stacked(["LIGHT", "HOUSE", "KEEPER"])
+  expect saved_design(tab).drawings == three and place_in_row(tab) == (1, 3)
+  tab.type("Layout", "Stacked")
+  expect place_in_row(tab) == (1, 1)
+  tab.click("Undo")
+  expect saved_design(tab).drawings == three and tab.value("Layout") == "sheet_by_sheet"
+}
+
+test "the answer with the most words takes all ten sheets" {
+  tab = open_written("A B C D E F G H I J")
+  expect place_in_row(tab) == (1, 10) and tab.is_disabled("Add sheet")
+}
+
+test "Undo shows the sheet whose stroke it brings back" {
+  tab = open_written("RED HERRING")
+  switch_to(tab, 2)
+  drag(tab, "#editor", (70.0, 75.0), (70.0, 75.0))
+  tab.click("Delete")
+  expect strokes_shown(tab) == 13
+  switch_to(tab, 1)
+  tab.click("Undo")
+  expect place_in_row(tab) == (2, 2) and strokes_shown(tab) == 14
+}
+
+test "a sheet that's drawn by hand keeps its place through a reload, and through Save and Open" {
+  tab = open_written("RED HERRING")
+  tab.click("Add sheet")
+  expect place_in_row(tab) == (2, 3) and strokes_shown(tab) == 0
+  tab.click("Freehand")
+  drag(tab, "#editor", (300.0, 300.0), (600.0, 500.0))
+  tab.click("Move sheet earlier")
+  drawings = saved_design(tab).drawings
+  expect drawings[0].strokes == [corners([(300, 300), (600, 500)])]
+  expect drawings[1..] == stacked(["RED", "HERRING"])
+  tab.add_file("mine.json", "application/json", tab.downloads()[0].body)
+  tab.reload()
+  expect saved_design(tab).drawings == drawings
+  write(tab, "A B")
+  switch_to(tab, 2)
+  tab.type("Open", "mine.json")
+  expect saved_design(tab).drawings == drawings and place_in_row(tab) == (1, 3)
 }

@@ -68,7 +68,7 @@ pub fn Design.with_drawing(self, sheet: Int, drawing: Drawing) -> Design {
 }
 
 pub fn Design.lettered(self, answer: Str, layout: Layout) -> Design {
-  Design { ..self, drawings: [lettering.write(answer, layout)], answer: answer.trim(), layout }
+  Design { ..self, drawings: lettering.write_sheets(answer, layout), answer: answer.trim(), layout }
 }
 
 // The page knows what the drawings say only while their strokes are just as they were lettered.

@@ -30,7 +30,7 @@ test "narrow letters are easy to spot and wide ones aren't, however they came to
 
   // At full size, letters are 218 wide when there are three to a row, and 348 when there are two.
   letter_width = widths.max() else 0
-  shrunk = Design { ..typed, drawings: [Drawing { strokes }] }
+  shrunk = typed.with_drawing(0, Drawing { ..typed.drawings[0], strokes })
   if letter_width <= 240 { expect is_easy_to_spot(shrunk, 0) }
   if letter_width >= 290 { expect not is_easy_to_spot(shrunk, 0) }
 }

@@ -6,6 +6,9 @@ import ./vector { Vector }
 pub const max_letters = 20
 const max_rows = 4
 
+// Stacked, this many letters are two to a row, which is wide enough to hide them.
+const max_part = 8
+
 // The part of the frame that's written in. It keeps clear of the can's sides and its foot.
 const corner = Vector { x: 70.0, y: 40.0 }
 const extent = Vector { x: 860.0, y: 760.0 }
@@ -28,10 +31,69 @@ pub table Layout | label: Str {
   stacked        | "Stacked"
   sideways       | "Sideways"
   across         | "Across"
+  sheet_by_sheet | "Sheet by sheet"
 }
 
+pub fn write_sheets(answer: Str, layout: Layout) -> List<Drawing> {
+  claim if succeeds and layout == :sheet_by_sheet {
+    result.size == parts_of(answer).size
+      and every i, part in parts_of(answer) { result[i] == write(part, :stacked) }
+  }
+
+  claim if succeeds and layout != :sheet_by_sheet { result == [write(answer, layout)] }
+
+  if layout != :sheet_by_sheet { return [write(answer, layout)] }
+  parts_of(answer).map(part => write(part, :stacked))
+}
+
+// What goes on each sheet, when an answer is written sheet by sheet.
+pub fn parts_of(answer: Str) -> List<Text> {
+  // In order, they're the whole answer in capitals. Only its spaces are lost, and nothing repeats.
+  claim if succeeds {
+    result.flat_map(part => part.bytes)
+      == answer.upper_ascii().bytes.filter(it => not it.is_space())
+  }
+
+  claim if succeeds {
+    every part in result { 1 <= part.size <= 8 }
+  }
+
+  words_of(answer).flat_map(word => cut(word))
+}
+
+fn cut(word: Str) -> List<Text> {
+  claim result.flat_map(part => part.bytes) == word.bytes
+  claim every part in result { 1 <= part.size <= 8 }
+
+  // One part fewer couldn't hold the word.
+  claim (result.size - 1) * 8 < word.size
+
+  // The longer parts come first, and are longer by just one.
+  claim every i in 1..result.size { result[0].size - 1 <= result[i].size <= result[i - 1].size }
+
+  var parts = List<Text>(), done = 0
+  for to_come in reverse 1..=word.size.ceil_div(max_part) {
+    size = (word.size - done).ceil_div(to_come)
+    parts.push(word[done..done + size])
+    done += size
+  }
+
+  parts
+}
+
+// One sheet's drawing.
 pub fn write(answer: Str, layout: Layout) -> Drawing {
   words = words_of(answer)
+  match layout {
+    :stacked | :sheet_by_sheet => write_lines(stack_of(words), upright)
+    :sideways => write_lines(lines_of(words), on_its_side)
+    :across => write_lines(lines_of(words), upright)
+  }
+}
+
+// The answer's words in capitals, if it can be written.
+fn words_of(answer: Str) -> List<Text> {
+  words = answer.upper_ascii().words().list().map(word => Text(word))
   tidy = words.join(" ")
   if tidy.is_empty() { fail Refusal.blank }
   for letter in tidy.chars {
@@ -39,15 +101,7 @@ pub fn write(answer: Str, layout: Layout) -> Drawing {
   }
 
   if tidy.size > max_letters { fail Refusal.too_long }
-  match layout {
-    :stacked => write_lines(stack_of(words), upright)
-    :sideways => write_lines(lines_of(words), on_its_side)
-    :across => write_lines(lines_of(words), upright)
-  }
-}
-
-fn words_of(answer: Str) -> List<Text> {
-  answer.upper_ascii().words().list().map(word => Text(word))
+  words
 }
 
 // A phrase that would be cramped on one line is broken at the space that's nearest its middle.

@@ -21,7 +21,7 @@ test "sideways writing reads up the can" {
 }
 
 test "case and spare spaces make no difference" (layout: Layout) {
-  expect write("  red   Fox ", layout) == write("RED FOX", layout)
+  expect write_sheets("  red   Fox ", layout) == write_sheets("RED FOX", layout)
 }
 
 test "a stack has up to four rows" {
@@ -50,7 +50,8 @@ test "any answer fits the usual can and paper" (picks: List<u8>, layout: Layout)
     answer.push_char(if pick % 7 == 0 { ' ' } else { Char(alphabet[Int(pick) % alphabet.size]) })
   }
 
-  expect marks.is_clean(warp(write(answer, layout), usual))
+  sheets = write_sheets(answer, layout)
+  expect 1 <= sheets.size <= 10 and sheets.all(drawing => marks.is_clean(warp(drawing, usual)))
 }
 
 test "the tail of a Q in the bottom row clears the can's foot" {
@@ -70,4 +71,39 @@ test "the strokes of a glyph move together if their ink touches" {
       if touches { expect figure_of(letter, i).has(j) }
     }
   }
+}
+
+test parts_of {
+  "LIGHTHOUSE KEEPER"      => ["LIGHT", "HOUSE", "KEEPER"]
+  "PERISCOPE"              => ["PERIS", "COPE"]
+  "CONTRAINDICATIONS"      => ["CONTRA", "INDICA", "TIONS"]
+  "ELEPHANT"               => ["ELEPHANT"]
+  "MISUNDERSTANDING"       => ["MISUNDER", "STANDING"]
+  "ELECTROCARDIOGRAPHS"    => ["ELECTRO", "CARDIO", "GRAPHS"]
+  " it's\ta  No-brainer! " => ["IT'S", "A", "NO-BRA", "INER!"]
+}
+
+test "each part is lettered as Stacked letters it alone" {
+  expect write_sheets("lighthouse keeper", :sheet_by_sheet)
+    == ["LIGHT", "HOUSE", "KEEPER"].map(part => write(part, :stacked))
+}
+
+test "a sheet has the strokes of each of its part's characters, in order" (picks: List<u8>) {
+  var answer = "H"
+  for pick in picks[..min(picks.size, max_letters - 1)] {
+    answer.push_char(if pick % 7 == 0 { ' ' } else { Char(alphabet[Int(pick) % alphabet.size]) })
+  }
+
+  alone = answer.replace(" ", "").bytes.map(letter => write("{Char(letter)}", :stacked))
+  expect node_counts(write_sheets(answer, :sheet_by_sheet)) == node_counts(alone)
+}
+
+fn node_counts(drawings: [Drawing]) -> List<Size> {
+  drawings.flat_map(drawing => drawing.strokes.map(stroke => stroke.nodes.size))
+}
+
+test "sheet by sheet, it's the whole answer that's refused" {
+  expect write_sheets("  ", :sheet_by_sheet) fails :blank
+  expect write_sheets("periécope", :sheet_by_sheet) fails :no_glyph('é')
+  expect write_sheets("A B C D E F G H I J K", :sheet_by_sheet) fails :too_long
 }
