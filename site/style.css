@@ -95,6 +95,7 @@
   min-height: 4.7em;
 }
 
+.findings.several { min-height: 7.8em }
 .findings button { flex: none }
 
 .measures { display: grid; gap: 6px }
@@ -122,6 +123,15 @@
 
   & [role=tab] { position: relative; flex: 0 1 36px; justify-content: center; min-width: 0 }
   & [aria-selected=true] { border-radius: 6px 6px 0 0; background: var(--rule) }
+
+  & .marked {
+    position: absolute;
+    inset: 4px 3px auto auto;
+    width: 8px;
+    height: 8px;
+    border-radius: 50%;
+    background: #ff4d5e;
+  }
 }
 
 .answer {

@@ -5,10 +5,10 @@ import widgets/toasts
 import ./rules/design { Design, example }
 import ./rules/gesture { Gesture, Grip }
 import ./rules/ink
+import ./rules/marks
 import ./rules/setup { Setup }
 import ./rules/sheet_order
 import ./rules/vector { Vector }
-import ./rules/warp { warp }
 
 var history = undo.History<Design>.new(max_steps: 200)
 
@@ -31,10 +31,13 @@ pub live design = @draft else @saved.value
 // Which sheet is on show, counting from 0.
 pub live current = min(@chosen, @design.drawings.size - 1)
 pub live drawing = @design.drawings[@current]
-pub live sheet = warp(@drawing, @design.setup)
+pub live sheets = @design.sheets()
+pub live sheet = @sheets[@current]
+pub live marked = marks.marked_sheets(@sheets)
 
-// What isn't being watched during a drag uses this, so that the drag stays smooth.
-pub live settled_sheet = warp(@settled.drawings[@current], @settled.setup)
+// What isn't being watched during a drag uses these, so that the drag stays smooth.
+pub live settled_sheets = @settled.sheets()
+pub live settled_sheet = @settled_sheets[@current]
 
 pub live can_undo = @history.can_undo()
 pub live can_redo = @history.can_redo()

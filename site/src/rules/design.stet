@@ -3,6 +3,7 @@ import json { Json }
 import ./drawing { Drawing, max_strokes }
 import ./lettering { Layout }
 import ./setup { Setup }
+import ./warp { Sheet, warp }
 
 pub const max_sheets = 10
 
@@ -65,6 +66,13 @@ pub fn Design.with_drawing(self, sheet: Int, drawing: Drawing) -> Design {
   var drawings = @drawings
   drawings[sheet] = drawing
   Design { ..self, drawings }
+}
+
+pub fn Design.sheets(self) -> List<Sheet> {
+  claim result.size == @drawings.size
+  claim every i, drawing in @drawings { identical(result[i], warp(drawing, @setup)) }
+
+  @drawings.map(drawing => warp(drawing, @setup))
 }
 
 pub fn Design.lettered(self, answer: Str, layout: Layout) -> Design {

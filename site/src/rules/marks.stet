@@ -64,6 +64,19 @@ pub fn is_clean(sheet: Sheet) -> Bool {
   not sheet.smears.any(smear => Fault.all.any(fault => has_fault(smear, fault)))
 }
 
+// Which of a puzzle's sheets have marks, counting from 0.
+pub fn marked_sheets(sheets: [Sheet]) -> List<Int> {
+  claim every i, sheet in sheets { result.has(i) == not is_clean(sheet) }
+  claim every i in result { 0 <= i < sheets.size }
+
+  var marked = List<Int>()
+  for i, sheet in sheets {
+    if not is_clean(sheet) { marked.push(i) }
+  }
+
+  marked
+}
+
 // One of the straight lines that are printed, which leads to a point of a spine or an edge.
 pub spec data Line { stroke: Int, is_edge: Bool, end: Int }
 

@@ -3,7 +3,7 @@
 li { display: flex; flex-wrap: wrap; align-items: center; gap: 0 8px }
 b { font-weight: 500 }
 small { flex-basis: 100%; color: var(--muted-foreground) }
-.brief li:not(:only-child) small { display: none }
+.brief:has(.fault + .fault) small { display: none }
 i { width: 16px; height: 7px; border-radius: 4px; background: var(--fault) }
 
 .clean { color: #7fdca4 }

@@ -3,6 +3,7 @@ import icons { Icon }
 import ../rules/marks
 import ../rules/warp { Fault, Sheet }
 import ./paths
+import ./sheet_names { name_sheets }
 import ./view_box { ViewBox }
 
 table problem(fault: Fault) -> Str {
@@ -26,20 +27,26 @@ pub view Marks(sheet: Sheet, within: ViewBox) {
   }
 }
 
-// A brief list gives a remedy only if there's one kind of fault, so it never takes over three
-// lines.
-pub view FaultList(sheet: Sheet, is_brief: Bool = false) {
+// A verdict on all the sheets, and then the faults of the one that's shown. A brief list gives a
+// remedy only if there's one kind of fault, so the faults never take over three lines.
+pub view FaultList(sheets: [Sheet], shown: Int, is_brief: Bool = false) {
+  live marked = marks.marked_sheets(sheets)
+
   <ul class="faults" class.brief={is_brief}>
-    if sheet.smears.is_empty() {
+    if sheets.all(sheet => sheet.smears.is_empty()) {
       <li><Icon name={icons.pen_tool}/><b>"Nothing is drawn yet"</b></li>
-    } else if marks.is_clean(sheet) {
+    } else if @marked.is_empty() {
       <li class="clean">
         <Icon name={icons.circle_check}/>
         <b>"All of it is on the paper and clear of the can"</b>
       </li>
+    } else if sheets.size > 1 {
+      <li class="warning">
+        <b>"{name_sheets(@marked)} {if @marked.size == 1 { "has" } else { "have" }} marks"</b>
+      </li>
     }
     for fault in Fault.all {
-      count = marks.strokes_with(sheet, fault)
+      count = marks.strokes_with(sheets[shown], fault)
       if count > 0 {
         <li class="fault {fault.name}">
           <i></i>

@@ -3,7 +3,6 @@ import browser
 import icons { Icon }
 import widgets/dialog
 import ../rules/design { Design }
-import ../rules/marks
 import ../rules/printout { Printout, ruler_mm }
 import ../rules/vector { Vector }
 import ../workshop
@@ -57,13 +56,12 @@ fn with_xml_characters(text: Str) -> Text {
 
 pub view PrintDialog() {
   live paper = @printout.setup.paper
-  live is_clean = marks.is_clean(workshop.settled_sheet)
 
   <dialog.Dialog class="print-dialog" aria-labelledby="print-heading" on.close={close()}>
     <h2 id="print-heading">"Check the sheet"</h2>
     <Proof/>
     <div class="stack">
-      <FaultList sheet={workshop.settled_sheet}/>
+      <FaultList sheets={workshop.settled_sheets} shown={workshop.current}/>
       <Wording/>
       <p class="muted">
         "Print on {@paper.format.label}, "
@@ -76,7 +74,7 @@ pub view PrintDialog() {
       <button on.click={download()}><Icon name={icons.download}/>"Download SVG"</button>
       <button class="primary" on.click={Window.print()}>
         <Icon name={icons.printer}/>
-        if @is_clean { "Print" } else { "Print anyway" }
+        if workshop.marked.is_empty() { "Print" } else { "Print anyway" }
       </button>
     </footer>
   </dialog.Dialog>

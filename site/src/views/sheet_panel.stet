@@ -2,7 +2,6 @@
 import icons { Icon }
 import widgets/toasts
 import ../rules/fitting
-import ../rules/marks
 import ../rules/paper { Format, Paper }
 import ../workshop
 import ./faults { FaultList }
@@ -46,9 +45,11 @@ pub view SheetPanel() {
       </div>
     </div>
     <Plan sheet={workshop.sheet}/>
-    <div class="findings">
-      <div role="status"><FaultList sheet={workshop.sheet} is_brief={true}/></div>
-      if not marks.is_clean(workshop.sheet) {
+    <div class="findings" class.several={workshop.sheets.size > 1}>
+      <div role="status">
+        <FaultList sheets={workshop.sheets} shown={workshop.current} is_brief={true}/>
+      </div>
+      if not workshop.marked.is_empty() {
         <button on.click={make_it_fit()}><Icon name={icons.wand_sparkles}/>"Make it fit"</button>
       }
     </div>

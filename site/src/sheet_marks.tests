@@ -1,0 +1,76 @@
+// The marks on a puzzle of several sheets.
+import test_tabs { BrowserTab, css }
+import ./reading { drag, hold, open_sheets, open_written, saved_design, stacked, switch_to }
+import ./rules/drawing { Drawing }
+import ./rules/samples { corners }
+
+with test_tabs
+
+const all_clear = "All of it is on the paper and clear of the can"
+
+fn findings(tab: BrowserTab) -> List<Text> { tab.texts(css(".findings b")) }
+
+fn marked_in_row(tab: BrowserTab) -> List<Text> {
+  tab.texts(css(".draw-panel [role=tab]:has(.marked) .sheet-number"))
+}
+
+test "all is clear when every sheet is, even if the one on show is blank" {
+  tab = open_written("LIGHTHOUSE KEEPER")
+  expect findings(tab) == [all_clear] and marked_in_row(tab).is_empty()
+  tab.click("Add sheet")
+  expect findings(tab) == [all_clear]
+}
+
+test "a sheet's marks are reported while another is on show, until Make it fit clears them" {
+  tab = open_written("RED HERRING")
+  switch_to(tab, 2)
+  drag(tab, "#editor", (70.0, 40.0), (0.0, 1000.0))
+  expect findings(tab) == ["Sheet 2 has marks", "1 stroke goes under the can"]
+  switch_to(tab, 1)
+  expect saved_design(tab).drawings[0] == stacked(["RED"])[0] and tab.count(css(".mark")) == 0
+  expect findings(tab) == ["Sheet 2 has marks"] and marked_in_row(tab) == ["2"]
+  tab.click("Print…")
+  expect tab.texts(css("dialog .faults b")) == ["Sheet 2 has marks"]
+  expect tab.is_visible("Print anyway")
+  tab.click("Back")
+
+  tab.click("Make it fit")
+  for sheet in 1..=2 {
+    switch_to(tab, sheet)
+    expect findings(tab) == [all_clear] and tab.count(css(".mark, .marked")) == 0
+  }
+
+  tab.click("Print…")
+  expect tab.is_visible("Print") and not tab.is_visible("Print anyway")
+}
+
+test "the sheets that aren't on show are marked while the can is still held" {
+  (high, low) =
+    (Drawing { strokes: [corners([(500, 40)])] }, Drawing { strokes: [corners([(500, 800)])] })
+  tab = open_sheets([low, high, low, high])
+  hold(tab, "#plan", (148.0, 52.0), (148.0, 100.0))
+  expect findings(tab) == ["Sheets 2 and 4 have marks"] and marked_in_row(tab) == ["2", "4"]
+}
+
+test "Make it fit changes no sheet if there's one that it can't clear" {
+  tab = open_sheets([Drawing {}] + stacked(["SECRET"]))
+  tab.type("Can width slider", "120")
+  tab.type("Can height slider", "40")
+  tab.type("Eye distance slider", "20")
+  tab.type("Eye height slider", "90")
+  before = saved_design(tab)
+  tab.click("Make it fit")
+  expect tab.is_visible("It won't fit with this can, eye and paper. Try changing one of them.")
+  expect saved_design(tab) == before
+}
+
+test "the sliders stay put when ten sheets are marked" {
+  tab = open_written("A B C D E F G H I J")
+  tab.resize(each(390, 1280), 2400)
+  before = tab.bounding_box("Can width slider")
+  drag(tab, "#editor", (70.0, 800.0), (30.0, 990.0))
+  tab.type("Can width slider", "96")
+  tab.type("Can height slider", "50")
+  expect findings(tab).size == 4 and marked_in_row(tab).size == 10
+  expect tab.bounding_box("Can width slider").y.is_near(before.y, 1.0)
+}
