@@ -13,29 +13,62 @@ pub fn fit(design: Design) -> Design? {
     every drawing in fitted.drawings { is_clean(warp(drawing, fitted.setup)) }
   }
 
-  claim if result is some(fitted) {
-    fitted.drawings.size == design.drawings.size and every i, drawing in design.drawings {
-      keeps_joins(drawing, fitted.drawings[i])
-        and fitted.drawings[i].strokes.size == drawing.strokes.size
-    }
-  }
+  claim if result is some(fitted) { are_joined_alike(design.drawings, fitted.drawings) }
 
   claim if result is some(fitted) {
     fitted == Design { ..design, drawings: fitted.drawings, setup: fitted.setup }
       and has_same_measurements(design.setup, fitted.setup)
   }
 
+  // A sheet is changed only if it would have marks as it was, with the can where it ends up.
+  claim if result is some(fitted) {
+    every i, drawing in design.drawings {
+      fitted.drawings[i] == drawing or not is_clean(warp(drawing, fitted.setup))
+    }
+  }
+
+  // Each sheet is first fitted alone, so that one which has to shrink a lot doesn't take the rest
+  // with it.
+  var alone = List<Drawing>()
+  for drawing in design.drawings {
+    alone.push((try fit_together([drawing], design.setup)).drawings[0])
+  }
+
+  Fit { drawings, setup } = try fit_together(alone, design.setup)
+  kept = List.filled_by(drawings.size, i => {
+    if is_clean(warp(design.drawings[i], setup)) { design.drawings[i] } else { drawings[i] }
+  })
+
+  Design { ..design, drawings: kept, setup }
+}
+
+data Fit { drawings: List<Drawing>, setup: Setup }
+
+// Shrinks some drawings alike, until there's one place for the can that suits them all.
+fn fit_together(drawings: [Drawing], setup: Setup) -> Fit? {
+  claim if result is some(fitted) {
+    has_same_measurements(setup, fitted.setup)
+      and are_joined_alike(drawings, fitted.drawings)
+      and every drawing in fitted.drawings { is_clean(warp(drawing, fitted.setup)) }
+  }
+
   for percent in reverse 20..=100 by 5 {
-    smaller = design.drawings.map(drawing => scaled(drawing, F64(percent) / 100.0))
-    for drawings in [smaller, smaller.map(drawing => lowered(drawing, design.setup))] {
-      setup = centered(drawings, design.setup)
-      if drawings.all(drawing => is_clean(warp(drawing, setup))) {
-        return Design { ..design, drawings, setup }
+    smaller = drawings.map(drawing => scaled(drawing, F64(percent) / 100.0))
+    for tried in [smaller, smaller.map(drawing => lowered(drawing, setup))] {
+      moved = centered(tried, setup)
+      if tried.all(drawing => is_clean(warp(drawing, moved))) {
+        return Fit { drawings: tried, setup: moved }
       }
     }
   }
 
   none
+}
+
+spec fn are_joined_alike(before: [Drawing], after: [Drawing]) -> Bool {
+  after.size == before.size and every i, drawing in before {
+    keeps_joins(drawing, after[i]) and after[i].strokes.size == drawing.strokes.size
+  }
 }
 
 spec fn has_same_measurements(a: Setup, b: Setup) -> Bool {

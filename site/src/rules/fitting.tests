@@ -1,5 +1,6 @@
 import ./design { example }
 import ./drawing { Node, Stroke }
+import ./paper { Paper }
 import ./samples { Wish, corners, without_loose_handles }
 import ./setup { Eye, usual }
 
@@ -72,5 +73,42 @@ test "fitting only scales and moves the drawing" (wish: Wish) {
       expected = to.middle() + (spot.vector() - from.middle()) * scale
       expect after.drawings[0].strokes[i].spots()[j].vector().distance_to(expected) < 2.0
     }
+  }
+}
+
+fn across(from: Int, to: Int, y: Int) -> Drawing {
+  Drawing { strokes: [corners([(from, y), (to, y)])] }
+}
+
+test "each sheet is changed no more than it needs, and a blank one not at all" {
+  large = usual.with_can(Can { ..usual.can, diameter: 100 })
+  (word, dash, blank) = (example().drawings[0], across(400, 600, 700), Drawing { pen: 50 })
+  sunken = across(300, 700, 1000)
+  after = fitted(Design { drawings: [dash, word, blank, sunken], setup: large })
+  expect after.drawings[0] == dash and after.drawings[2] == blank
+  expect after.drawings[1] == fitted(Design { drawings: [word], setup: large }).drawings[0]
+  expect after.drawings[3].strokes[0].nodes.map(node => Int(node.at.x)) == [300, 700]
+}
+
+test "sheets that each want the can at a different side get one place for it" {
+  upright = usual.with_paper(Paper { is_landscape: false })
+  (left, right) = (across(50, 300, 100), across(700, 950, 100))
+  for drawing in [left, right] {
+    expect fitted(Design { drawings: [drawing], setup: upright }).drawings == [drawing]
+  }
+
+  after = fitted(Design { drawings: [left, right], setup: upright })
+  expect after.drawings != [left, right] and after.sheets().all(is_clean)
+}
+
+test "sheets that can each be fitted alone can be fitted together" (
+  wish: Wish,
+  first: (Node, Node),
+  second: (Node, Node),
+) {
+  drawings = [first, second].map(ends => Drawing { strokes: [Stroke { nodes: [ends.0, ends.1] }] })
+  setup = wish.setup()
+  if drawings.all(drawing => fit(Design { drawings: [drawing], setup }) is not none) {
+    expect fitted(Design { drawings, setup }).sheets().all(is_clean)
   }
 }
