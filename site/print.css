@@ -1,4 +1,4 @@
-/* Printing shows the sheet at its true size, and hides everything else. */
+/* Printing shows each sheet on a page of its own at its true size, and hides everything else. */
 
 #printer { display: none }
 
@@ -8,8 +8,10 @@
   /* This names what may be printed, so that nothing that's added later can show the answer. */
   body *:not(#printer, #printer *, :has(#printer)), ::backdrop { display: none !important }
 
-  #printer { display: block !important; overflow: hidden }
-  #printout { display: block !important; max-width: none }
+  #printer { display: block !important }
+  #printer > .leaf { overflow: hidden }
+  #printer > .leaf + .leaf { break-before: page }
+  #printer > .leaf > svg { display: block !important; max-width: none }
 
   #printer.a4 { page: a4 }
   #printer.a3 { page: a3 }

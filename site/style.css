@@ -165,6 +165,7 @@
 }
 
 #proof {
+  display: block;
   width: auto;
   max-width: 100%;
   height: auto;

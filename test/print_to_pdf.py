@@ -39,10 +39,12 @@ addEventListener("load", async () => {
 """
 
 
-def design(paper, is_landscape, can_y=60):
+def design(paper, is_landscape, can_y=60, sheets=1):
+    """Sheet N has N strokes. A design of one sheet is written as it was before there could be more."""
     nodes = [dict.fromkeys(["at", "before", "after"], {"x": x, "y": 500}) for x in (200, 800)]
+    drawings = [{"strokes": [{"nodes": nodes}] * (i + 1)} for i in range(int(sheets))]
     return {
-        "drawing": {"strokes": [{"nodes": nodes}]},
+        **({"stet_version": 2, "drawings": drawings} if len(drawings) > 1 else {"drawing": drawings[0]}),
         "setup": {
             "paper": {"format": paper, "is_landscape": is_landscape},
             "can": {"diameter": 66, "height": 115, "x": 100, "y": int(can_y)},
@@ -52,13 +54,13 @@ def design(paper, is_landscape, can_y=60):
 
 
 class Site(http.server.SimpleHTTPRequestHandler):
-    """Serves the page at /?PAPER-ORIENTATION[-CAN_Y] with a design for that paper already saved."""
+    """Serves the page at /?PAPER-ORIENTATION[-CAN_Y[-SHEETS]] with a design for that paper already saved."""
 
     def do_GET(self):
         if not self.path.startswith("/?"):
             return super().do_GET()
-        paper, orientation, *can_y = self.path[2:].split("-")
-        saved = json.dumps(json.dumps(design(paper, orientation == "landscape", *can_y)))
+        paper, orientation, *rest = self.path[2:].split("-")
+        saved = json.dumps(json.dumps(design(paper, orientation == "landscape", *rest)))
         seed = f"<head><script>localStorage.setItem('design', {saved});{PRESS_BUTTONS}</script>"
         self.send_response(200)
         self.send_header("Content-Type", "text/html; charset=utf-8")
@@ -100,18 +102,23 @@ def check_buttons(chromium, site):
         assert log == expected, f"pressing {labels} gave: {log}"
 
 
-def drawing_commands(pdf):
-    return zlib.decompress(re.search(rb"stream\n(.*?)\nendstream", pdf, re.S)[1]).decode("latin-1")
+def drawing_commands(pdf, number):
+    stream = re.search(rb"\n%s 0 obj\n.*?stream\n(.*?)\nendstream" % number, pdf, re.S)[1]
+    return zlib.decompress(stream).decode("latin-1")
 
 
-def check(pdf, size):
-    boxes = re.findall(rb"/MediaBox \[0 0 (\S+) (\S+)\]", pdf)
-    assert len(boxes) == 1, f"it took {len(boxes)} sheets"
+def check(pdf, size, sheets=1):
+    pages = re.findall(rb"/MediaBox \[0 0 (\S+) (\S+)\].*?/Contents (\d+) 0 R", pdf, re.S)
+    assert len(pages) == sheets, f"it took {len(pages)} sheets"
+    for i, (*box, contents) in enumerate(pages):
+        check_page(box, drawing_commands(pdf, contents), size, strokes=i + 1)
+
+
+def check_page(box, commands, size, strokes):
     # Chromium rounds the size of a sheet to a whole pixel, which is about a quarter of a millimeter.
-    printed = [float(side) * MM_PER_POINT for side in boxes[0]]
+    printed = [float(side) * MM_PER_POINT for side in box]
     assert all(abs(a - b) < 0.27 for a, b in zip(printed, size)), f"the sheet is {printed} mm"
 
-    commands = drawing_commands(pdf)
     before_can = commands[: commands.index("\n133 60 m\n")]
     scales = [float(scale) for scale in re.findall(r"^(\S+) 0 0 \S+ \S+ \S+ cm$", before_can, re.M)]
     scale = scales[0] * scales[-1] * MM_PER_POINT
@@ -119,7 +126,8 @@ def check(pdf, size):
 
     fills = re.findall(r"(\S+) (\S+) (\S+) rg$", commands, re.M)
     assert all(len(set(fill)) == 1 for fill in fills), f"something is printed in color: {fills}"
-    assert len(re.findall(r"^S$", commands, re.M)) == 3, "the lines are one spine, the can and the ruler"
+    lines = len(re.findall(r"^S$", commands, re.M))
+    assert lines == strokes + 2, "the lines are a spine for each stroke, the can and the ruler"
 
 
 def main():
@@ -137,6 +145,7 @@ def main():
         for orientation, sides in (("portrait", size), ("landscape", size[::-1])):
             print(paper, orientation, flush=True)
             check(print_page(chromium, f"{site}/?{paper}-{orientation}"), sides)
+            check(print_page(chromium, f"{site}/?{paper}-{orientation}-60-10"), sides, sheets=10)
 
 
 main()

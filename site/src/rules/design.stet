@@ -16,6 +16,7 @@ pub data Design {
   layout: Layout = :stacked,
   title: Text = "",
   has_instructions: Bool = true,
+  is_numbered: Bool = true,
 } where 1 <= drawings.size <= max_sheets and strokes_in(drawings) <= max_strokes
 
 pub Design is Json {

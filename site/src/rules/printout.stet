@@ -1,6 +1,7 @@
 // All that's printed. A Printout has places on the paper and a few words, and nothing that says
 // where a point was in the drawing, so no view of one can draw the unwarped answer.
 import text_search
+import ./design { Design }
 import ./paper { Point }
 import ./setup { Setup }
 import ./warp { Sheet, Smear }
@@ -16,18 +17,66 @@ pub type Printout {
   pub readonly title: Text?,
   pub readonly instructions: Text?,
   pub readonly ruler_label: Text?,
+  pub readonly number: Text?,
 }
 
-pub fn Printout.new(sheet: Sheet, title: Str, has_instructions: Bool, answer: Str) -> Printout {
-  claim result.setup == sheet.setup and result.inks.size == sheet.smears.size
-  claim every i, smear in sheet.smears {
-    result.inks[i].spine == smear.spine.map(speck => speck.at)
-      and result.inks[i].edge == smear.edge.map(speck => speck.at)
+// A page for each of a design's sheets, in order.
+pub fn pages_of(design: Design, sheets: [Sheet]) -> List<Printout> {
+  claim result.size == sheets.size
+  claim every i, sheet in sheets { has_ink_of(result[i], sheet) }
+  claim every i, page in result {
+    is_printed_unless_it_spells(
+      page.number,
+      if design.is_numbered and sheets.size > 1 { numbering(i + 1, sheets.size) } else { "" },
+      design.answer,
+    )
   }
+
+  // No line on any page has the answer in it.
+  claim every page in result {
+    keeps_secret(page.title, design.answer)
+      and keeps_secret(page.instructions, design.answer)
+      and keeps_secret(page.ruler_label, design.answer)
+      and keeps_secret(page.number, design.answer)
+  }
+
+  List.filled_by(sheets.size, i => {
+    number = if design.is_numbered and sheets.size > 1 {
+      "Sheet {i + 1} of {sheets.size}"
+    } else {
+      ""
+    }
+
+    Printout(sheets[i], design.title, design.has_instructions, design.answer, number: number)
+  })
+}
+
+spec fn numbering(place: Int, count: Int) -> [u8] {
+  "Sheet ".bytes + signed_decimal(place) + " of ".bytes + signed_decimal(count)
+}
+
+spec fn has_ink_of(printout: Printout, sheet: Sheet) -> Bool {
+  printout.setup == sheet.setup
+    and printout.inks.size == sheet.smears.size
+    and every i, smear in sheet.smears {
+      printout.inks[i].spine == smear.spine.map(speck => speck.at)
+        and printout.inks[i].edge == smear.edge.map(speck => speck.at)
+    }
+}
+
+fn Printout.new(
+  sheet: Sheet,
+  title: Str,
+  has_instructions: Bool,
+  answer: Str,
+  number: Str = "",
+) -> Printout {
+  claim has_ink_of(result, sheet)
 
   claim keeps_secret(result.title, answer)
     and keeps_secret(result.instructions, answer)
     and keeps_secret(result.ruler_label, answer)
+    and keeps_secret(result.number, answer)
 
   // Only the title is the setter's own words, so only it can have accents.
   claim if spells_without_accents(title, answer) { result.title is none }
@@ -36,6 +85,7 @@ pub fn Printout.new(sheet: Sheet, title: Str, has_instructions: Bool, answer: St
   claim spells_without_accents(title, answer)
     or is_printed_unless_it_spells(result.title, title, answer)
   claim is_printed_unless_it_spells(result.ruler_label, "50 mm", answer)
+  claim is_printed_unless_it_spells(result.number, number, answer)
   claim is_printed_unless_it_spells(
     result.instructions,
     if has_instructions { wording(sheet.setup) } else { "" },
@@ -55,6 +105,7 @@ pub fn Printout.new(sheet: Sheet, title: Str, has_instructions: Bool, answer: St
       answer,
     ),
     ruler_label: censored("{ruler_mm} mm", answer),
+    number: censored(number, answer),
   }
 }
 

@@ -65,9 +65,16 @@ view Footer(printout: Printout) {
   area = printout.setup.paper.ink_area()
   (left, right, top) = (mm(area.left), mm(area.right), mm(area.bottom))
   ruler = Vector { x: right - F64(ruler_mm), y: top + 11.5 }
+  number = printout.number else ""
+
+  // The number comes before the title, so that no title is long enough to run into it.
+  title_start = if number.is_empty() { left } else { left + 23.0 }
 
   <g font-family="Georgia, serif" font-size="2.8" fill="#444">
-    <text x={left} y={top + 6.0} font-size="4.4" fill="black">{printout.title else ""}</text>
+    if not number.is_empty() {
+      <text class="numbering" x={left} y={top + 6.0}>{number}</text>
+    }
+    <text x={title_start} y={top + 6.0} font-size="4.4" fill="black">{printout.title else ""}</text>
     <text x={left} y={top + 11.0}>{printout.instructions else ""}</text>
     <text x={ruler.x + F64(ruler_mm) / 2.0} y={ruler.y - 1.2} text-anchor="middle">
       {printout.ruler_label else ""}

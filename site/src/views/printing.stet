@@ -1,21 +1,24 @@
-// The last look before printing, and the sheet that the printer gets.
+// The last look before printing, and the sheets that the printer gets.
 import browser
 import icons { Icon }
 import widgets/dialog
+import widgets/tabs
 import ../rules/design { Design }
-import ../rules/printout { Printout, ruler_mm }
+import ../rules/printout { Printout, pages_of, ruler_mm }
 import ../rules/vector { Vector }
 import ../workshop
 import ./faults { FaultList, Marks }
 import ./printed_sheet { PrintedSheet }
+import ./sheet_names { name_sheets }
+import ./sheet_row { SheetRow }
 import ./view_box { ViewBox }
 
 pub var is_open = false
 
-live printout = Printout(
-  workshop.settled_sheet, workshop.design.title, workshop.design.has_instructions,
-  workshop.design.answer,
-)
+// The title shows as it's typed, but a drag doesn't remake the pages until it ends.
+live title = workshop.design.title
+live pages = pages_of(Design { ..workshop.settled, title: @title }, workshop.settled_sheets)
+live printout = @pages[workshop.current]
 
 pub fn open() {
   workshop.abandon()
@@ -28,20 +31,36 @@ fn close() {
   @is_open = false
 }
 
-// This is always in the document, and is the only thing that print.css lets through. So the sheet
-// is all that's printed, even from the browser's own menu.
+// Switching would drop a title that's being typed, if a tap on the row hasn't left its field.
+fn turn_to(sheet: Int) { workshop.apply_and_show(workshop.design, sheet) }
+
+// This is always in the document, and is the only thing that print.css lets through. So the sheets
+// are all that's printed, even from the browser's own menu.
 pub view ForThePrinter() {
   live paper = @printout.setup.paper
 
   <div id="printer" class={@paper.format.name} class.landscape={@paper.is_landscape}>
-    <PrintedSheet id="printout" printout={@printout}></PrintedSheet>
+    for i, page in @pages key i {
+      <div class="leaf">
+        <PrintedSheet
+          id={if i == workshop.current { "printout" } else { none }}
+          printout={page}
+        ></PrintedSheet>
+      </div>
+    }
   </div>
 }
 
-// The file's name is fixed, since solvers may see it.
+// The file's name has none of the setter's words, since solvers may see it.
 fn download() {
   svg = XMLSerializer().serialize_to_string(document.element("svg#printout"))
-  Files.download(File([with_xml_characters(svg)], "puzzle-sheet.svg"))
+  name = if @pages.size == 1 {
+    "puzzle-sheet.svg"
+  } else {
+    "puzzle-sheet-{workshop.current + 1}.svg"
+  }
+
+  Files.download(File([with_xml_characters(svg)], name))
 }
 
 // The browser lets through characters that no XML file may hold, and a pasted title can have them.
@@ -58,10 +77,20 @@ pub view PrintDialog() {
   live paper = @printout.setup.paper
 
   <dialog.Dialog class="print-dialog" aria-labelledby="print-heading" on.close={close()}>
-    <h2 id="print-heading">"Check the sheet"</h2>
-    <Proof/>
+    <h2 id="print-heading">
+      if @pages.size == 1 { "Check the sheet" } else { "Check the sheets" }
+    </h2>
+    if @pages.size == 1 {
+      <Proof/>
+    } else {
+      <div class="stack">
+        <SheetRow id="pages" on.select={turn_to(value)}/>
+        <tabs.Panel id="pages"><Proof/></tabs.Panel>
+      </div>
+    }
     <div class="stack">
       <FaultList sheets={workshop.settled_sheets} shown={workshop.current}/>
+      <BlankSheets/>
       <Wording/>
       <p class="muted">
         "Print on {@paper.format.label}, "
@@ -93,7 +122,23 @@ view Proof() {
   </PrintedSheet>
 }
 
+view BlankSheets() {
+  live blank = pages_where(page => page.inks.is_empty())
+
+  if @pages.size > 1 and not @blank.is_empty() {
+    <p class="warning">
+      "{name_sheets(@blank)} {if @blank.size == 1 { "is" } else { "are" }} blank."
+    </p>
+  }
+}
+
+fn pages_where(is_wanted: fn(Printout) -> Bool) -> List<Int> {
+  List.filled_by(@pages.size, i => i).filter(i => is_wanted(@pages[i]))
+}
+
 view Wording() {
+  live unnumbered = pages_where(page => page.number is none)
+
   <label>
     "Title"
     <input
@@ -112,6 +157,16 @@ view Wording() {
     />
     "Tell solvers about the can"
   </label>
+  if @pages.size > 1 {
+    <label>
+      <input
+        type="checkbox"
+        checked={workshop.design.is_numbered}
+        on.change={workshop.apply(Design { ..workshop.design, is_numbered: checked })}
+      />
+      "Number the sheets"
+    </label>
+  }
   if not workshop.design.is_as_typed() {
     <small class="muted">
       "The page can't read your drawing, so check that no words give it away."
@@ -122,5 +177,10 @@ view Wording() {
   }
   if @printout.instructions is none {
     <p class="warning" role="alert">"The instructions spell the answer, so they're left off."</p>
+  }
+  if not @unnumbered.is_empty() {
+    <p class="warning" role="alert">
+      "{name_sheets(@unnumbered)}: the number spells the answer, so it's left off."
+    </p>
   }
 }

@@ -35,7 +35,9 @@ pub view SheetRow(id: HtmlName, on.select: Int) {
     view label(sheet) {
       <span class="sr-only">"Sheet "</span>
       <span class="sheet-number">"{sheet + 1}"</span>
-      if workshop.marked.has(sheet) { <i class="marked"><span class="sr-only">", marked"</span></i> }
+      if workshop.marked.has(sheet) {
+        <i class="marked"><span class="sr-only">", marked"</span></i>
+      }
     }
   </tabs.Tabs>
 }

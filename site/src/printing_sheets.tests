@@ -1,0 +1,144 @@
+// Printing a puzzle of several sheets.
+import test_tabs { BrowserTab, css, role }
+import ./reading { open_written, place_in_row, switch_to }
+
+with test_tabs
+
+const pixels_per_mm = 96.0 / 25.4
+
+fn page(number: Int) -> Text { "#printer .leaf:nth-child({number})" }
+
+// The text of all that a selector finds on the printed pages.
+fn printed(tab: BrowserTab, selector: Str) -> List<Text> {
+  tab.set_printing(true)
+  texts = tab.texts(css("#printer {selector}"))
+  tab.set_printing(false)
+  texts
+}
+
+fn numbers(tab: BrowserTab) -> List<Text> { printed(tab, ".numbering") }
+
+fn download(tab: BrowserTab) -> (Text, Text) {
+  tab.click("Download SVG")
+  file = tab.downloads().last() else panic("there's a download")
+  (file.name, file.text())
+}
+
+// What comes between the start of a downloaded sheet and its footer.
+fn curves_in(svg: Str) -> Text { svg.cut_text("<g font-family").0 }
+
+test "each sheet is printed at its true size, in order, whichever is on show" {
+  tab = open_written("LIGHTHOUSE KEEPER")
+  for sheet in 1..=3 {
+    switch_to(tab, sheet)
+    expect tab.count(css("{page(sheet)} .smear")) == tab.count(css("#plan .ink"))
+    expect tab.attribute(css("{page(sheet)} .smear:first-child path:first-child"), "d")
+      == tab.attribute(css("#plan .gaze + .ink"), "d")
+  }
+
+  if each(false, true) { tab.click("Print…") }
+  expect numbers(tab) == ["Sheet 1 of 3", "Sheet 2 of 3", "Sheet 3 of 3"]
+  tab.set_printing(true)
+  expect not ["#editor", "#proof", "[role=tab]"].any(part => tab.is_visible(css(part)))
+  for sheet in 1..=3 {
+    box = tab.bounding_box(css("{page(sheet)} > svg"))
+    expect (box.width / pixels_per_mm).is_near(297.0, 0.05)
+    expect (box.height / pixels_per_mm).is_near(210.0, 0.05)
+    for (part, mm) in [(".outline", 66.0), (".ruler", 50.0)] {
+      expect (tab.bounding_box(css("{page(sheet)} {part}")).width / pixels_per_mm).is_near(mm, 0.3)
+    }
+  }
+}
+
+test "the longest number is clear of the widest title, on the narrowest paper" {
+  tab = open_written("A B C D E F G H I J")
+  tab.click("Portrait")
+  tab.click("Print…")
+  tab.type("Title", "W".repeat(40))
+  tab.set_printing(true)
+  [number, title, instructions] = [1, 2, 3].map(
+    line => tab.bounding_box(css("{page(10)} text:nth-of-type({line})"))
+  ) else {
+    panic("there are three")
+  }
+
+  expect numbers(tab).last() == "Sheet 10 of 10"
+  expect number.x + number.width < title.x and number.y + number.height < instructions.y
+  expect (title.x + title.width) / pixels_per_mm < 210.0
+}
+
+test "the numbers can be turned off, which Undo and a reload remember" {
+  tab = open_written("LIGHTHOUSE KEEPER")
+  tab.click("Print…")
+  expect tab.is_checked("Number the sheets") and tab.texts(css("#proof .numbering")).size == 1
+  tab.click("Number the sheets")
+  expect tab.count(css(".numbering")) == 0 and tab.count(role(:alert)) == 0
+  tab.click("Back")
+  tab.click("Undo")
+  expect numbers(tab).size == 3
+  tab.click("Redo")
+  tab.reload()
+  expect numbers(tab).is_empty() and tab.count(css("#printer .leaf")) == 3
+}
+
+test "the download is the sheet that the dialog shows" {
+  tab = open_written("LIGHTHOUSE KEEPER")
+  tab.click("Print…")
+  switch_to(tab, 2, row: "dialog")
+  expect tab.texts(css("#proof .numbering")) == ["Sheet 2 of 3"]
+  expect tab.attribute(css("#proof .smear:first-child path:first-child"), "d")
+    == tab.attribute(css("{page(2)} .smear:first-child path:first-child"), "d")
+  (name, second) = download(tab)
+  expect name == "puzzle-sheet-2.svg" and second.contains(">Sheet 2 of 3</text>")
+
+  tab.click("Back")
+  tab.type("Answer", "HOUSE")
+  tab.type("Layout", "Stacked")
+  tab.click("Print…")
+  expect curves_in(second) == curves_in(download(tab).1) and curves_in(second).contains("smear")
+}
+
+test "an answer of one part downloads just as it does when it's stacked" {
+  tab = open_written("ELEPHANT")
+  tab.click("Print…")
+  expect not tab.is_visible("Number the sheets") and tab.count(css(".numbering")) == 0
+  alone = download(tab)
+  tab.click("Back")
+  tab.type("Layout", "Stacked")
+  tab.click("Print…")
+  expect alone == download(tab) and alone.0 == "puzzle-sheet.svg"
+}
+
+test "a title that's being typed outlasts a look at another sheet" {
+  tab = open_written("RED HERRING")
+  tab.click("Print…")
+  tab.type("Title", "Round 3")
+  switch_to(tab, 2, row: "dialog")
+  expect place_in_row(tab, row: "dialog") == (2, 2) and tab.value("Title") == "Round 3"
+}
+
+test "the dialog names the blank sheets, and cautions once the sheets aren't as typed" {
+  caution = "The page can't read your drawing, so check that no words give it away."
+  (presses, warnings) = each(
+    ("", ""),
+    ("Add sheet", "Sheet 2 is blank."),
+    ("Clear,Add sheet", "Sheets 1 and 2 are blank."),
+    ("Move sheet later", ""),
+    ("Remove sheet", ""),
+  )
+  tab = open_written("RED HERRING")
+  if not presses.is_empty() {
+    for button in presses.split(',') { tab.click(button) }
+  }
+
+  tab.click("Print…")
+  expect tab.texts(css("dialog .warning")).join("") == warnings
+  expect tab.is_visible(caution) == not presses.is_empty()
+}
+
+test "a number that spells the answer is left off, and the dialog says so on any sheet" {
+  tab = open_written("Sheet 2")
+  tab.click("Print…")
+  expect numbers(tab) == ["Sheet 1 of 2"]
+  expect tab.texts(role(:alert)) == ["Sheet 2: the number spells the answer, so it's left off."]
+}
