@@ -142,3 +142,35 @@ test "a number that spells the answer is left off, and the dialog says so on any
   expect numbers(tab) == ["Sheet 1 of 2"]
   expect tab.texts(role(:alert)) == ["Sheet 2: the number spells the answer, so it's left off."]
 }
+
+test "a title that spells a long part is left off every sheet, and the dialog says why" {
+  (answer, title, copies, reason) = each(
+    (
+      "LIGHTHOUSE KEEPER",
+      "The Kéeper's Tale",
+      0,
+      "The title spells part of the answer, so it's left off every sheet.",
+    ),
+    ("RED HERRING", "A red herring", 0, "The title spells the answer, so it's left off."),
+    ("RED HERRING", "Code Red", 2, ""),
+  )
+  tab = open_written(answer)
+  tab.click("Print…")
+  tab.type("Title", title)
+  expect tab.texts(role(:alert)).join("") == reason
+  expect printed(tab, "text").count(words => words == title) == copies
+}
+
+test "the instructions are left off only for the whole answer" {
+  (answer, copies) = each(("DARK SIDE", 2), ("SHINY CAN", 0))
+  expect printed(open_written(answer), "text").count(words => words.contains("dot's side"))
+    == copies
+}
+
+test "the title stays off while any sheet is left to show the answer" {
+  tab = open_written("LIGHTHOUSE KEEPER")
+  tab.click(each("Clear", "Remove sheet"))
+  tab.click("Print…")
+  tab.type("Title", "Keeper")
+  expect tab.count(role(:alert)) == 1 and not printed(tab, "text").has("Keeper")
+}

@@ -80,6 +80,13 @@ pub fn Design.lettered(self, answer: Str, layout: Layout) -> Design {
   Design { ..self, drawings: lettering.write_sheets(answer, layout), answer: answer.trim(), layout }
 }
 
+// The parts that the answer was cut into. A file that was edited by hand may have an answer that
+// can't be written, and so wasn't.
+pub fn Design.parts(self) -> List<Text> {
+  if @layout != :sheet_by_sheet { return [] }
+  lettering.parts_of(@answer) catch _ { [] }
+}
+
 // The page knows what the drawings say only while their strokes are just as they were lettered.
 pub fn Design.is_as_typed(self) -> Bool {
   typed = @lettered(@answer, @layout) catch _ { return false }

@@ -40,6 +40,17 @@ pub fn pages_of(design: Design, sheets: [Sheet]) -> List<Printout> {
       and keeps_secret(page.number, design.answer)
   }
 
+  // The title is on every page or on none, and it's only left off for the answer or a long part.
+  claim every page in result {
+    if spells_answer(design.title, design.answer)
+        or spells_a_long_part(design.title, design.parts()) {
+      page.title is none
+    } else {
+      page.title == design.title
+    }
+  }
+
+  parts = design.parts()
   List.filled_by(sheets.size, i => {
     number = if design.is_numbered and sheets.size > 1 {
       "Sheet {i + 1} of {sheets.size}"
@@ -47,7 +58,14 @@ pub fn pages_of(design: Design, sheets: [Sheet]) -> List<Printout> {
       ""
     }
 
-    Printout(sheets[i], design.title, design.has_instructions, design.answer, number: number)
+    Printout(
+      sheets[i],
+      design.title,
+      design.has_instructions,
+      design.answer,
+      parts: parts,
+      number: number,
+    )
   })
 }
 
@@ -69,6 +87,7 @@ fn Printout.new(
   title: Str,
   has_instructions: Bool,
   answer: Str,
+  parts: [Text] = [],
   number: Str = "",
 ) -> Printout {
   claim has_ink_of(result, sheet)
@@ -79,10 +98,13 @@ fn Printout.new(
     and keeps_secret(result.number, answer)
 
   // Only the title is the setter's own words, so only it can have accents.
-  claim if spells_without_accents(title, answer) { result.title is none }
+  claim if spells_without_accents(title, answer) or spells_a_long_part(title, parts) {
+    result.title is none
+  }
 
   // And nothing is left off for any other reason.
   claim spells_without_accents(title, answer)
+    or spells_a_long_part(title, parts)
     or is_printed_unless_it_spells(result.title, title, answer)
   claim is_printed_unless_it_spells(result.ruler_label, "50 mm", answer)
   claim is_printed_unless_it_spells(result.number, number, answer)
@@ -95,10 +117,10 @@ fn Printout.new(
   Printout {
     setup: sheet.setup,
     inks: sheet.smears.map(ink_of),
-    title: if gives_away(text_search.fold(title), text_search.fold(answer)) {
+    title: if spells_answer(title, answer) or parts.any(part => gives_away_part(title, part)) {
       none
     } else {
-      censored(title, answer)
+      Text(title)
     },
     instructions: censored(
       if has_instructions { instructions_for(sheet.setup) } else { "" },
@@ -132,6 +154,12 @@ spec fn spells_without_accents(words: Str, answer: Str) -> Bool {
   spells(text_search.fold(words), text_search.fold(answer))
 }
 
+spec fn spells_a_long_part(title: Str, parts: [Text]) -> Bool {
+  any part in parts {
+    letters_of(part).size >= 4 and (spells(title, part) or spells_without_accents(title, part))
+  }
+}
+
 spec fn letters_of(words: [u8]) -> [u8] {
   words.lower_ascii().filter(byte => 'a' <= byte <= 'z' or '0' <= byte <= '9')
 }
@@ -160,6 +188,17 @@ fn instructions_for(setup: Setup) -> Text {
 
 fn censored(words: Str, answer: Str) -> Text? {
   if gives_away(words, answer) { none } else { Text(words) }
+}
+
+pub fn spells_answer(title: Str, answer: Str) -> Bool {
+  claim result == (spells(title, answer) or spells_without_accents(title, answer))
+
+  gives_away(title, answer) or gives_away(text_search.fold(title), text_search.fold(answer))
+}
+
+// A shorter part, such as THE, turns up in too many titles that give nothing away.
+fn gives_away_part(title: Str, part: Str) -> Bool {
+  bare_letters(part).size >= 4 and spells_answer(title, part)
 }
 
 // Capitals, spaces and punctuation don't disguise an answer.

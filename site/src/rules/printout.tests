@@ -1,3 +1,4 @@
+import ./design { example }
 import ./drawing { Drawing }
 import ./setup { usual }
 
@@ -22,4 +23,27 @@ test "accents don't disguise an answer" {
   expect Printout(blank, "Café de Paris", false, "CAFE").title is none
   expect Printout(blank, "Año nuevo", false, "A O").title is none
   expect Printout(blank, "Café de Paris", false, "CAFES").title == "Café de Paris"
+}
+
+// Whether the title is printed on each page, when the answer is written sheet by sheet.
+fn has_title(answer: Str, title: Str) -> List<Bool> {
+  design = Design { ..example().lettered(answer, :sheet_by_sheet), title }
+  pages_of(design, design.sheets()).map(page => page.title == title)
+}
+
+test has_title {
+  "LIGHTHOUSE KEEPER", "The Kéeper's Tale" => [false, false, false]
+  "LIGHTHOUSE KEEPER", "Twi-light zone"    => [false, false, false]
+  "LIGHTHOUSE KEEPER", "Keep the hose"     => [true, true, true]
+  "PERISCOPE", "Copernicus"                => [false, false]
+  "RED HERRING", "Code Red"                => [true, true]
+  "IT'S 1984", "Its own reward"            => [true, true]
+  "IT'S 1984", "Since 1984"                => [false, false]
+  "DON'T GO", "Orthodontist"               => [false, false]
+  "RED FOX", "A red fox"                   => [false, false]
+}
+
+test "a part doesn't count unless the answer was written sheet by sheet" {
+  design = Design { ..example().lettered("DARK SIDE", :stacked), title: "In the dark" }
+  expect pages_of(design, design.sheets())[0].title == "In the dark"
 }

@@ -4,7 +4,7 @@ import icons { Icon }
 import widgets/dialog
 import widgets/tabs
 import ../rules/design { Design }
-import ../rules/printout { Printout, pages_of, ruler_mm }
+import ../rules/printout { Printout, pages_of, ruler_mm, spells_answer }
 import ../rules/vector { Vector }
 import ../workshop
 import ./faults { FaultList, Marks }
@@ -173,7 +173,13 @@ view Wording() {
     </small>
   }
   if @printout.title is none {
-    <p class="warning" role="alert">"The title spells the answer, so it's left off."</p>
+    <p class="warning" role="alert">
+      if spells_answer(@title, workshop.design.answer) {
+        "The title spells the answer, so it's left off."
+      } else {
+        "The title spells part of the answer, so it's left off every sheet."
+      }
+    </p>
   }
   if @printout.instructions is none {
     <p class="warning" role="alert">"The instructions spell the answer, so they're left off."</p>
