@@ -22,7 +22,7 @@ test "each stroke of a typed answer becomes one smear" {
 }
 
 test "choosing a layout rewrites the answer, and the weakest one comes with a warning" {
-  warning = "This may be readable without the can. Try Sideways."
+  warning = "This may be readable without the can. Try “Sheet by sheet”."
   tab = open_tab("/")
   stacked = tab.attribute(css("#plan .gaze + .ink"), "d")
   expect not tab.is_visible(warning)
@@ -37,7 +37,7 @@ test "letters that Make it fit has shrunk come with the warning" {
   tab.type("Can width slider", "100")
   tab.type("Can height slider", "50")
   tab.click("Make it fit")
-  expect tab.is_visible("This may be readable without the can. Try Sideways.")
+  expect tab.is_visible("This may be readable without the can. Try “Sheet by sheet”.")
 }
 
 test "an answer that can't be written is explained, and the drawing stays" {

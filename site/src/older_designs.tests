@@ -74,3 +74,9 @@ test "a full design can gain a sheet, which takes no stroke until one is deleted
   drag(tab, "#editor", (300.0, 300.0), (600.0, 500.0))
   expect saved_design(tab).drawings.map(it => it.strokes.size) == [99, 1]
 }
+
+test "an older design's narrow strokes are warned of only if its answer was typed" {
+  answer = each("GRID", "")
+  tab = open_older(older_design().replace("GRID", answer), false)
+  expect tab.count(css(".answer .warning")) == if answer.is_empty() { 0 } else { 1 }
+}

@@ -1,6 +1,6 @@
-// The marks on a puzzle of several sheets.
+// The marks and warnings on a puzzle of several sheets.
 import test_tabs { BrowserTab, css }
-import ./reading { drag, hold, open_sheets, open_written, saved_design, stacked, switch_to }
+import ./reading { drag, hold, open_sheets, open_written, saved_design, stacked, switch_to, write }
 import ./rules/drawing { Drawing }
 import ./rules/samples { corners }
 
@@ -73,4 +73,40 @@ test "the sliders stay put when ten sheets are marked" {
   tab.type("Can height slider", "50")
   expect findings(tab).size == 4 and marked_in_row(tab).size == 10
   expect tab.bounding_box("Can width slider").y.is_near(before.y, 1.0)
+}
+
+// What the page says about readable letters, which the print dialog has to say too.
+fn readability(tab: BrowserTab) -> List<Text> {
+  on_page = tab.texts(css(".answer .warning"))
+  tab.click("Print…")
+  expect tab.texts(css("dialog small.warning")) == on_page
+  tab.click("Back")
+  on_page
+}
+
+test "a long answer is warned of on one sheet, and not when it's written sheet by sheet" {
+  tab = open_written("LIGHTHOUSE KEEPER")
+  expect readability(tab).is_empty()
+  tab.type("Layout", each("Stacked", "Sideways"))
+  write(
+    tab,
+    if tab.value("Layout") == "stacked" { "LIGHTHOUSE KEEPER" } else { "ELECTROCARDIOGRAPHS" },
+  )
+  expect readability(tab) == ["This may be readable without the can. Try “Sheet by sheet”."]
+}
+
+test "the sheets that Make it fit has left readable are named, whichever is on show" {
+  tab = open_written("A SECRET O GARDEN")
+  tab.type("Can width slider", "100")
+  tab.type("Can height slider", "50")
+  tab.click("Make it fit")
+  expect readability(tab) == ["Sheets 2 and 4 may be readable without the can."]
+}
+
+test "a sheet that's drawn by hand gets no warning, even among typed ones" {
+  tab = open_written("RED HERRING")
+  tab.click(each("Add sheet", "Clear"))
+  tab.click("Freehand")
+  drag(tab, "#editor", (500.0, 200.0), (500.0, 700.0))
+  expect tab.count(css("#editor .ink")) == 1 and readability(tab).is_empty()
 }

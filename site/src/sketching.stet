@@ -163,7 +163,7 @@ pub fn delete() {
 
 // The answer goes too, once there's no sheet left that could show some of it.
 pub fn clear() {
-  cleared = workshop.design.with_drawing(workshop.current, Drawing { pen: @drawing.pen })
+  cleared = workshop.design.with_drawing(workshop.current, @drawing.blanked())
   workshop.apply(
     if strokes_in(cleared.drawings) == 0 { Design { ..cleared, answer: "" } } else { cleared }
   )

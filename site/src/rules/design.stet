@@ -25,7 +25,7 @@ pub Design is Json {
 
   fn upgrade(take old: DesignV1) -> Design {
     Design {
-      drawings: [old.drawing],
+      drawings: [Drawing { ..old.drawing, is_typed: not old.answer.is_empty() }],
       setup: old.setup,
       answer: old.answer,
       layout: old.layout,

@@ -1,5 +1,4 @@
 import ./design { example }
-import ./drawing { Drawing }
 import ./lettering { Layout, max_letters }
 import ./vector { Vector }
 
@@ -30,13 +29,13 @@ test "narrow letters are easy to spot and wide ones aren't, however they came to
 
   // At full size, letters are 218 wide when there are three to a row, and 348 when there are two.
   letter_width = widths.max() else 0
-  shrunk = typed.with_drawing(0, Drawing { ..typed.drawings[0], strokes })
-  if letter_width <= 240 { expect is_easy_to_spot(shrunk, 0) }
-  if letter_width >= 290 { expect not is_easy_to_spot(shrunk, 0) }
+  shrunk = Drawing { ..typed.drawings[0], strokes }
+  if letter_width <= 240 { expect is_easy_to_spot(shrunk) }
+  if letter_width >= 290 { expect not is_easy_to_spot(shrunk) }
 }
 
 fn is_spotted(answer: Str, layout: Layout) -> Bool {
-  is_easy_to_spot(example().lettered(answer, layout), 0)
+  is_easy_to_spot(example().lettered(answer, layout).drawings[0])
 }
 
 test "rows of three letters are easy to spot, unless they're sideways" {
@@ -51,6 +50,6 @@ test "a very long word is narrow even sideways, and punctuation doesn't make a w
 }
 
 test "nothing is said of an empty drawing, or of one that wasn't typed" {
-  expect not is_easy_to_spot(Design { ..example(), drawings: [Drawing {}] }, 0)
-  expect not is_easy_to_spot(Design { ..example().lettered("OWL", :across), answer: "" }, 0)
+  expect not is_easy_to_spot(Drawing { is_typed: true })
+  expect not is_easy_to_spot(Drawing { strokes: lettering.write("OWL", :across).strokes })
 }

@@ -50,10 +50,14 @@ pub fn Stroke.mapped(self, move: fn(Vector) -> Vector) -> Stroke {
   Stroke { nodes }
 }
 
-pub data Drawing { strokes: List<Stroke> = [], pen: PenWidth = 30 }
+// `is_typed` says that it began as typed letters, even if they've been changed since.
+pub data Drawing { strokes: List<Stroke> = [], pen: PenWidth = 30, is_typed: Bool = false }
   where strokes.size <= max_strokes
 
 pub Drawing is Json
+
+// A fresh start, with the same pen.
+pub fn Drawing.blanked(self) -> Drawing { Drawing { pen: @pen, is_typed: false } }
 
 // Every node is still there, and any two that were at one spot still are, even in the same stroke.
 pub spec fn keeps_joins(before: Drawing, after: Drawing) -> Bool {

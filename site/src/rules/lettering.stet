@@ -163,7 +163,7 @@ fn write_lines(lines: [Text], page: Cell) -> Drawing {
   }
 
   pen = min(across.length() * 0.28, down.length() * 0.17)
-  Drawing { strokes, pen: pen.to_int_clamped(thinnest_pen, 36) }
+  Drawing { strokes, pen: pen.to_int_clamped(thinnest_pen, 36), is_typed: true }
 }
 
 fn trace_stroke(steps: Str, cell: Cell) -> Stroke {

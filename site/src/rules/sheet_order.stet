@@ -10,7 +10,7 @@ pub fn add_after(design: Design, sheet: Int) -> Design {
   claim result == Design { ..design, drawings: result.drawings }
 
   var drawings = design.drawings
-  drawings.insert(sheet + 1, Drawing { pen: design.drawings[sheet].pen })
+  drawings.insert(sheet + 1, design.drawings[sheet].blanked())
   Design { ..design, drawings }
 }
 

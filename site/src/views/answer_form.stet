@@ -1,8 +1,8 @@
 // The field in which an answer is typed, to be written out as strokes.
-import ../rules/disguise
 import ../rules/lettering { Layout, Refusal, max_letters }
 import ../sketching
 import ../workshop
+import ./readability { ReadabilityWarning }
 
 fn explanation(refusal: Refusal) -> Text {
   match refusal {
@@ -45,11 +45,8 @@ pub view AnswerForm() {
     <button>"Write it"</button>
     if not @problem.is_empty() {
       <small class="danger" role="alert">{@problem}</small>
-    } else if disguise.is_easy_to_spot(workshop.settled, workshop.current) {
-      <small class="warning">
-        "This may be readable without the can."
-        if workshop.settled.layout != :sideways { " Try Sideways." }
-      </small>
+    } else {
+      <ReadabilityWarning/>
     }
   </form>
 }

@@ -9,6 +9,7 @@ import ../rules/vector { Vector }
 import ../workshop
 import ./faults { FaultList, Marks }
 import ./printed_sheet { PrintedSheet }
+import ./readability { ReadabilityWarning }
 import ./sheet_names { name_sheets }
 import ./sheet_row { SheetRow }
 import ./view_box { ViewBox }
@@ -91,6 +92,7 @@ pub view PrintDialog() {
     <div class="stack">
       <FaultList sheets={workshop.settled_sheets} shown={workshop.current}/>
       <BlankSheets/>
+      <ReadabilityWarning/>
       <Wording/>
       <p class="muted">
         "Print on {@paper.format.label}, "
