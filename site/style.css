@@ -115,6 +115,7 @@
   gap: 0;
 
   & button:not(.icon) { padding-inline: 8px }
+  & .row { --gap: 0px }
 }
 
 /* There's room for all ten sheets on a phone. */
@@ -126,9 +127,9 @@
 
   & .marked {
     position: absolute;
-    inset: 4px 3px auto auto;
-    width: 8px;
-    height: 8px;
+    inset: 2px auto auto calc(50% - 3.5px);
+    width: 7px;
+    height: 7px;
     border-radius: 50%;
     background: #ff4d5e;
   }
@@ -136,11 +137,11 @@
 
 .answer {
   display: grid;
-  grid-template-columns: 1fr auto auto;
+  grid-template-columns: 1fr auto;
   gap: 6px;
 
   & input { min-width: 0; letter-spacing: 0.1em }
-  & small { grid-column: 1 / -1 }
+  & input, & small { grid-column: 1 / -1 }
 }
 
 .print-dialog, .help-dialog {

@@ -64,6 +64,7 @@ pub view HelpDialog() {
       <h3>"Making a good puzzle"</h3>
       <ul>
         <li>"Wide letters reach far round the can, and are the hardest to spot without it."</li>
+        <li>"A long answer hides best “Sheet by sheet”, with up to eight letters on each."</li>
         <li>"Use a straight, mirror-bright can, or wrap any tube in mirror film."</li>
         <li>"Print one sheet and try it before you print them all."</li>
       </ul>

@@ -36,7 +36,7 @@ pub view SheetRow(id: HtmlName, on.select: Int) {
       <span class="sr-only">"Sheet "</span>
       <span class="sheet-number">"{sheet + 1}"</span>
       if workshop.marked.has(sheet) {
-        <i class="marked"><span class="sr-only">", marked"</span></i>
+        <i class="marked"><span class="sr-only">"has marks"</span></i>
       }
     }
   </tabs.Tabs>
@@ -52,24 +52,26 @@ pub view SheetButtons() {
       <Icon name={icons.minus}/>
       "Remove sheet"
     </button>
-    <small class="muted end" aria-hidden="true">"Move"</small>
-    <button
-      class="ghost icon"
-      aria-label="Move sheet earlier"
-      data-tip="Move this sheet earlier"
-      disabled={workshop.current == 0}
-      on.click={move(-1)}
-    >
-      <Icon name={icons.arrow_left}/>
-    </button>
-    <button
-      class="ghost icon"
-      aria-label="Move sheet later"
-      data-tip="Move this sheet later"
-      disabled={workshop.current == @count - 1}
-      on.click={move(1)}
-    >
-      <Icon name={icons.arrow_right}/>
-    </button>
+    <div class="row end">
+      <small class="muted" aria-hidden="true">"Move"</small>
+      <button
+        class="ghost icon"
+        aria-label="Move sheet earlier"
+        data-tip="Move this sheet earlier"
+        disabled={workshop.current == 0}
+        on.click={move(-1)}
+      >
+        <Icon name={icons.arrow_left}/>
+      </button>
+      <button
+        class="ghost icon"
+        aria-label="Move sheet later"
+        data-tip="Move this sheet later"
+        disabled={workshop.current == @count - 1}
+        on.click={move(1)}
+      >
+        <Icon name={icons.arrow_right}/>
+      </button>
+    </div>
   </div>
 }
