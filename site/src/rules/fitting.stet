@@ -27,11 +27,13 @@ pub fn fit(design: Design) -> Design? {
     }
   }
 
-  // Each sheet is first fitted alone, so that one which has to shrink a lot doesn't take the rest
-  // with it.
-  var alone = List<Drawing>()
-  for drawing in design.drawings {
-    alone.push((try fit_together([drawing], design.setup)).drawings[0])
+  // Each of several sheets is first fitted alone, so that one which has to shrink a lot doesn't
+  // take the rest with it.
+  var alone = design.drawings
+  if alone.size > 1 {
+    for i, drawing in design.drawings {
+      alone[i] = (try fit_together([drawing], design.setup)).drawings[0]
+    }
   }
 
   Fit { drawings, setup } = try fit_together(alone, design.setup)
