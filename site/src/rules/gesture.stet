@@ -28,6 +28,8 @@ fn Gesture.end(self) -> Vector { @trail[@trail.size - 1] }
 fn Gesture.is_click(self) -> Bool { @trail.all(place => place.distance_to(@start()) < wobble) }
 
 pub fn Gesture.applied_to(self, design: Design, sheet: Int) -> Design {
+  require 0 <= sheet < design.drawings.size
+
   // Only a node that's dragged alone, with Alt, comes away from its join.
   claim @grip is :node(_, true) or keeps_joins(design.drawings[sheet], result.drawings[sheet])
 

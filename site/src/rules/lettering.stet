@@ -58,7 +58,16 @@ pub fn parts_of(answer: Str) -> List<Text> {
     every part in result { 1 <= part.size <= 8 }
   }
 
-  words_of(answer).flat_map(word => cut(word))
+  words = words_of(answer)
+  var parts = List<Text>()
+  for i, word in words {
+    invariant parts.flat_map(part => part.bytes) == words[..i].flat_map(part => part.bytes)
+    invariant every part in parts { 1 <= part.size <= 8 }
+
+    parts.append(cut(word))
+  }
+
+  parts
 }
 
 fn cut(word: Str) -> List<Text> {
@@ -71,9 +80,17 @@ fn cut(word: Str) -> List<Text> {
   // The longer parts come first, and are longer by just one.
   claim every i in 1..result.size { result[0].size - 1 <= result[i].size <= result[i - 1].size }
 
+  if word.is_empty() { return [] }
+  count = word.size.ceil_div(max_part)
+  (shorter, spare) = (word.size / count, word.size % count)
+  prove 1 <= shorter <= 8 and (shorter < 8 or spare == 0)
   var parts = List<Text>(), done = 0
-  for to_come in reverse 1..=word.size.ceil_div(max_part) {
-    size = (word.size - done).ceil_div(to_come)
+  for i in 0..count {
+    invariant parts.size == i and done == i * shorter + min(i, spare)
+    invariant parts.flat_map(part => part.bytes) == word.bytes[..done]
+    invariant every k, part in parts { part.size == shorter + Int(k < spare) }
+
+    size = if i < spare { shorter + 1 } else { shorter }
     parts.push(word[done..done + size])
     done += size
   }
@@ -93,7 +110,19 @@ pub fn write(answer: Str, layout: Layout) -> Drawing {
 
 // The answer's words in capitals, if it can be written.
 fn words_of(answer: Str) -> List<Text> {
+  claim if succeeds {
+    result.flat_map(word => word.bytes)
+      == answer.upper_ascii().bytes.filter(it => not it.is_space())
+  }
+
   words = answer.upper_ascii().words().list().map(word => Text(word))
+  proof words_lose_only_spaces(answer.upper_ascii())
+  proof flat_map_same(
+    words,
+    word => word.bytes,
+    answer.upper_ascii().bytes.word_list(),
+    word => word,
+  )
   tidy = words.join(" ")
   if tidy.is_empty() { fail Refusal.blank }
   for letter in tidy.chars {
@@ -102,6 +131,20 @@ fn words_of(answer: Str) -> List<Text> {
 
   if tidy.size > max_letters { fail Refusal.too_long }
   words
+}
+
+proof fn words_lose_only_spaces(text: [u8]) {
+  decreases text.size
+  claim text.word_list().flat_map(word => word) == text.filter(it => not it.is_space())
+
+  spec start = text.word_start(0)
+  prove text[..start].filter(it => not it.is_space()) == []
+  if start < text.size {
+    spec end = text.word_end(start + 1)
+    words_lose_only_spaces(text[end..])
+    prove text[start..end].filter(it => not it.is_space()) == text[start..end]
+    prove text == text[..start] + text[start..end] + text[end..]
+  }
 }
 
 // A phrase that would be cramped on one line is broken at the space that's nearest its middle.
