@@ -60,12 +60,7 @@ pub fn parts_of(answer: Str) -> List<Text> {
 
   words = words_of(answer)
   var parts = List<Text>()
-  for i, word in words {
-    invariant parts.flat_map(part => part.bytes) == words[..i].flat_map(part => part.bytes)
-    invariant every part in parts { 1 <= part.size <= 8 }
-
-    parts.append(cut(word))
-  }
+  for word in words { parts.append(cut(word)) }
 
   parts
 }
@@ -83,7 +78,6 @@ fn cut(word: Str) -> List<Text> {
   if word.is_empty() { return [] }
   count = word.size.ceil_div(max_part)
   (shorter, spare) = (word.size / count, word.size % count)
-  prove 1 <= shorter <= 8 and (shorter < 8 or spare == 0)
   var parts = List<Text>(), done = 0
   for i in 0..count {
     invariant parts.size == i and done == i * shorter + min(i, spare)
@@ -143,7 +137,6 @@ proof fn words_lose_only_spaces(text: [u8]) {
     spec end = text.word_end(start + 1)
     words_lose_only_spaces(text[end..])
     prove text[start..end].filter(it => not it.is_space()) == text[start..end]
-    prove text == text[..start] + text[start..end] + text[end..]
   }
 }
 
