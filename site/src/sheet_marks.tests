@@ -40,6 +40,12 @@ test "a sheet's marks are reported while another is on show, until Make it fit c
     expect findings(tab) == [all_clear] and tab.count(css(".mark, .marked")) == 0
   }
 
+  circles = [1, 2].map(page => {
+    ["cx", "cy", "r"].map(name => tab.attribute(css(".leaf:nth-child({page}) .outline"), name))
+  })
+
+  expect circles[0] == circles[1] and circles[0][2] == "33"
+  expect saved_design(tab).drawings[0] == stacked(["RED"])[0]
   tab.click("Print…")
   expect tab.is_visible("Print") and not tab.is_visible("Print anyway")
 }

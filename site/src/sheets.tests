@@ -245,3 +245,8 @@ test "a sheet that's drawn by hand keeps its place through a reload, and through
   tab.type("Open", "mine.json")
   expect saved_design(tab).drawings == drawings and place_in_row(tab) == (1, 3)
 }
+
+test "nothing that's done at random breaks a puzzle of several sheets" {
+  set_time_limit(120s)
+  open_written("RED HERRING PIE").run_random_steps(80)
+}
