@@ -13,13 +13,14 @@ It's written in Stet. Stet's pages are experimental, and this one has only been 
 ## Using it
 
 1. **Draw the answer.** Type it, or draw it with the pen or freehand, and reshape it by its points
-   and curve handles. Wide letters hide best, so the page stacks them or runs them up the can.
+   and curve handles. Wide letters hide best, so the page stacks them, runs them up the can, or
+   spreads a long answer over several sheets.
 2. **Lay out the sheet.** Choose the paper, and drag the can and the eye's direction. Anything that
    won't be seen is marked in color, and "Make it fit" looks for a way to clear the marks.
 3. **Look in the can** as the intended viewer, a taller one or a misplaced one, or drag to walk round.
 4. **Place the eye and size the can** by dragging, or type what you've measured.
 
-Then print at 100%, or download the sheet as an SVG. A 50 mm bar on it shows whether the printer
+Then print at 100%, or download a sheet as an SVG. A 50 mm bar on it shows whether the printer
 kept the scale. The design is kept in the browser, and Save and Open move it to and from a file.
 That file has the answer in it. The browser keeps one design for all its tabs, and Undo doesn't
 outlast a reload, so save one puzzle before you start or open another.
@@ -57,6 +58,21 @@ hundredth of the can's width apart in the drawing, and the printer draws straigh
 The proofs assume that the code returns. No proof covers what a view draws, or which values the page
 passes to these rules, so page tests read that back.
 
+**Written sheet by sheet, the sheets in order spell the whole answer.**
+- Proved: the parts, in order, are the answer in capitals, with only its spaces lost and nothing
+  repeated. Each word is cut into the fewest parts of at most eight, which differ by at most one,
+  longer ones first. Each sheet is just what Stacked writes for its part.
+- Only tested: that Stacked draws each character of a part, that a part never spans a space, and
+  which answers are refused.
+
+**Drawing on one sheet never changes another.**
+- Proved: no drag changes another sheet's drawing, and nor does the one function through which the
+  other tools change a drawing. Adding, removing or moving a sheet changes no drawing, and keeps the
+  rest in order. If Undo or Redo changes just one sheet's drawing, that's the one picked to show.
+- Only tested: that the tools are given the sheet on show, and what switching does to the selection.
+
+The rules below hold for each sheet, whether or not it's on show.
+
 **Each stroke becomes one warped stroke, with its joins preserved.**
 - Proved: there's one warped stroke for each drawn one, in order, and the printout has the same
   points. Its hairline goes through the stroke's points in order, with each curve sampled in even
@@ -77,26 +93,31 @@ passes to these rules, so page tests read that back.
 - Proved: each point has the first of these faults that applies to it, and otherwise none: hidden, off
   the paper, and reflected over the can's rim. A point is also called hidden if only the middle of the
   line to it is. The sheet is called clean just when no point has a fault, and the counts of faulty
-  strokes are right. The can always stands wholly on the paper.
+  strokes are right. The sheets that are listed as marked are just those that aren't clean. The can
+  always stands wholly on the paper.
 - Only tested: the rim between two points, where it's held to 0.1 mm, and that no outline is filled
   in over the can. Also showing the marks on the drawing, on the sheet and in the print dialog.
-- "Make it fit" checks on every call that its answer is clean, and says so if it finds none. It's
-  proved to leave the paper, the eye and the can's size alone. That it finds an answer is only tested.
+- "Make it fit" checks on every call that every sheet of its answer is clean, and says so if it finds
+  none. It's proved to leave the paper, the eye and the can's size alone, and any sheet that's clean
+  as it was with the can in its new place. That it finds an answer is only tested.
 
 **The printed sheet never includes the unwarped answer.**
 - Proved: the strokes of a printout are the warped points and no others, and each of those is where
   the mirror sends that point's sight line. The optics below say how far that's proved in turn.
-- Proved: the title, the instructions and the ruler's label are each left off if they spell the typed
-  answer, whatever the capitals, accents, spaces or punctuation, and otherwise aren't. That goes by A
-  to Z and the digits, one line at a time, and taking the accents off is only tested. The instructions
-  give the can's width and the eye's distance and height, unless the setter turns them off.
-- Only tested: that the Print button calls the browser's print, and that the browser prints that
-  sheet and nothing else of the page, even from its own menu.
+- Proved: the title, the instructions, the ruler's label and the sheet's number are each left off if
+  they spell the typed answer, whatever the capitals, accents, spaces or punctuation. So is a title
+  that spells a part with four or more letters or digits. No line is left off for another reason. That
+  goes by A to Z and the digits, one line at a time. Taking the accents off is only tested, and so is
+  that the parts which are checked are those that were written. The instructions give the can's width
+  and the eye's distance and height, unless the setter turns them off.
+- Proved: there's one printout for each sheet, in order, with the right number or none.
+- Only tested: that the Print button calls the browser's print, and that the browser prints a page for
+  each sheet and nothing else, even from its own menu. Also that the number is clear of other words.
 - The page can't read a drawing, so it checks the words only against what was last typed. The print
-  dialog says so whenever the strokes aren't just as they were typed, which is only tested.
-- Nor can it promise that nobody will make out the smears. It warns when a typed answer's letters are
+  dialog says so whenever the sheets aren't just as they were typed, which is only tested.
+- Nor can it promise that nobody will make out the smears. It warns when a typed sheet's letters are
   mostly under a quarter of the frame wide, even if it was "Make it fit" that shrank them. That's only
-  tested, and a hand-drawn answer gets no such warning.
+  tested, and a hand-drawn sheet gets no such warning.
 
 **The optics are partly proved, and the true size is only tested.**
 - Proved, allowing for rounding: a sight line that meets the can does so on its near surface, falls
@@ -105,13 +126,14 @@ passes to these rules, so page tests read that back.
   are within the ranges that the proof covers, and turning the result to the eye's side of the sheet.
   On generated cans and eyes, the whole warp is compared with a slow model that starts from the paper
   and looks for light's shortest path. The previews are only tested too.
-- A script prints from Chromium on all eight sizes and orientations, and measures the PDF. It hasn't
-  been tried with a real can.
+- A script prints from Chromium on all eight sizes and orientations, with one sheet and with ten, and
+  measures the PDF. It hasn't been tried with a real can.
 
 **Every design that Save writes can be opened again.**
 - Proved: the text that Save writes is small enough for Open, and reads back as the same design. Save
   checks the size and the amount of line on every call, and refuses for no other reason.
-- Only tested: that the tools stop at that amount of line, and the browser's download and upload.
+- Only tested: that the tools stop at that amount of line and at 100 strokes, the browser's download
+  and upload, and that an older design opens and downloads as it did.
 
 ## What was decided
 
@@ -122,6 +144,16 @@ passes to these rules, so page tests read that back.
   that's drawn below the can's foot is tucked under the can, which keeps its stroke in one piece.
 - A sheet with marks can still be printed, by "Print anyway". The marks aren't printed, and ink stops
   at the margin.
+- Clear empties only the sheet on show. The typed answer is kept, and the words are still checked
+  against it, until Clear leaves every sheet blank. A sheet that's added or cleared counts as
+  hand-drawn, and starts with the pen width of the one that was on show.
+- "Make it fit" fits each sheet alone, and shrinks them further only if no one place for the can suits
+  them all. So their letters may end up different sizes.
+- Writing, Open and a reload show the first sheet. The print dialog and the page show the same one.
+  Switching in the middle of a drag calls the drag off.
+- A blank sheet has no marks, and is printed like any other.
+- A sheet's number comes before the title, so that no title can run into it. A download's name has the
+  number even when "Number the sheets" is off, so rename the files if their order is a secret.
 - "Distorted" is the error that's left after the reflection is moved and scaled to match the drawing
   as well as it can, as a share of the drawing's size.
 - The sheets have up to 100 strokes between them, of 60 points each, and a typed answer has up to 20
@@ -134,10 +166,12 @@ passes to these rules, so page tests read that back.
 
 - site/src/rules/ has no vars or views. Start with warp.stet, mirror.stet and printout.stet.
   mirror_laws.stet is all proof, and onlooker.tests is the slow model.
-- site/src/workshop.stet has the design, its history and the drag in progress, and sketching.stet has
-  the drawing tools.
+- site/src/workshop.stet has the design, its history, the sheet on show and the drag in progress, and
+  sketching.stet has the drawing tools.
 - site/src/views/ draws it all, in SVG. site/print.css decides what's printed.
 
-It uses Stet's look, icons, dialog, toasts, tooltips, shortcuts, undo and file button. It leaves out
-extra/zoomable and extra/gestures, since a drag in these pictures moves a thing and never the view,
+It uses Stet's look, icons, dialog, tabs, toasts, tooltips, shortcuts, undo and file button. It leaves
+out extra/zoomable and extra/gestures, since a drag in these pictures moves a thing and never the view,
 and extra/panes, since each picture has a fixed shape and they all have to be in sight together.
+It leaves out extra/sortable too, since a press or an arrow key in the row of sheets already switches
+them, and a sheet has no name but its place. Two buttons move one instead.
