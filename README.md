@@ -30,8 +30,8 @@ curve, to add a point or to pull a join apart.
 
 ## Several sheets
 
-A puzzle has from one to ten sheets, on which solvers stand the can in turn. Each has its own strokes
-and pen width. They share the paper, the can and its place, the eye, the title and the instructions.
+A puzzle has from one to ten sheets, on which solvers stand the can in turn. Each has its own strokes,
+pen width and clue. They share the paper, the can and its place, the eye, the title and the instructions.
 
 - **Typing.** "Sheet by sheet" cuts the answer at its spaces, and cuts a word of over eight characters
   into the fewest parts of at most eight, as equal as possible, longer ones first. Each part gets a
@@ -50,6 +50,22 @@ and pen width. They share the paper, the can and its place, the eye, the title a
 - **Giveaways.** A sheet's number is left off if it spells the answer. For an answer written sheet by
   sheet, the title is also left off every sheet if it spells a part with four or more letters or digits.
 - **Keeping.** Save, Open and the browser keep all the sheets in order. An older design is one sheet.
+
+## Clues
+
+"Clue", in the print dialog, gives the sheet on show up to 48 characters of its own. A change is one
+step for Undo. The clue is printed in the middle of the can's circle, the same way up as the footer.
+
+- **Lines.** Spaces at the ends are dropped, and a run of them counts as one. The lines are centered,
+  and each takes as many words as fit in 16 characters. A longer word is first cut after every 16, and
+  its pieces count as words. The type shrinks if the circle needs it to.
+- **Sheets.** A clue moves with its sheet, and goes when that's removed. An added sheet has none. Clear
+  and "Make it fit" keep it. Writing an answer keeps the clues by their places, and drops those past the
+  new last sheet. A sheet with only a clue is still blank.
+- **Giveaways.** A clue that spells the answer, or a long part of it, is left off as a title would be,
+  since no sheet may include the answer. It's kept in the design, and the dialog names its sheet.
+- **Keeping.** Save, Open and the browser keep the clues. An older design has none, and a sheet with
+  no clue prints and downloads as it always has.
 
 ## The rules that it keeps
 
