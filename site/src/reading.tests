@@ -71,7 +71,7 @@ pub fn switch_to(tab: BrowserTab, sheet: Int, row: Str = ".draw-panel") {
 // Opens the page on a design that has these drawings.
 pub fn open_sheets(drawings: [Drawing]) -> BrowserTab {
   tab = open_blank_tab()
-  tab.store(:local, "design", json.encode(Design { ..example(), drawings: copy drawings }))
+  tab.store(:local, "design", json.encode(example().with_drawings(drawings)))
   tab.visit("/")
   tab
 }

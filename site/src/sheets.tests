@@ -196,7 +196,7 @@ test "another tab can remove the sheet that's being drawn on" {
   tab = open_three()
   switch_to(tab, 3)
   hold(tab, "#editor", (300.0, 400.0), (400.0, 600.0))
-  tab.store(:local, "design", json.encode(Design { ..example(), drawings: [bars(1), bars(2)] }))
+  tab.store(:local, "design", json.encode(example().with_drawings([bars(1), bars(2)])))
   tab.pointer_up()
   expect place_in_row(tab) == (2, 2) and saved_design(tab).drawings == [bars(1), bars(2)]
 }

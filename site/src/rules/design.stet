@@ -1,5 +1,6 @@
 // Everything that the setter has chosen, which is what's saved and what Undo goes back through.
 import json { Json }
+import ./clue { Clue }
 import ./drawing { Drawing, max_strokes }
 import ./lettering { Layout }
 import ./setup { Setup }
@@ -7,9 +8,42 @@ import ./warp { Sheet, warp }
 
 pub const max_sheets = 10
 
-// There's a drawing for each sheet. `answer` and `layout` are what the drawings were lettered from.
-// The answer is empty if they weren't.
+// There's a drawing and a clue for each sheet. `answer` and `layout` are what the drawings were
+// lettered from. The answer is empty if they weren't.
 pub data Design {
+  drawings: List<Drawing>,
+  clues: List<Clue>,
+  setup: Setup,
+  answer: Text = "",
+  layout: Layout = :stacked,
+  title: Text = "",
+  has_instructions: Bool = true,
+  is_numbered: Bool = true,
+}
+  where 1 <= drawings.size <= max_sheets
+    and strokes_in(drawings) <= max_strokes
+    and clues.size == drawings.size
+
+pub Design is Json {
+  is_saved = true
+  version = 3
+
+  fn upgrade(take old: DesignV2) -> Design {
+    Design {
+      clues: List<Clue>.filled(old.drawings.size, ""),
+      drawings: old.drawings,
+      setup: old.setup,
+      answer: old.answer,
+      layout: old.layout,
+      title: old.title,
+      has_instructions: old.has_instructions,
+      is_numbered: old.is_numbered,
+    }
+  }
+}
+
+// A design from before the sheets had clues.
+data DesignV2 {
   drawings: List<Drawing>,
   setup: Setup,
   answer: Text = "",
@@ -19,12 +53,11 @@ pub data Design {
   is_numbered: Bool = true,
 } where 1 <= drawings.size <= max_sheets and strokes_in(drawings) <= max_strokes
 
-pub Design is Json {
-  is_saved = true
+pub DesignV2 is Json {
   version = 2
 
-  fn upgrade(take old: DesignV1) -> Design {
-    Design {
+  fn upgrade(take old: DesignV1) -> DesignV2 {
+    DesignV2 {
       drawings: [Drawing { ..old.drawing, is_typed: not old.answer.is_empty() }],
       setup: old.setup,
       answer: old.answer,
@@ -53,6 +86,7 @@ pub fn example() -> Design {
   drawing = lettering.write("SECRET", :stacked) catch _ { panic("the alphabet has these letters") }
   Design {
     drawings: [drawing],
+    clues: [""],
     setup: setup.usual,
     answer: "SECRET",
     title: "A Moment of Reflection",
@@ -69,6 +103,28 @@ pub fn Design.with_drawing(self, sheet: Int, drawing: Drawing) -> Design {
   Design { ..self, drawings }
 }
 
+// Replaces all the sheets' drawings. The clues keep their places, as far as there are sheets.
+pub fn Design.with_drawings(self, drawings: [Drawing]) -> Design {
+  claim result == Design { ..self, drawings: result.drawings, clues: result.clues }
+  claim result.drawings == drawings
+  claim every i, clue in result.clues {
+    clue == if i < @clues.size { @clues[i] } else { "" }
+  }
+
+  clues = List<Clue>.filled_by(drawings.size, i => @clues.get(i) else "")
+  Design { ..self, drawings: copy drawings, clues }
+}
+
+// A clue changes nothing else, so no curve, no mark and no other sheet's clue.
+pub fn Design.with_clue(self, sheet: Int, clue: Clue) -> Design {
+  claim result.clues == @clues.with_item_at(sheet, clue)
+  claim result == Design { ..self, clues: result.clues }
+
+  var clues = @clues
+  clues[sheet] = clue
+  Design { ..self, clues }
+}
+
 pub fn Design.sheets(self) -> List<Sheet> {
   claim result.size == @drawings.size
   claim every i, drawing in @drawings { identical(result[i], warp(drawing, @setup)) }
@@ -77,7 +133,13 @@ pub fn Design.sheets(self) -> List<Sheet> {
 }
 
 pub fn Design.lettered(self, answer: Str, layout: Layout) -> Design {
-  Design { ..self, drawings: lettering.write_sheets(answer, layout), answer: answer.trim(), layout }
+  claim if succeeds {
+    every i, clue in result.clues {
+      clue == if i < @clues.size { @clues[i] } else { "" }
+    }
+  }
+
+  Design { ..@with_drawings(lettering.write_sheets(answer, layout)), answer: answer.trim(), layout }
 }
 
 // The parts that the answer was cut into. A file that was edited by hand may have an answer that

@@ -4,6 +4,10 @@ import ./paper { Paper }
 import ./samples { Wish, corners, without_loose_handles }
 import ./setup { Eye, usual }
 
+fn design_of(drawings: [Drawing], setup: Setup) -> Design {
+  Design { ..example().with_drawings(drawings), setup }
+}
+
 fn fitted(design: Design) -> Design { fit(design) else panic("it should fit") }
 
 test "if moving the can is enough, the drawing is left alone" {
@@ -14,7 +18,7 @@ test "if moving the can is enough, the drawing is left alone" {
 
 test "a drawing that's only too low is lifted, and not shrunk" {
   sunken = Drawing { strokes: [corners([(100, 990), (900, 990)])] }
-  nodes = fitted(Design { drawings: [sunken], setup: usual }).drawings[0].strokes[0].nodes
+  nodes = fitted(design_of([sunken], usual)).drawings[0].strokes[0].nodes
   expect nodes.map(node => Int(node.at.x)) == [100, 900] and nodes[0].at.y < 900
 }
 
@@ -44,18 +48,15 @@ test "fitting keeps the joins, and all that the setter has measured" (
 ) {
   strokes = [Stroke { nodes: [ends.0, joint] }, Stroke { nodes: [joint, ends.1] }]
   before = wish.setup()
-  after = fit(Design { drawings: [Drawing { strokes }], setup: before }) else return
+  after = fit(design_of([Drawing { strokes }], before)) else return
   expect after.drawings[0].strokes[0].nodes[1].at == after.drawings[0].strokes[1].nodes[0].at
   expect after.setup.with_can(Can { ..after.setup.can, x: before.can.x, y: before.can.y }) == before
 }
 
 test "strokes that look alike are fitted alike" (wish: Wish, from: Node, to: Node) {
   stroke = Stroke { nodes: [from, to] }
-  loose = fit(Design { drawings: [Drawing { strokes: [stroke] }], setup: wish.setup() })
-  tidy = fit(Design {
-    drawings: [Drawing { strokes: [without_loose_handles(stroke)] }],
-    setup: wish.setup(),
-  })
+  loose = fit(design_of([Drawing { strokes: [stroke] }], wish.setup()))
+  tidy = fit(design_of([Drawing { strokes: [without_loose_handles(stroke)] }], wish.setup()))
 
   expect loose.map(it => without_loose_handles(it.drawings[0].strokes[0]))
     == tidy.map(it => it.drawings[0].strokes[0])
@@ -84,9 +85,9 @@ test "each sheet is changed no more than it needs, and a blank one not at all" {
   large = usual.with_can(Can { ..usual.can, diameter: 100 })
   (word, dash, blank) = (example().drawings[0], across(400, 600, 700), Drawing { pen: 50 })
   sunken = across(300, 700, 1000)
-  after = fitted(Design { drawings: [dash, word, blank, sunken], setup: large })
+  after = fitted(design_of([dash, word, blank, sunken], large))
   expect after.drawings[0] == dash and after.drawings[2] == blank
-  expect after.drawings[1] == fitted(Design { drawings: [word], setup: large }).drawings[0]
+  expect after.drawings[1] == fitted(design_of([word], large)).drawings[0]
   expect after.drawings[3].strokes[0].nodes.map(node => Int(node.at.x)) == [300, 700]
 }
 
@@ -94,10 +95,10 @@ test "sheets that each want the can at a different side get one place for it" {
   upright = usual.with_paper(Paper { is_landscape: false })
   (left, right) = (across(50, 300, 100), across(700, 950, 100))
   for drawing in [left, right] {
-    expect fitted(Design { drawings: [drawing], setup: upright }).drawings == [drawing]
+    expect fitted(design_of([drawing], upright)).drawings == [drawing]
   }
 
-  after = fitted(Design { drawings: [left, right], setup: upright })
+  after = fitted(design_of([left, right], upright))
   expect after.drawings != [left, right] and after.sheets().all(is_clean)
 }
 
@@ -108,7 +109,7 @@ test "sheets that can each be fitted alone can be fitted together" (
 ) {
   drawings = [first, second].map(ends => Drawing { strokes: [Stroke { nodes: [ends.0, ends.1] }] })
   setup = wish.setup()
-  if drawings.all(drawing => fit(Design { drawings: [drawing], setup }) is not none) {
-    expect fitted(Design { drawings, setup }).sheets().all(is_clean)
+  if drawings.all(drawing => fit(design_of([drawing], setup)) is not none) {
+    expect fitted(design_of(drawings, setup)).sheets().all(is_clean)
   }
 }

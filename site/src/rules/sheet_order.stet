@@ -7,21 +7,25 @@ pub fn add_after(design: Design, sheet: Int) -> Design {
   require design.drawings.size < max_sheets
   claim result.drawings.without(sheet + 1) == design.drawings
   claim result.drawings[sheet + 1].strokes.is_empty()
-  claim result == Design { ..design, drawings: result.drawings }
+  claim result.clues.without(sheet + 1) == design.clues and result.clues[sheet + 1].is_empty()
+  claim result == Design { ..design, drawings: result.drawings, clues: result.clues }
 
-  var drawings = design.drawings
+  var drawings = design.drawings, clues = design.clues
   drawings.insert(sheet + 1, design.drawings[sheet].blanked())
-  Design { ..design, drawings }
+  clues.insert(sheet + 1, "")
+  Design { ..design, drawings, clues }
 }
 
 pub fn remove(design: Design, sheet: Int) -> Design {
   require design.drawings.size > 1
   claim result.drawings == design.drawings.without(sheet)
-  claim result == Design { ..design, drawings: result.drawings }
+  claim result.clues == design.clues.without(sheet)
+  claim result == Design { ..design, drawings: result.drawings, clues: result.clues }
 
-  var drawings = design.drawings
+  var drawings = design.drawings, clues = design.clues
   _ = drawings.remove(sheet)
-  Design { ..design, drawings }
+  _ = clues.remove(sheet)
+  Design { ..design, drawings, clues }
 }
 
 pub fn swap(design: Design, first: Int, second: Int) -> Design {
@@ -29,11 +33,15 @@ pub fn swap(design: Design, first: Int, second: Int) -> Design {
     == design.drawings
       .with_item_at(first, design.drawings[second])
       .with_item_at(second, design.drawings[first])
-  claim result == Design { ..design, drawings: result.drawings }
+  claim result.clues == design.clues
+    .with_item_at(first, design.clues[second])
+    .with_item_at(second, design.clues[first])
+  claim result == Design { ..design, drawings: result.drawings, clues: result.clues }
 
-  var drawings = design.drawings
+  var drawings = design.drawings, clues = design.clues
   drawings.swap(first, second)
-  Design { ..design, drawings }
+  clues.swap(first, second)
+  Design { ..design, drawings, clues }
 }
 
 // A sheet that comes back or goes away is treated as it is by hand. If several sheets change, the

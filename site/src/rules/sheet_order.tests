@@ -1,3 +1,4 @@
+import ./design { example }
 import ./samples { corners }
 
 // A different drawing for each letter.
@@ -21,4 +22,14 @@ test shown_after {
   "aabc", "aacb", 1 => 1
   "abc", "xyz", 1   => 1
   "abc", "x", 2     => 0
+}
+
+test "a clue goes where its sheet does, and keeps its place when an answer is written" {
+  three = Design { ..example().with_drawings(sheets("abc")), clues: ["One", "Two", "Three"] }
+  expect add_after(three, 0).clues == ["One", "", "Two", "Three"]
+  expect remove(three, 1).clues == ["One", "Three"]
+  expect swap(three, 2, 1).clues == ["One", "Three", "Two"]
+  expect three.lettered("RED HERRING", :sheet_by_sheet).clues == ["One", "Two"]
+  expect three.lettered("RED HERRING", :stacked).clues == ["One"]
+  expect three.lettered("A B C D", :sheet_by_sheet).clues == ["One", "Two", "Three", ""]
 }
