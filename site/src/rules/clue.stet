@@ -1,6 +1,59 @@
-// A sheet's own words, which are printed in the can's circle.
+// A sheet's own words, and the lines that they're printed in.
+import unicode
+import ./lettering { words_lose_only_spaces }
 
 pub const max_clue_size = 48
 
+// A letter with its accents counts as one of these, and so does an emoji, so no cut spoils either.
+const line_size = 16
+
 // It's kept as it was typed, and is empty if the sheet has none.
 pub type Clue = Text where it.char_count() <= max_clue_size
+
+pub fn lines_of(clue: Str) -> List<Text> {
+  // In order, they're the whole clue. Only its spaces change, and nothing repeats.
+  claim ink_in(result.flat_map(line => line.bytes)) == ink_in(with_plain_spaces(clue))
+
+  var lines = List<Text>()
+  for piece in pieces_of(with_plain_spaces(clue)) {
+    if lines.last() is some(last) and unicode.grapheme_count("{last} {piece}") <= line_size {
+      lines[lines.size - 1].add(" {piece}")
+    } else {
+      lines.push(piece)
+    }
+  }
+
+  lines
+}
+
+spec fn ink_in(words: [u8]) -> [u8] { words.filter(it => not it.is_space()) }
+
+// The words, with each long one cut into pieces that fit on a line.
+fn pieces_of(clue: Str) -> List<Text> {
+  claim result.flat_map(piece => piece.bytes) == ink_in(clue)
+
+  proof words_lose_only_spaces(clue)
+  var pieces = List<Text>()
+  for word in clue.words().list() {
+    var done = 0
+    while done < word.size {
+      piece = unicode.first_graphemes(word[done..], line_size)
+      pieces.push(piece)
+      done += piece.size
+    }
+  }
+
+  pieces
+}
+
+// Pasted words can have other kinds of space, and characters that can't be printed or downloaded.
+fn with_plain_spaces(clue: Str) -> Text {
+  var plain = ""
+  for char in clue.chars {
+    is_blank =
+      unicode.category(char) is :control | :space_separator | :line_separator | :paragraph_separator
+    plain.push_char(if is_blank or char is '\u{fffe}' | '\u{ffff}' { ' ' } else { char })
+  }
+
+  plain
+}

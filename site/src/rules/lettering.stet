@@ -127,7 +127,7 @@ fn words_of(answer: Str) -> List<Text> {
   words
 }
 
-proof fn words_lose_only_spaces(text: [u8]) {
+pub proof fn words_lose_only_spaces(text: [u8]) {
   decreases text.size
   claim text.word_list().flat_map(word => word) == text.filter(it => not it.is_space())
 
