@@ -1,0 +1,95 @@
+// A clue as it's set in type in the can's circle. Lengths are whole micrometers, and places are
+// measured from the circle's middle.
+import unicode
+import ./clue { lines_of }
+import ./marks { strokes_with }
+import ./warp { Sheet }
+
+// The dot reaches 5.2 mm in from the circle. Keeping this far in clears it on every side.
+const border = 6000
+
+// The type is measured in twentieths of its size, which is at most the title's 4.4 mm.
+const em = 20
+const largest_unit = 220
+
+// These are the proportions of a typewriter's face. The last is the room for one more accent.
+const column = 12
+const ascent = 19
+const leading = 24
+const accent = 8
+
+// A line is centered, and is drawn at just this width, whichever font the printer has.
+pub data Line { words: Text, width: Int, baseline: Int }
+
+pub data Caption { type_size: Int, lines: List<Line> }
+
+pub fn set_in_circle(clue: Str, sheet: Sheet) -> Caption {
+  claim has_words_of(result, clue) and is_clear_of_the_dot(result, sheet)
+
+  // Ink that's tucked under the can is in the circle too, but never in the inner half of it.
+  radius = sheet.setup.can.diameter * 500
+  set_within(clue, if strokes_with(sheet, :hidden) > 0 { radius / 2 } else { radius - border })
+}
+
+pub spec fn has_words_of(caption: Caption, clue: Str) -> Bool {
+  caption.lines.map(line => line.words) == lines_of(clue)
+}
+
+// The dot's radius is 1.2 mm, and its middle is 4 mm in from the circle, toward the eye. This is
+// half a millimeter further in than that could reach, wherever the eye is.
+pub spec fn is_clear_of_the_dot(caption: Caption, sheet: Sheet) -> Bool {
+  is_within(caption, sheet.setup.can.diameter * 500 - 4000 - 1200 - 500)
+}
+
+// Letters reach 95% of the type's size above their baseline, and 25% below it.
+spec fn is_within(caption: Caption, radius: Int) -> Bool {
+  every line in caption.lines {
+    is_near_middle(line.width / 2, line.baseline - caption.type_size * 95 / 100, radius)
+      and is_near_middle(line.width / 2, line.baseline + caption.type_size * 25 / 100, radius)
+  }
+}
+
+spec fn is_near_middle(x: Int, y: Int, radius: Int) -> Bool { x * x + y * y <= radius * radius }
+
+fn set_within(clue: Str, radius: Int) -> Caption {
+  require radius >= 0
+  claim has_words_of(result, clue) and is_within(result, radius)
+
+  lines = lines_of(clue)
+  half_width = (lines.map(line => columns_in(line)).max() else 0) * (column / 2)
+  half_height = lines.size * (leading / 2)
+  headroom = (lines.map(line => tallest_stack(line)).max() else 0) * accent
+  unit = min(largest_unit, radius / distance_to(half_width, half_height + headroom))
+  Caption {
+    type_size: em * unit,
+    lines: List.filled_by(lines.size, i => Line {
+      words: lines[i],
+      width: columns_in(lines[i]) * column * unit,
+      baseline: (i * leading + ascent - half_height) * unit,
+    }),
+  }
+}
+
+// This rounds up, and is never 0.
+fn distance_to(x: Int, y: Int) -> Int { (x * x + y * y).isqrt() + 1 }
+
+// A Chinese character or an emoji is twice as wide as a letter.
+fn columns_in(line: Str) -> Int {
+  var columns = 0
+  for character in unicode.graphemes(line) {
+    columns += if unicode.display_width(character) > 1 { 2 } else { 1 }
+  }
+
+  columns
+}
+
+// The most accents that are piled on one letter.
+fn tallest_stack(line: Str) -> Int {
+  var tallest = 0, stack = 0
+  for char in line.chars {
+    stack = if unicode.mark_category(char) is none { 0 } else { stack + 1 }
+    tallest = max(tallest, stack)
+  }
+
+  tallest
+}
