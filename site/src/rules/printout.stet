@@ -1,6 +1,8 @@
 // All that's printed. A Printout has places on the paper and a few words, and nothing that says
 // where a point was in the drawing, so no view of one can draw the unwarped answer.
 import text_search
+import ./caption { Caption, has_words_of, is_clear_of_the_dot, set_in_circle }
+import ./clue { lines_of }
 import ./design { Design }
 import ./paper { Point }
 import ./setup { Setup }
@@ -18,10 +20,12 @@ pub type Printout {
   pub readonly instructions: Text?,
   pub readonly ruler_label: Text?,
   pub readonly number: Text?,
+  pub readonly clue: Caption?,
 }
 
 // A page for each of a design's sheets, in order.
 pub fn pages_of(design: Design, sheets: [Sheet]) -> List<Printout> {
+  require sheets.size == design.clues.size
   claim result.size == sheets.size
   claim every i, sheet in sheets { has_ink_of(result[i], sheet) }
   claim every i, page in result {
@@ -50,6 +54,11 @@ pub fn pages_of(design: Design, sheets: [Sheet]) -> List<Printout> {
     }
   }
 
+  // Each page has its own sheet's clue, which is left off for the same reasons and no others.
+  claim every i, page in result {
+    is_clue_for(page.clue, design.clues[i], sheets[i], design.answer, design.parts())
+  }
+
   parts = design.parts()
   List.filled_by(sheets.size, i => {
     number = if design.is_numbered and sheets.size > 1 {
@@ -65,6 +74,7 @@ pub fn pages_of(design: Design, sheets: [Sheet]) -> List<Printout> {
       design.answer,
       parts: parts,
       number: number,
+      clue: design.clues[i],
     )
   })
 }
@@ -89,15 +99,17 @@ fn Printout.new(
   answer: Str,
   parts: [Text] = [],
   number: Str = "",
+  clue: Str = "",
 ) -> Printout {
   claim has_ink_of(result, sheet)
+  claim is_clue_for(result.clue, clue, sheet, answer, parts)
 
   claim keeps_secret(result.title, answer)
     and keeps_secret(result.instructions, answer)
     and keeps_secret(result.ruler_label, answer)
     and keeps_secret(result.number, answer)
 
-  // Only the title is the setter's own words, so only it can have accents.
+  // Of these, only the title is the setter's own words, so only it can have accents.
   claim if spells_without_accents(title, answer) or spells_a_long_part(title, parts) {
     result.title is none
   }
@@ -117,18 +129,40 @@ fn Printout.new(
   Printout {
     setup: sheet.setup,
     inks: sheet.smears.map(ink_of),
-    title: if spells_answer(title, answer) or parts.any(part => gives_away_part(title, part)) {
-      none
-    } else {
-      Text(title)
-    },
+    title: if spoils(title, answer, parts) { none } else { Text(title) },
     instructions: censored(
       if has_instructions { instructions_for(sheet.setup) } else { "" },
       answer,
     ),
     ruler_label: censored("{ruler_mm} mm", answer),
     number: censored(number, answer),
+    clue: if spoils(clue, answer, parts) or spoils(lines_of(clue).join(" "), answer, parts) {
+      none
+    } else {
+      set_in_circle(clue, sheet)
+    },
   }
+}
+
+// A clue is read as it was typed, and also straight through its lines, whose spaces may differ.
+spec fn is_clue_for(
+  printed: Caption?,
+  clue: Str,
+  sheet: Sheet,
+  answer: Str,
+  parts: [Text],
+) -> Bool {
+  is_spoiler = spells_answer_or_part(clue, answer, parts)
+    or spells_answer_or_part(lines_of(clue).join(" "), answer, parts)
+  match printed {
+    some(caption) =>
+      not is_spoiler and has_words_of(caption, clue) and is_clear_of_the_dot(caption, sheet)
+    none => is_spoiler
+  }
+}
+
+spec fn spells_answer_or_part(words: Str, answer: Str, parts: [Text]) -> Bool {
+  spells(words, answer) or spells_without_accents(words, answer) or spells_a_long_part(words, parts)
 }
 
 spec fn keeps_secret(words: Text?, answer: Str) -> Bool {
@@ -194,6 +228,10 @@ pub fn spells_answer(title: Str, answer: Str) -> Bool {
   claim result == (spells(title, answer) or spells_without_accents(title, answer))
 
   gives_away(title, answer) or gives_away(text_search.fold(title), text_search.fold(answer))
+}
+
+fn spoils(words: Str, answer: Str, parts: [Text]) -> Bool {
+  spells_answer(words, answer) or parts.any(part => gives_away_part(words, part))
 }
 
 // A shorter part, such as THE, turns up in too many titles that give nothing away.

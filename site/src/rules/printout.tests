@@ -1,3 +1,4 @@
+import ./clue { Clue }
 import ./design { example }
 import ./drawing { Drawing }
 import ./setup { usual }
@@ -46,4 +47,23 @@ test has_title {
 test "a part doesn't count unless the answer was written sheet by sheet" {
   design = Design { ..example().lettered("DARK SIDE", :stacked), title: "In the dark" }
   expect pages_of(design, design.sheets())[0].title == "In the dark"
+}
+
+// Whether each page has its clue, when the answer is written sheet by sheet and the last has this.
+fn has_clues(answer: Str, clue: Clue) -> List<Bool> {
+  written = example().lettered(answer, :sheet_by_sheet)
+  design = written.with_clue(0, "One").with_clue(written.clues.size - 1, clue)
+  pages_of(design, design.sheets()).map(page => page.clue is not none)
+}
+
+test has_clues {
+  "SECRET", "It's a sécret"             => [false]
+  "SECRET", "Whatever is a secret"      => [false]
+  "SECRET", "Thebestkepttopsecret"      => [false]
+  "SECRET", "Keep it to yourself"       => [true]
+  "RED FOX", "A red,  red fox"          => [true, false]
+  "RED HERRING", "Code Red"             => [true, true]
+  "LIGHTHOUSE KEEPER", "Twi-light zone" => [true, true, false]
+  "? !", "Eh?   !"                      => [true, false]
+  "?!", "Incomprehensibl?!"             => [false]
 }

@@ -1,7 +1,9 @@
 // The sheet as it's printed or downloaded. It's measured in millimeters, and is styled only by its
 // attributes so that it can stand alone as a file.
+import ../rules/caption { Caption }
 import ../rules/paper { mm }
 import ../rules/printout { Printout, ruler_mm }
+import ../rules/setup { Can }
 import ../rules/vector { Vector }
 import ./paths
 
@@ -13,6 +15,9 @@ pub view PrintedSheet(printout: Printout, children: view(), ...svg) {
     <Inks printout={printout}/>
     <CanOutline printout={printout}/>
     <Footer printout={printout}/>
+    if printout.clue is some(clue) and not clue.lines.is_empty() {
+      <ClueLines clue={clue} can={printout.setup.can}/>
+    }
     children()
   </svg>
 }
@@ -44,7 +49,8 @@ view Inks(printout: Printout) {
   </svg>
 }
 
-// The can covers all of this, including the dot that says which side to look from.
+// The can covers all of this, including the dot that says which side to look from. The room that
+// caption.stet gives a clue depends on the dot's place and size.
 view CanOutline(printout: Printout) {
   can = printout.setup.can
   dot = can.middle() + printout.setup.eye.direction() * (can.radius() - 4.0)
@@ -59,6 +65,29 @@ view CanOutline(printout: Printout) {
     stroke-width="0.25"
   />
   <circle class="dot" cx={dot.x.round_to(2)} cy={dot.y.round_to(2)} r="1.2" fill="#777"/>
+}
+
+fn in_mm(micrometers: Int) -> F64 { F64(micrometers) / 1000.0 }
+
+view ClueLines(clue: Caption, can: Can) {
+  <g
+    class="clue"
+    font-family="Menlo, Consolas, monospace"
+    font-size={in_mm(clue.type_size)}
+    text-anchor="middle"
+    fill="black"
+  >
+    for i, line in clue.lines key i {
+      <text
+        x={can.x}
+        y={in_mm(can.y * 1000 + line.baseline)}
+        textLength={in_mm(line.width)}
+        lengthAdjust="spacingAndGlyphs"
+      >
+        {line.words}
+      </text>
+    }
+  </g>
 }
 
 view Footer(printout: Printout) {

@@ -3,6 +3,7 @@ import browser
 import icons { Icon }
 import widgets/dialog
 import widgets/tabs
+import ../rules/clue { Clue, max_clue_size }
 import ../rules/design { Design }
 import ../rules/printout { Printout, pages_of, ruler_mm, spells_answer }
 import ../rules/vector { Vector }
@@ -16,9 +17,10 @@ import ./view_box { ViewBox }
 
 pub var is_open = false
 
-// The title shows as it's typed, but a drag doesn't remake the pages until it ends.
+// The title and the clues show as they're typed, but a drag doesn't remake the pages until it ends.
 live title = workshop.design.title
-live pages = pages_of(Design { ..workshop.settled, title: @title }, workshop.settled_sheets)
+live clues = workshop.design.clues
+live pages = pages_of(Design { ..workshop.settled, title: @title, clues: @clues }, workshop.settled_sheets)
 live printout = @pages[workshop.current]
 
 pub fn open() {
@@ -26,13 +28,13 @@ pub fn open() {
   @is_open = true
 }
 
-// Closing by Escape doesn't leave the title's field, so a title that's being typed is saved here.
+// Closing by Escape doesn't leave a field, so a title or a clue that's being typed is saved here.
 fn close() {
   workshop.apply(workshop.design)
   @is_open = false
 }
 
-// Switching would drop a title that's being typed, if a tap on the row hasn't left its field.
+// Switching would drop what's being typed, if a tap on the row hasn't left its field.
 fn turn_to(sheet: Int) { workshop.apply_and_show(workshop.design, sheet) }
 
 // This is always in the document, and is the only thing that print.css lets through. So the sheets
@@ -138,8 +140,14 @@ fn pages_where(is_wanted: fn(Printout) -> Bool) -> List<Int> {
   List.filled_by(@pages.size, i => i).filter(i => is_wanted(@pages[i]))
 }
 
+// The field can hold too much for a moment, while a character is being composed.
+fn try_clue(typed: Str) {
+  workshop.try_out(workshop.design.with_clue(workshop.current, Clue.of(typed) else return))
+}
+
 view Wording() {
   live unnumbered = pages_where(page => page.number is none)
+  live spoiled = pages_where(page => page.clue is none)
 
   <label>
     "Title"
@@ -148,6 +156,17 @@ view Wording() {
       autocomplete="off"
       value={workshop.design.title}
       on.input={workshop.try_out(Design { ..workshop.design, title: value })}
+      on.change={workshop.apply(workshop.design)}
+    />
+  </label>
+  <label>
+    "Clue"
+    <input
+      key={workshop.current}
+      maxlength={max_clue_size}
+      autocomplete="off"
+      value="{@clues[workshop.current]}"
+      on.input={try_clue(value)}
       on.change={workshop.apply(workshop.design)}
     />
   </label>
@@ -181,6 +200,12 @@ view Wording() {
       } else {
         "The title spells part of the answer, so it's left off every sheet."
       }
+    </p>
+  }
+  if not @spoiled.is_empty() {
+    <p class="warning" role="alert">
+      if @pages.size == 1 { "The clue" } else { "{name_sheets(@spoiled)}: the clue" }
+      " spells the answer or part of it, so it's left off."
     </p>
   }
   if @printout.instructions is none {
