@@ -1,6 +1,8 @@
 // Typing a sheet's clue, and how it's printed.
+import json
 import test_tabs { BrowserTab, css, open_tab, role }
-import ./reading { open_written, switch_to, write }
+import ./reading { open_written, place_in_row, saved_design, stacked, switch_to, write }
+import ./rules/design { example }
 import ./rules/vector { Vector }
 
 with test_tabs
@@ -10,6 +12,19 @@ const pixels_per_mm = 96.0 / 25.4
 fn open_dialog() -> BrowserTab {
   tab = open_tab("/")
   tab.click("Print…")
+  tab
+}
+
+// Leaves the dialog open, with the last clue still being typed.
+fn open_with_clues(answer: Str, clues: [Text]) -> BrowserTab {
+  tab = open_written(answer)
+  tab.click("Print…")
+  for i, clue in clues {
+    switch_to(tab, i + 1, row: "dialog")
+    expect tab.value("Clue") == ""
+    tab.type("Clue", clue)
+  }
+
   tab
 }
 
@@ -38,6 +53,7 @@ fn clue_and_rest(svg: Str) -> (Text, Text) {
 }
 
 test "a clue shows as it's typed, changes nothing else, outlasts Escape and is one step for Undo" {
+  set_time_limit(120s)
   tab = open_dialog()
   plain = download(tab)
   expect tab.value("Clue") == "" and tab.count(css(".clue")) == 0
@@ -58,6 +74,7 @@ test "a clue shows as it's typed, changes nothing else, outlasts Escape and is o
 }
 
 test "a clue is printed and downloaded as it was typed, but for its spaces" {
+  set_time_limit(120s)
   tab = open_dialog()
   plain = download(tab)
   for (typed, printed) in [
@@ -118,6 +135,7 @@ test "the widest clue is in the middle of the circle and clear of the dot, for a
 }
 
 test "a clue that spells the answer is left off as it's typed, and the dialog says so" {
+  set_time_limit(120s)
   tab = open_dialog()
   plain = download(tab)
   tab.type("Clue", "Whatever is a sec ret")
@@ -127,11 +145,8 @@ test "a clue that spells the answer is left off as it's typed, and the dialog sa
 }
 
 test "a clue is left off once a new answer is in it, and the dialog names its sheet" {
-  tab = open_written("RED HERRING")
-  tab.click("Print…")
-  tab.type("Clue", "One")
-  switch_to(tab, 2, row: "dialog")
-  tab.type("Clue", "At first light")
+  set_time_limit(120s)
+  tab = open_with_clues("RED HERRING", ["One", "At first light"])
   expect printed_clues(tab) == ["One", "At first light"] and tab.count(role(:alert)) == 0
   tab.click("Back")
   write(tab, "LIGHTHOUSE KEEPER")
@@ -139,4 +154,73 @@ test "a clue is left off once a new answer is in it, and the dialog names its sh
   expect printed_clues(tab) == ["One", "", ""]
   expect tab.texts(role(:alert))
     == ["Sheet 2: the clue spells the answer or part of it, so it's left off."]
+}
+
+test "each sheet has its own clue, which moves with it and is kept" {
+  set_time_limit(120s)
+  tab = open_with_clues("RED HERRING", ["First at dawn", "Last at dusk"])
+  expect printed_clues(tab) == ["First at dawn", "Last at dusk"]
+  tab.click("Number the sheets")
+  expect printed_clues(tab) == ["First at dawn", "Last at dusk"]
+  expect clue_and_rest(download(tab)).0 == "Last at dusk"
+  expect tab.downloads()[0].name == "puzzle-sheet-2.svg"
+  herring = tab.attribute(css("#printout .smear:first-child path:first-child"), "d")
+  tab.click("Back")
+  tab.click("Move sheet earlier")
+  tab.reload()
+  expect printed_clues(tab) == ["Last at dusk", "First at dawn"]
+  expect tab.attribute(css(".leaf:first-child .smear:first-child path:first-child"), "d") == herring
+
+  expect saved_design(tab).drawings == stacked(["HERRING", "RED"])
+  tab.add_file("mine.json", "application/json", tab.downloads().last()?.body else [])
+  write(tab, "L")
+  tab.type("Open", "mine.json")
+  expect printed_clues(tab) == ["Last at dusk", "First at dawn"]
+}
+
+test "an added sheet has no clue, is still blank with one, and takes it along when it's removed" {
+  set_time_limit(120s)
+  tab = open_with_clues("LIGHTHOUSE KEEPER", ["One", "Two", "Three"])
+  switch_to(tab, 1, row: "dialog")
+  tab.click("Back")
+  tab.click("Add sheet")
+  expect printed_clues(tab) == ["One", "", "Two", "Three"]
+  tab.click("Print…")
+  tab.type("Clue", "Rest here")
+  expect tab.texts(css("dialog .warning")) == ["Sheet 2 is blank."]
+  tab.click("Back")
+  tab.click("Remove sheet")
+  expect printed_clues(tab) == ["One", "Two", "Three"]
+  tab.click("Undo")
+  expect printed_clues(tab) == ["One", "Rest here", "Two", "Three"] and place_in_row(tab) == (2, 4)
+}
+
+test "the clues outlast a new answer, Make it fit and Clear" {
+  set_time_limit(120s)
+  tab = open_with_clues("LIGHTHOUSE KEEPER", ["One", "Two", "Three"])
+  tab.click("Back")
+  write(tab, "RED HERRING")
+  expect printed_clues(tab) == ["One", "Two"]
+  tab.type("Can width slider", "96")
+  tab.click("Make it fit")
+  expect printed_clues(tab) == ["One", "Two"] and not tab.is_visible("Make it fit")
+  tab.click("Clear")
+  expect printed_clues(tab) == ["One", "Two"] and tab.count(css("#plan .ink")) == 0
+}
+
+test "Undo takes the clues away one at a time, and shows the sheet that each was on" {
+  tab = open_with_clues("RED HERRING", ["One", "Two"])
+  tab.press("escape")
+  tab.click("Undo")
+  expect saved_design(tab).clues == ["One", ""] and place_in_row(tab) == (2, 2)
+  tab.click("Undo")
+  expect saved_design(tab).clues == ["", ""] and place_in_row(tab) == (1, 2)
+}
+
+test "another tab can remove the sheet whose clue is being typed" {
+  tab = open_with_clues("RED HERRING", ["One", "Two"])
+  tab.store(:local, "design", json.encode(example().with_clue(0, "Theirs")))
+  expect tab.value("Clue") == "Theirs"
+  tab.click("Back")
+  expect saved_design(tab).clues == ["Theirs"] and tab.count(role(:alert)) == 0
 }

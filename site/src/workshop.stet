@@ -104,7 +104,7 @@ pub fn redo_step() {
 }
 
 fn restore(version: Design) {
-  shown = sheet_order.sheet_to_show(@settled.drawings, version.drawings, @current)
+  shown = sheet_order.sheet_to_show(@settled, version, @current)
   keeps_selection = shown == @current
     and version.drawings.size == @settled.drawings.size
     and version.drawings[shown].strokes.size == @drawing.strokes.size

@@ -1,4 +1,5 @@
 // Adding, removing and moving sheets, and which one to show when Undo or Redo has changed them.
+import ./clue { Clue }
 import ./design { Design, max_sheets }
 import ./drawing { Drawing }
 
@@ -44,9 +45,37 @@ pub fn swap(design: Design, first: Int, second: Int) -> Design {
   Design { ..design, drawings, clues }
 }
 
+// Sheets that are drawn alike, such as two blank ones, are told apart by their clues.
+pub fn sheet_to_show(before: Design, after: Design, shown: Int) -> Int {
+  require 0 <= shown < before.drawings.size
+  claim 0 <= result < after.drawings.size
+  claim if before.drawings == after.drawings and before.clues == after.clues { result == shown }
+  claim every sheet in 0..after.drawings.size {
+    if differ_only_at(before.drawings, after.drawings, sheet) { result == sheet }
+  }
+
+  claim every sheet in 0..after.drawings.size {
+    if before.drawings == after.drawings and differ_only_at(before.clues, after.clues, sheet) {
+      result == sheet
+    }
+  }
+
+  (was, now) = (before.drawings, after.drawings)
+  at = place_to_show(was, now, shown)
+  is_only_redrawn = was.size == now.size
+    and was[at] != now[at]
+    and was[..at] == now[..at]
+    and was[at + 1..] == now[at + 1..]
+  if is_only_redrawn { at } else { place_to_show(with_clues(before), with_clues(after), shown) }
+}
+
+fn with_clues(design: Design) -> List<(Drawing, Clue)> {
+  List.filled_by(design.drawings.size, i => (design.drawings[i], design.clues[i]))
+}
+
 // A sheet that comes back or goes away is treated as it is by hand. If several sheets change, the
 // one that was on show stays so, wherever it has moved to.
-pub fn sheet_to_show(before: [Drawing], after: [Drawing], shown: Int) -> Int {
+fn place_to_show<T: Equal + Copy>(before: [T], after: [T], shown: Int) -> Int {
   require 0 <= shown < before.size, after.size >= 1
   claim 0 <= result < after.size
   claim if before == after { result == shown }
@@ -68,6 +97,6 @@ pub fn sheet_to_show(before: [Drawing], after: [Drawing], shown: Int) -> Int {
   after.find(before[shown]) else min(shown, after.size - 1)
 }
 
-spec fn differ_only_at(before: [Drawing], after: [Drawing], sheet: Int) -> Bool {
-  before.size == after.size and every i, drawing in before { (drawing == after[i]) == (i != sheet) }
+spec fn differ_only_at<T: Exact>(before: [T], after: [T], sheet: Int) -> Bool {
+  before.size == after.size and every i, item in before { (item == after[i]) == (i != sheet) }
 }

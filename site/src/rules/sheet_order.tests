@@ -6,8 +6,14 @@ fn sheets(letters: Str) -> List<Drawing> {
   letters.bytes.map(letter => Drawing { strokes: [corners([(Int(letter), 0)])] })
 }
 
+// A capital is the same drawing as its small letter, with a clue.
+fn design_of(letters: Str) -> Design {
+  clues = letters.bytes.map(letter => Clue(if letter is 'A'..='Z' { "Look" } else { "" }))
+  Design { ..example(), drawings: sheets(letters.lower_ascii()), clues }
+}
+
 fn shown_after(before: Str, after: Str, shown: Int) -> Int {
-  sheet_to_show(sheets(before), sheets(after), shown)
+  sheet_to_show(design_of(before), design_of(after), shown)
 }
 
 test shown_after {
@@ -22,6 +28,11 @@ test shown_after {
   "aabc", "aacb", 1 => 1
   "abc", "xyz", 1   => 1
   "abc", "x", 2     => 0
+  "abc", "abC", 0   => 2
+  "a", "Aa", 0      => 0
+  "aA", "Aa", 1     => 0
+  "abA", "aAb", 2   => 1
+  "abc", "Abx", 1   => 2
 }
 
 test "a clue goes where its sheet does, and keeps its place when an answer is written" {

@@ -20,7 +20,10 @@ pub var is_open = false
 // The title and the clues show as they're typed, but a drag doesn't remake the pages until it ends.
 live title = workshop.design.title
 live clues = workshop.design.clues
-live pages = pages_of(Design { ..workshop.settled, title: @title, clues: @clues }, workshop.settled_sheets)
+
+live pages =
+  pages_of(Design { ..workshop.settled, title: @title, clues: @clues }, workshop.settled_sheets)
+
 live printout = @pages[workshop.current]
 
 pub fn open() {
