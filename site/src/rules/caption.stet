@@ -41,12 +41,14 @@ pub spec fn is_clear_of_the_dot(caption: Caption, sheet: Sheet) -> Bool {
   is_within(caption, sheet.setup.can.diameter * 500 - 4000 - 1200 - 500)
 }
 
-// Letters reach 95% of the type's size above their baseline, and 25% below it.
 spec fn is_within(caption: Caption, radius: Int) -> Bool {
-  every line in caption.lines {
-    is_near_middle(line.width / 2, line.baseline - caption.type_size * 95 / 100, radius)
-      and is_near_middle(line.width / 2, line.baseline + caption.type_size * 25 / 100, radius)
-  }
+  every line in caption.lines { is_line_within(line, caption.type_size, radius) }
+}
+
+// Letters reach 95% of the type's size above their baseline, and 25% below it.
+spec fn is_line_within(line: Line, type_size: Int, radius: Int) -> Bool {
+  is_near_middle(line.width / 2, line.baseline - type_size * 95 / 100, radius)
+    and is_near_middle(line.width / 2, line.baseline + type_size * 25 / 100, radius)
 }
 
 spec fn is_near_middle(x: Int, y: Int, radius: Int) -> Bool { x * x + y * y <= radius * radius }
@@ -55,26 +57,65 @@ fn set_within(clue: Str, radius: Int) -> Caption {
   require radius >= 0
   claim has_words_of(result, clue) and is_within(result, radius)
 
-  lines = lines_of(clue)
-  half_width = (lines.map(line => columns_in(line)).max() else 0) * (column / 2)
-  half_height = lines.size * (leading / 2)
-  headroom = (lines.map(line => tallest_stack(line)).max() else 0) * accent
-  unit = min(largest_unit, radius / distance_to(half_width, half_height + headroom))
-  Caption {
-    type_size: em * unit,
-    lines: List.filled_by(lines.size, i => Line {
-      words: lines[i],
-      width: columns_in(lines[i]) * column * unit,
-      baseline: (i * leading + ascent - half_height) * unit,
-    }),
+  words = lines_of(clue)
+  half_width = (words.map(line => columns_in(line)).max() else 0) * (column / 2)
+  half_height = words.size * (leading / 2)
+  headroom = (words.map(line => tallest_stack(line)).max() else 0) * accent
+  unit = unit_to_fit(half_width, half_height + headroom, radius)
+  var lines = List<Line>()
+  for i, line in words {
+    invariant lines.map(it => it.words) == words[..i]
+    invariant every it in lines { is_line_within(it, em * unit, radius) }
+
+    (columns, baseline) = (columns_in(line), i * leading + ascent - half_height)
+    proof box_holds_place(
+      columns * 6,
+      baseline - 19,
+      half_width,
+      half_height + headroom,
+      unit,
+      radius,
+    )
+    proof box_holds_place(
+      columns * 6,
+      baseline + 5,
+      half_width,
+      half_height + headroom,
+      unit,
+      radius,
+    )
+    lines.push(Line { words: line, width: columns * column * unit, baseline: baseline * unit })
   }
+
+  Caption { type_size: em * unit, lines }
 }
 
-// This rounds up, and is never 0.
-fn distance_to(x: Int, y: Int) -> Int { (x * x + y * y).isqrt() + 1 }
+// The unit at which a box's corners, x across and y down from the middle, are within a radius.
+fn unit_to_fit(x: Int, y: Int, radius: Int) -> Int {
+  require radius >= 0
+  claim result >= 0 and is_near_middle(x * result, y * result, radius)
+
+  reach = (x * x + y * y).isqrt() + 1
+  unit = min(largest_unit, radius / reach)
+  prove 0 <= unit * reach <= radius
+  prove (unit * reach) * (unit * reach) <= radius * radius
+  prove (x * x + y * y) * (unit * unit) <= (reach * reach) * (unit * unit)
+  unit
+}
+
+proof fn box_holds_place(x: Int, y: Int, across: Int, down: Int, unit: Int, radius: Int) {
+  require -across <= x <= across, -down <= y <= down
+  require is_near_middle(across * unit, down * unit, radius)
+  claim is_near_middle(x * unit, y * unit, radius)
+
+  prove x * x <= across * across and y * y <= down * down
+  prove (x * x + y * y) * (unit * unit) <= (across * across + down * down) * (unit * unit)
+}
 
 // A Chinese character or an emoji is twice as wide as a letter.
 fn columns_in(line: Str) -> Int {
+  claim result >= 0
+
   var columns = 0
   for character in unicode.graphemes(line) {
     columns += if unicode.display_width(character) > 1 { 2 } else { 1 }
@@ -85,6 +126,8 @@ fn columns_in(line: Str) -> Int {
 
 // The most accents that are piled on one letter.
 fn tallest_stack(line: Str) -> Int {
+  claim result >= 0
+
   var tallest = 0, stack = 0
   for char in line.chars {
     stack = if unicode.mark_category(char) is none { 0 } else { stack + 1 }

@@ -15,9 +15,15 @@ pub fn lines_of(clue: Str) -> List<Text> {
   claim ink_in(result.flat_map(line => line.bytes)) == ink_in(with_plain_spaces(clue))
 
   var lines = List<Text>()
-  for piece in pieces_of(with_plain_spaces(clue)) {
+  pieces = pieces_of(with_plain_spaces(clue))
+  for i, piece in pieces {
+    invariant ink_in(lines.flat_map(line => line.bytes))
+      == ink_in(pieces[..i].flat_map(it => it.bytes))
+
     if lines.last() is some(last) and unicode.grapheme_count("{last} {piece}") <= line_size {
-      lines[lines.size - 1].add(" {piece}")
+      longer = "{last} {piece}"
+      _ = lines.pop()
+      lines.push(longer)
     } else {
       lines.push(piece)
     }
@@ -25,6 +31,8 @@ pub fn lines_of(clue: Str) -> List<Text> {
 
   lines
 }
+
+pub fn in_one_line(clue: Str) -> Text { lines_of(clue).join(" ") }
 
 spec fn ink_in(words: [u8]) -> [u8] { words.filter(it => not it.is_space()) }
 
@@ -34,13 +42,23 @@ fn pieces_of(clue: Str) -> List<Text> {
 
   proof words_lose_only_spaces(clue)
   var pieces = List<Text>()
-  for word in clue.words().list() {
-    var done = 0
-    while done < word.size {
-      piece = unicode.first_graphemes(word[done..], line_size)
-      pieces.push(piece)
-      done += piece.size
-    }
+  words = clue.words().list()
+  proof flat_map_same(words, word => word.bytes, clue.bytes.word_list(), word => word)
+  for word in words { pieces.append(cut(word)) }
+
+  pieces
+}
+
+fn cut(word: Str) -> List<Text> {
+  claim result.flat_map(piece => piece.bytes) == word.bytes
+
+  var pieces = List<Text>(), done = 0
+  while done < word.size {
+    invariant 0 <= done <= word.size and pieces.flat_map(piece => piece.bytes) == word.bytes[..done]
+
+    piece = unicode.first_graphemes(word[done..], line_size)
+    pieces.push(piece)
+    done += piece.size
   }
 
   pieces

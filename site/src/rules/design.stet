@@ -30,7 +30,7 @@ pub Design is Json {
 
   fn upgrade(take old: DesignV2) -> Design {
     Design {
-      clues: List<Clue>.filled(old.drawings.size, ""),
+      clues: old.drawings.map(_ => Clue("")),
       drawings: old.drawings,
       setup: old.setup,
       answer: old.answer,

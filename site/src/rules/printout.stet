@@ -2,7 +2,7 @@
 // where a point was in the drawing, so no view of one can draw the unwarped answer.
 import text_search
 import ./caption { Caption, has_words_of, is_clear_of_the_dot, set_in_circle }
-import ./clue { lines_of }
+import ./clue { in_one_line }
 import ./design { Design }
 import ./paper { Point }
 import ./setup { Setup }
@@ -136,7 +136,7 @@ fn Printout.new(
     ),
     ruler_label: censored("{ruler_mm} mm", answer),
     number: censored(number, answer),
-    clue: if spoils(clue, answer, parts) or spoils(lines_of(clue).join(" "), answer, parts) {
+    clue: if spoils(clue, answer, parts) or spoils(in_one_line(clue), answer, parts) {
       none
     } else {
       set_in_circle(clue, sheet)
@@ -153,7 +153,7 @@ spec fn is_clue_for(
   parts: [Text],
 ) -> Bool {
   is_spoiler = spells_answer_or_part(clue, answer, parts)
-    or spells_answer_or_part(lines_of(clue).join(" "), answer, parts)
+    or spells_answer_or_part(in_one_line(clue), answer, parts)
   match printed {
     some(caption) =>
       not is_spoiler and has_words_of(caption, clue) and is_clear_of_the_dot(caption, sheet)
@@ -231,11 +231,16 @@ pub fn spells_answer(title: Str, answer: Str) -> Bool {
 }
 
 fn spoils(words: Str, answer: Str, parts: [Text]) -> Bool {
+  claim result == spells_answer_or_part(words, answer, parts)
+
   spells_answer(words, answer) or parts.any(part => gives_away_part(words, part))
 }
 
 // A shorter part, such as THE, turns up in too many titles that give nothing away.
 fn gives_away_part(title: Str, part: Str) -> Bool {
+  claim result
+    == (letters_of(part).size >= 4 and (spells(title, part) or spells_without_accents(title, part)))
+
   bare_letters(part).size >= 4 and spells_answer(title, part)
 }
 
