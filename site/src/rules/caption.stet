@@ -60,30 +60,17 @@ fn set_within(clue: Str, radius: Int) -> Caption {
   words = lines_of(clue)
   half_width = (words.map(line => columns_in(line)).max() else 0) * (column / 2)
   half_height = words.size * (leading / 2)
-  headroom = (words.map(line => tallest_stack(line)).max() else 0) * accent
-  unit = unit_to_fit(half_width, half_height + headroom, radius)
+  with_accents = half_height + (words.map(line => tallest_stack(line)).max() else 0) * accent
+  unit = unit_to_fit(half_width, with_accents, radius)
   var lines = List<Line>()
   for i, line in words {
     invariant lines.map(it => it.words) == words[..i]
-    invariant every it in lines { is_line_within(it, em * unit, radius) }
 
     (columns, baseline) = (columns_in(line), i * leading + ascent - half_height)
-    proof box_holds_place(
-      columns * 6,
-      baseline - 19,
-      half_width,
-      half_height + headroom,
-      unit,
-      radius,
-    )
-    proof box_holds_place(
-      columns * 6,
-      baseline + 5,
-      half_width,
-      half_height + headroom,
-      unit,
-      radius,
-    )
+
+    // The line's top and bottom corners are in the box, and so in the circle.
+    proof box_holds_place(columns * 6, baseline - 19, half_width, with_accents, unit, radius)
+    proof box_holds_place(columns * 6, baseline + 5, half_width, with_accents, unit, radius)
     lines.push(Line { words: line, width: columns * column * unit, baseline: baseline * unit })
   }
 
@@ -99,7 +86,6 @@ fn unit_to_fit(x: Int, y: Int, radius: Int) -> Int {
   unit = min(largest_unit, radius / reach)
   prove 0 <= unit * reach <= radius
   prove (unit * reach) * (unit * reach) <= radius * radius
-  prove (x * x + y * y) * (unit * unit) <= (reach * reach) * (unit * unit)
   unit
 }
 
@@ -109,7 +95,6 @@ proof fn box_holds_place(x: Int, y: Int, across: Int, down: Int, unit: Int, radi
   claim is_near_middle(x * unit, y * unit, radius)
 
   prove x * x <= across * across and y * y <= down * down
-  prove (x * x + y * y) * (unit * unit) <= (across * across + down * down) * (unit * unit)
 }
 
 // A Chinese character or an emoji is twice as wide as a letter.

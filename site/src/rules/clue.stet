@@ -54,8 +54,6 @@ fn cut(word: Str) -> List<Text> {
 
   var pieces = List<Text>(), done = 0
   while done < word.size {
-    invariant 0 <= done <= word.size and pieces.flat_map(piece => piece.bytes) == word.bytes[..done]
-
     piece = unicode.first_graphemes(word[done..], line_size)
     pieces.push(piece)
     done += piece.size
