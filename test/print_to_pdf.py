@@ -2,7 +2,7 @@
 """Prints the built page from Chromium on each kind of paper, and measures the PDF.
 
 Page tests see the print styles, but not how the browser puts the result on sheets. Nor can they see
-the Print button call the browser, so that's checked here too.
+the Print button call the browser, so that's checked here too, and so is where a clue's ink really is.
 """
 import functools
 import http.server
@@ -34,27 +34,66 @@ addEventListener("load", async () => {
     button?.click();
   }
   await pause();
+  for (const sheet of document.querySelectorAll(".leaf > svg:has(.clue)")) log.push(await reachOfClue(sheet));
   document.documentElement.dataset.log = log.join(", ");
 });
+
+// Opens a sheet's clue as a file, which has to be well formed, and finds how many millimeters its
+// furthest ink is from the middle of the circle.
+async function reachOfClue(sheet) {
+  const [x, y] = ["cx", "cy"].map(name => sheet.querySelector(".outline").getAttribute(name));
+  const [mm, side] = [130, 1300];
+  const clue = new XMLSerializer().serializeToString(sheet.querySelector(".clue"));
+  const image = new Image();
+  image.src = "data:image/svg+xml," + encodeURIComponent(`<svg xmlns="http://www.w3.org/2000/svg"
+    width="${side}" height="${side}" viewBox="${x - mm / 2} ${y - mm / 2} ${mm} ${mm}">${clue}</svg>`);
+  await new Promise((resume, fail) => Object.assign(image, {onload: resume, onerror: fail}));
+  const canvas = new OffscreenCanvas(side, side).getContext("2d");
+  canvas.drawImage(image, 0, 0);
+  const pixels = canvas.getImageData(0, 0, side, side).data;
+  let reach = 0;
+  for (let i = 0; i < side * side; i++) {
+    if (pixels[4 * i + 3]) reach = Math.max(reach, Math.hypot(i % side - side / 2, i / side - side / 2));
+  }
+  return reach * mm / side;
+}
 """
 
+# The widest, the tallest and the oddest that a setter could paste, one for each of ten sheets.
+CLUES = [
+    "W" * 48,
+    "É " + "W" * 16 + " j " + "W" * 16 + " gjpqy_ÅÅÅÅ",
+    "É " + "W" * 15 + " j " + "W" * 15 + " gjpqy",
+    "猫" * 48,
+    "🦉" * 48,
+    "\ufdfd\u2e3b\u01c4" * 16,
+    "A" + "\u0301" * 47,
+    "g" + "\u0323" * 47,
+    "\u05e9\u05dc\u05d5\u05dd \u0633\u0644\u0627\u0645 " * 4,
+    "<b> & </b>\x0b\uffff",
+]
 
-def design(paper, is_landscape, can_y=60, sheets=1):
-    """Sheet N has N strokes. A design of one sheet is written as it was before there could be more."""
+
+def design(paper, is_landscape, can_y=60, sheets=1, diameter=None):
+    """Sheet N has N strokes. A design of one sheet is written as it was before there could be more.
+
+    Only a design that's given its can's diameter has clues.
+    """
     nodes = [dict.fromkeys(["at", "before", "after"], {"x": x, "y": 500}) for x in (200, 800)]
     drawings = [{"strokes": [{"nodes": nodes}] * (i + 1)} for i in range(int(sheets))]
     return {
         **({"stet_version": 2, "drawings": drawings} if len(drawings) > 1 else {"drawing": drawings[0]}),
+        **({"stet_version": 3, "clues": CLUES} if diameter else {}),
         "setup": {
             "paper": {"format": paper, "is_landscape": is_landscape},
-            "can": {"diameter": 66, "height": 115, "x": 100, "y": int(can_y)},
+            "can": {"diameter": int(diameter or 66), "height": 115, "x": 100, "y": int(can_y)},
             "eye": {"distance": 45, "height": 35},
         },
     }
 
 
 class Site(http.server.SimpleHTTPRequestHandler):
-    """Serves the page at /?PAPER-ORIENTATION[-CAN_Y[-SHEETS]] with a design for that paper already saved."""
+    """Serves the page at /?PAPER-ORIENTATION[-CAN_Y[-SHEETS[-DIAMETER]]] with such a design already saved."""
 
     def do_GET(self):
         if not self.path.startswith("/?"):
@@ -102,6 +141,14 @@ def check_buttons(chromium, site):
         assert log == expected, f"pressing {labels} gave: {log}"
 
 
+def check_clues(chromium, site):
+    for diameter in (30, 45, 66, 120):
+        log = press(chromium, f"{site}/?a4-landscape-70-10-{diameter}", [])
+        for clue, reach in zip(CLUES, map(float, log.split(", ")), strict=True):
+            # The dot reaches 5.2 mm in from the circle.
+            assert 0 < reach < diameter / 2 - 5.2, f"{clue!a} reaches {reach} mm on a {diameter} mm can"
+
+
 def drawing_commands(pdf, number):
     stream = re.search(rb"\n%s 0 obj\n.*?stream\n(.*?)\nendstream" % number, pdf, re.S)[1]
     return zlib.decompress(stream).decode("latin-1")
@@ -141,6 +188,8 @@ def main():
     threading.Thread(target=server.serve_forever, daemon=True).start()
     site = f"http://127.0.0.1:{server.server_port}"
     check_buttons(chromium, site)
+    check_clues(chromium, site)
+    check(print_page(chromium, f"{site}/?a4-landscape-60-10-66"), (297, 210), sheets=10)
     for paper, size in PAPERS.items():
         for orientation, sides in (("portrait", size), ("landscape", size[::-1])):
             print(paper, orientation, flush=True)
