@@ -33,7 +33,8 @@ pub fn Gesture.applied_to(self, design: Design, sheet: Int) -> Design {
   // Only a node that's dragged alone, with Alt, comes away from its join.
   claim @grip is :node(_, true) or keeps_joins(design.drawings[sheet], result.drawings[sheet])
 
-  // No drag changes another sheet's drawing.
+  // No drag changes a clue, or another sheet's drawing.
+  claim result.clues == design.clues
   claim result.drawings.size == design.drawings.size
   claim every i, drawing in design.drawings { i == sheet or result.drawings[i] == drawing }
 
