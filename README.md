@@ -40,7 +40,7 @@ pen width and clue. They share the paper, the can and its place, the eye, the ti
   or else the new first. These, and moving a sheet earlier or later, are each one step for Undo.
 - **Showing.** The numbered row switches sheets and shows which have marks. Switching isn't a step for
   Undo. It drops the selection and ends any stroke in progress. When Undo or Redo changes just one
-  sheet's drawing, it shows that sheet.
+  sheet's drawing, or else just one clue, it shows that sheet.
 - **Marks.** All is clear only when every sheet is, and otherwise the marked sheets are named. "Make it
   fit" clears them all with the can in one place, or changes nothing. The warning about readable
   letters names the sheets at risk, on the page and in the print dialog.
@@ -87,6 +87,13 @@ passes to these rules, so page tests read that back.
   rest in order. If Undo or Redo changes just one sheet's drawing, that's the one picked to show.
 - Only tested: that the tools are given the sheet on show, and what switching does to the selection.
 
+**A clue never changes a curve, a mark or another sheet's clue.**
+- Proved: setting a clue changes nothing else in the design, and the curves and marks come from the
+  drawings and the setup alone. No drag changes a clue, and nor does "Make it fit" or the function
+  through which the other tools change a drawing. A clue goes with its sheet when one is added, removed
+  or moved, and keeps its place when an answer is written.
+- Only tested: that the field sets the clue of the sheet on show, and that it's one step for Undo.
+
 The rules below hold for each sheet, whether or not it's on show.
 
 **Each stroke becomes one warped stroke, with its joins preserved.**
@@ -117,6 +124,14 @@ The rules below hold for each sheet, whether or not it's on show.
   none. It's proved to leave the paper, the eye and the can's size alone, and any sheet that's clean
   as it was with the can in its new place. That it finds an answer is only tested.
 
+**A printed clue is whole, inside the circle and clear of the dot, for every can and eye.**
+- Proved: each printout's clue is its own sheet's, and its lines in order are the whole clue, with only
+  its spaces changed. The box that each line is given is at least 5.7 mm inside the circle, which is
+  half a millimeter further in than the dot reaches from any side.
+- Only tested: where the lines break, which characters count as spaces, that the type is large enough
+  to print, and that ink under the can doesn't reach it. Also that the letters stay in their boxes, for
+  which a script measures the ink of the widest and oddest clues in Chromium.
+
 **The printed sheet never includes the unwarped answer.**
 - Proved: the strokes of a printout are the warped points and no others, and each of those is where
   the mirror sends that point's sight line. The optics below say how far that's proved in turn.
@@ -126,6 +141,8 @@ The rules below hold for each sheet, whether or not it's on show.
   goes by A to Z and the digits, one line at a time. Taking the accents off is only tested, and so is
   that the parts which are checked are those that were written. The instructions give the can's width
   and the eye's distance and height, unless the setter turns them off.
+- Proved: a clue is left off just when it spells the answer or such a part, in the same way. It's read
+  as it was typed and straight through its lines, but not together with another sheet's or the title.
 - Proved: there's one printout for each sheet, in order, with the right number or none.
 - Only tested: that the Print button calls the browser's print, and that the browser prints a page for
   each sheet and nothing else, even from its own menu. Also that the number is clear of other words.
@@ -169,7 +186,13 @@ The rules below hold for each sheet, whether or not it's on show.
   Switching in the middle of a drag calls the drag off.
 - A blank sheet has no marks, and is printed like any other.
 - A sheet's number comes before the title, so that no title can run into it. A download's name has the
-  number even when "Number the sheets" is off, so rename the files if their order is a secret.
+  number even when "Number the sheets" is off, so that the files can be told apart.
+- A clue is set in a typewriter face of at most 4.4 mm, and each line is drawn at a set width, so that
+  it fits whichever font the printer has. On the smallest can, 48 letters are set at about 1.7 mm.
+  If ink goes under the can, the clue keeps to the inner half of the circle, which that ink never reaches.
+- In a clue's lines, a letter with its accents is one character, and so is an emoji. The field counts
+  its 48 as the browser does, so there an emoji takes two or more. Every kind of space is a plain one,
+  and so is a control character.
 - "Distorted" is the error that's left after the reflection is moved and scaled to match the drawing
   as well as it can, as a share of the drawing's size.
 - The sheets have up to 100 strokes between them, of 60 points each, and a typed answer has up to 20
@@ -181,6 +204,7 @@ The rules below hold for each sheet, whether or not it's on show.
 ## The code
 
 - site/src/rules/ has no vars or views. Start with warp.stet, mirror.stet and printout.stet.
+  clue.stet breaks a clue into lines, and caption.stet fits them in the circle.
   mirror_laws.stet is all proof, and onlooker.tests is the slow model.
 - site/src/workshop.stet has the design, its history, the sheet on show and the drag in progress, and
   sketching.stet has the drawing tools.
