@@ -62,48 +62,52 @@ step for Undo. The clue is printed in the middle of the can's circle, the same w
 - **Sheets.** A clue moves with its sheet, and goes when that's removed. An added sheet has none. Clear
   and "Make it fit" keep it. Writing an answer keeps the clues by their places, and drops those past the
   new last sheet. A sheet with only a clue is still blank.
-- **Giveaways.** A clue that spells the answer, or a long part of it, is left off as a title would be,
-  since no sheet may include the answer. It's kept in the design, and the dialog names its sheet.
-- **Keeping.** Save, Open and the browser keep the clues. An older design has none, and a sheet with
-  no clue prints and downloads as it always has.
+- **Giveaways.** A clue that spells the answer is left off, since no sheet may include the answer. For
+  an answer written sheet by sheet, so is one that spells a part with four or more letters or digits.
+  It's kept in the design, and the dialog names its sheet.
+- **Keeping.** Save, Open and the browser keep a clue once you leave its field. An older design has
+  none, and a sheet with no clue prints and downloads as it always has.
 
 ## The rules that it keeps
 
-A warped stroke is a closed outline and a hairline down its middle. Each is a list of points, about a
-hundredth of the can's width apart in the drawing, and the printer draws straight lines between them.
-The proofs assume that the code returns. No proof covers what a view draws, or which values the page
-passes to these rules, so page tests read that back.
+Each proof is about one step, such as cutting a word or warping a stroke, and assumes that the step
+finishes. That the page gives each step the right sheet and settings, and then keeps, shows and prints
+its result, is only tested.
+
+The answer is drawn in a square, the frame. On the paper, a warped stroke is a filled outline with a
+hairline down its middle. Both are printed as straight lines between points, which in the drawing are
+about a hundredth of the frame apart.
 
 **Written sheet by sheet, the sheets in order spell the whole answer.**
 - Proved: the parts, in order, are the answer in capitals, with only its spaces lost and nothing
   repeated. Each word is cut into the fewest parts of at most eight, which differ by at most one,
-  longer ones first. Each sheet is just what Stacked writes for its part.
+  longer ones first. Each part is lettered just as Stacked would letter it alone.
 - Only tested: that Stacked draws each character of a part, that a part never spans a space, and
   which answers are refused.
 
 **Drawing on one sheet never changes another.**
-- Proved: no drag changes another sheet's drawing, and nor does the one function through which the
-  other tools change a drawing. Adding, removing or moving a sheet changes no drawing, and keeps the
-  rest in order. If Undo or Redo changes just one sheet's drawing, that's the one picked to show.
-- Only tested: that the tools are given the sheet on show, and what switching does to the selection.
+- Proved: a drag, or any other edit of one sheet's drawing, leaves the other drawings alone. Adding,
+  removing or moving a sheet changes no drawing, and keeps the rest in order. If Undo or Redo changes
+  just one sheet's drawing, that's the sheet to be shown.
+- Only tested: what switching sheets does to the selection.
 
 **A clue never changes a curve, a mark or another sheet's clue.**
 - Proved: setting a clue changes nothing else in the design, and the curves and marks come from the
-  drawings and the setup alone. No drag changes a clue, and nor does "Make it fit" or the function
-  through which the other tools change a drawing. A clue goes with its sheet when one is added, removed
-  or moved, and keeps its place when an answer is written.
-- Only tested: that the field sets the clue of the sheet on show, and that it's one step for Undo.
+  drawings, the paper, the can and the eye alone. No drag, edit of a drawing or "Make it fit" changes a
+  clue. A clue stays with its sheet when sheets are added, removed or moved. Writing an answer keeps the
+  clues by their places, and drops those past the new last sheet.
+- Only tested: that changing a clue is one step for Undo.
 
 The rules below hold for each sheet, whether or not it's on show.
 
 **Each stroke becomes one warped stroke, with its joins preserved.**
-- Proved: there's one warped stroke for each drawn one, in order, and the printout has the same
-  points. Its hairline goes through the stroke's points in order, with each curve sampled in even
-  steps between them, at least one step for each hundredth of the frame that its ends are apart across
-  or down. Its outline is closed, and is the pen's outline, warped point for point.
+- Proved: there's one warped stroke for each drawn one, in order. Its hairline goes through the
+  stroke's points in order, and through points along each curve between them. Its outline is closed,
+  and is the pen's outline, warped point for point.
 - Proved: strokes that share a point in the drawing share one on the paper. Such a join outlasts
-  every drag, except pulling a point away with Alt. It outlasts moving a figure, adding a point or a
-  stroke, and "Make it fit". Deleting a point or a stroke moves no other point.
+  every drag, except pulling a point away with Alt. It outlasts moving a figure, which is a group of
+  joined strokes, adding a point or a stroke, and "Make it fit". Deleting a point or a stroke moves no
+  other point.
 - Only tested: that the pen's outline holds just what a round pen would ink, in the drawing and on
   the paper, and that the lines between the points stay close to the curve. Also that adding a point,
   moving a figure and "Make it fit" keep the drawing's shape.
@@ -111,62 +115,65 @@ The rules below hold for each sheet, whether or not it's on show.
   The edits don't treat that as a join. In a typed letter, strokes that touch are tested to be joined.
 
 **Any part that would be off the paper or hidden by the can is marked before printing.**
-- Proved, of every place on every line of a hairline or an outline: if it's under the can or within
-  1 mm of it, or in the 8 mm margin, the footer or beyond, a mark runs along that line.
-- Proved: each point has the first of these faults that applies to it, and otherwise none: hidden, off
-  the paper, and reflected over the can's rim. A point is also called hidden if only the middle of the
-  line to it is. The sheet is called clean just when no point has a fault, and the counts of faulty
-  strokes are right. The sheets that are listed as marked are just those that aren't clean. The can
-  always stands wholly on the paper.
-- Only tested: the rim between two points, where it's held to 0.1 mm, and that no outline is filled
-  in over the can. Also showing the marks on the drawing, on the sheet and in the print dialog.
-- "Make it fit" checks on every call that every sheet of its answer is clean, and says so if it finds
-  none. It's proved to leave the paper, the eye and the can's size alone, and any sheet that's clean
-  as it was with the can in its new place. That it finds an answer is only tested.
+- Proved: a hairline or an outline is marked wherever it's under the can or within 1 mm of it, and
+  wherever it's in the 8 mm margin, in the footer or off the paper. That holds between its points too.
+  A point is also marked if its reflection would be over the can's rim.
+- Proved: a sheet is called clear just when it has no marks, the right sheets are named as marked, and
+  the counts of marked strokes are right. A point with several faults counts under the first of hidden,
+  off the paper and over the rim. The can always stands wholly on the paper.
+- Only tested: that a line between two unmarked points goes at most 0.1 mm over the rim, and that no
+  outline is filled in over the can.
+- "Make it fit" checks on every call that its result has no marks. It's proved to leave the paper, the
+  eye and the can's size alone, and to change no drawing that moving the can has cleared. That it finds
+  a fit is only tested, and it says so when it doesn't.
 
 **A printed clue is whole, inside the circle and clear of the dot, for every can and eye.**
-- Proved: each printout's clue is its own sheet's, and its lines in order are the whole clue, with only
-  its spaces changed. The box that each line is given is at least 5.7 mm inside the circle, which is
-  half a millimeter further in than the dot reaches from any side.
-- Only tested: where the lines break, which characters count as spaces, that the type is large enough
-  to print, and that ink under the can doesn't reach it. Also that the letters stay in their boxes, for
-  which a script measures the ink of the widest and oddest clues in Chromium.
+- Proved: each page's clue is its own sheet's, and breaking it into lines loses, repeats and reorders
+  nothing but spaces. Each line is given a box that's at least 5.7 mm inside the circle.
+- Only tested: the step before that, which makes odd spaces plain and has to keep every other
+  character. Also where the spaces and line breaks fall, that the type is large enough to print, and
+  that neither the dot, which reaches 5.2 mm in, nor ink under the can touches the clue.
+- That the letters stay in their boxes is only tested, by a script that measures the ink of the widest
+  and oddest clues in Chromium.
 
 **The printed sheet never includes the unwarped answer.**
-- Proved: the strokes of a printout are the warped points and no others, and each of those is where
-  the mirror sends that point's sight line. The optics below say how far that's proved in turn.
-- Proved: the title, the instructions, the ruler's label and the sheet's number are each left off if
-  they spell the typed answer, whatever the capitals, accents, spaces or punctuation. So is a title
-  that spells a part with four or more letters or digits. No line is left off for another reason. That
-  goes by A to Z and the digits, one line at a time. Taking the accents off is only tested, and so is
-  that the parts which are checked are those that were written. The instructions give the can's width
-  and the eye's distance and height, unless the setter turns them off.
-- Proved: a clue is left off just when it spells the answer or such a part, in the same way. It's read
-  as it was typed and straight through its lines, but not together with another sheet's or the title.
-- Proved: there's one printout for each sheet, in order, with the right number or none.
-- Only tested: that the Print button calls the browser's print, and that the browser prints a page for
-  each sheet and nothing else, even from its own menu. Also that the number is clear of other words.
-- The page can't read a drawing, so it checks the words only against what was last typed. The print
-  dialog says so whenever the sheets aren't just as they were typed, which is only tested.
+- Proved: there's one page for each sheet, in order, with the right number or none. Its strokes are the
+  warped ones and no others. The optics below say how far the warp itself is proved.
+- Proved: the title, a clue, the instructions, the ruler's label and the sheet's number are each left
+  off if they spell the answer. For an answer written sheet by sheet, so is a title or a clue that
+  spells a part with four or more letters or digits. Nothing is left off for another reason.
+- Proved: the instructions give the can's width and the eye's distance and height, unless the setter
+  turns them off.
+- "Spells" goes by A to Z and the digits, and ignores capitals, accents, spaces and punctuation. So
+  "Start here" spells ART, but lookalike letters from another alphabet can get through. Each text is
+  checked alone, so the title "Red" and the clue "Fox" both print for RED FOX.
+- Only tested: taking the accents off, that the parts which are checked are those that were written,
+  and that the number is clear of other words. Also that the Print button calls the browser's print,
+  and that the browser prints a page for each sheet and nothing else, even from its own menu.
+- The page can't read a drawing, so it checks the words only against the last answer that it wrote out
+  as strokes. One that's just typed in the field doesn't count. Whenever the sheets aren't just as they
+  were written, the print dialog asks you to check the words yourself, which is only tested.
 - Nor can it promise that nobody will make out the smears. It warns when a typed sheet's letters are
   mostly under a quarter of the frame wide, even if it was "Make it fit" that shrank them. That's only
   tested, and a hand-drawn sheet gets no such warning.
 
 **The optics are partly proved, and the true size is only tested.**
-- Proved, allowing for rounding: a sight line that meets the can does so on its near surface, falls
-  steadily, and comes down at the mirror image of where it was going.
+- Proved, allowing for rounding: a sight line that meets the can above its foot bounces off the near
+  side as it would off a mirror, and falls steadily to the paper.
 - Only tested: the perspective that turns a place in the drawing into a sight line, that those lines
-  are within the ranges that the proof covers, and turning the result to the eye's side of the sheet.
-  On generated cans and eyes, the whole warp is compared with a slow model that starts from the paper
+  are within the ranges that the proof covers, turning the result to the eye's side of the sheet, and
+  tucking under the can what's drawn below its foot.
+- On generated cans and eyes, the whole warp is compared with a slow model that starts from the paper
   and looks for light's shortest path. The previews are only tested too.
 - A script prints from Chromium on all eight sizes and orientations, with one sheet and with ten, and
   measures the PDF. It hasn't been tried with a real can.
 
 **Every design that Save writes can be opened again.**
 - Proved: the text that Save writes is small enough for Open, and reads back as the same design. Save
-  checks the size and the amount of line on every call, and refuses for no other reason.
-- Only tested: that the tools stop at that amount of line and at 100 strokes, the browser's download
-  and upload, and that an older design opens and downloads as it did.
+  checks the file's size and the limit on line, given below, on every call, and refuses for no other
+  reason.
+- Only tested: that the tools stop at that limit and at 100 strokes, the browser's download and upload,
+  and that an older design opens and downloads as it did.
 
 ## What was decided
 
