@@ -43,3 +43,58 @@ Each of these looks deliberate or is a gap that README.md names, but could hurt 
    past the crossbar. If a step lands on the crossbar's end, it drags that along from then on.
 8. **A layout can't be chosen before the answer.** After Clear, choose "Sheet by sheet". The page says
    "Type an answer first" and goes back to Stacked, so the answer that's typed next is written on one sheet.
+
+## 2027-01-09, of 64d9e0b: three small bugs
+
+I looked where the review above didn't, in the built page in Chromium. Touch was emulated. I tried:
+
+- The optics, with a ray tracer of my own that looks at the downloaded SVG. I gave it 70 random
+  drawings, cans, eyes and papers, before and after "Make it fit". Each of the 69 clear sheets showed
+  its whole drawing the right way round, to a hundredth of the frame. The previews for 60 misplaced
+  viewers, all round the can, agreed with it but for a few pixels in one.
+- The pen, freehand, Delete and double clicks, sliders that are interrupted, and shortcuts while a
+  dialog is open. The browser's own Ctrl+Z in the fields, and a clue typed through an input method.
+- Screens from 320 to 2560 pixels wide, long answers in each layout, and the extreme cans and eyes.
+- Designs from two older builds, by file and from storage, which download byte for byte as they did.
+  A newer build's design in storage, and coming back by Back after another tab has changed the puzzle.
+
+### Bugs
+
+1. **After an interrupted touch on a slider, the page shows one can and prints for another.** On a
+   fresh page, slide "Can width" from 66 to 48 with a finger, and have the browser cancel the touch, as
+   it does for an incoming call. I sent `touchCancel` by DevTools' `Input.dispatchTouchEvent`.
+   - Right: the width either stays at 48 or goes back to 66, everywhere. What's printed has to be the
+     sheet that the setter laid out, and README.md says that the design is kept in the browser.
+   - Seen: the field and the plan stay at 48 mm, and Save writes 48. But the pages for the printer are
+     still for a 66 mm can, and Undo is off. "Print…" puts the width back to 66 without a word, and the
+     download is for 66. A reload loses the 48 too.
+2. **A double click that closes a loop begins another stroke.** Press Clear and Pen, click three
+   corners of a triangle, and double-click the first. Then click elsewhere, to begin the next letter.
+   - Right: the triangle, and a new stroke that begins at the last click. A double click ends a stroke
+     on any other point, and a single click on the first point ends it too.
+   - Seen: a line runs from the triangle's corner to the last click, as part of the drawing. Before
+     that click, there's already a second stroke of one point, hidden in that corner.
+     A double tap does the same.
+3. **On a phone, "Print…" runs off the screen.** Open the page on a touch screen 360 pixels wide.
+   - Right: the top bar fits, as the test "the page and its dialogs fit a phone and a tablet" intends.
+   - Seen: the page is 419 pixels wide and scrolls sideways, and only the button's icon is in sight.
+     It overflows at 375, 390 and 412 too, and at 320 the button is out of sight altogether.
+
+### For the owner to decide
+
+1. **A hand-drawn answer can be read on the bare sheet, with no warning.** Draw HALT in one row with
+   the pen. The sheet shows the four letters plainly, flipped and fanned out, and the dialog only asks
+   you to check the words. README.md names this gap, but drawing by hand is the spec's main use.
+2. **"Make it fit" can run the letters together.** Write LIGHTHOUSE KEEPER as Stacked, with the can
+   110 mm wide and the eye 70 cm away and 25 cm up, and press it. The letters shrink but the pen can't,
+   so they merge. The page says all is clear and "0% distorted", and warns only that they may be
+   readable without the can.
+3. **Scrolling a phone can resize the can.** Begin a swipe on the track of the "Can width" slider. The
+   page scrolls, and the width jumps to where the finger landed, 105 mm in my try, and is saved.
+4. **Some typed measures are changed without a word.** "53 mm" for the can's width goes back to 66.
+   An eye direction of 270 becomes 180, and not -90, which is the same direction.
+5. **Undo keeps 200 steps, and each press of an arrow key is one.** Write OWL, write H, and nudge a
+   point 205 times, as holding the key down would. Undo can't get back to OWL. README.md gives no limit.
+6. **A loop's ends aren't always kept together.** A freehand O that ends on its own start isn't joined
+   there, though it would be on another stroke's point. Deleting the top point of a typed O opens the
+   ring, while deleting the bottom one leaves it closed.
