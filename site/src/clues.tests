@@ -44,6 +44,17 @@ fn printed_clues(tab: BrowserTab) -> List<Text> {
   clues
 }
 
+// The title on each printed page, which is the footer's only large type.
+fn printed_titles(tab: BrowserTab) -> List<Text> {
+  tab.set_printing(true)
+  titles = List.filled_by(tab.count(css("#printer .leaf")), i => {
+    tab.texts(css("#printer .leaf:nth-child({i + 1}) text[font-size='4.4']")).join("")
+  })
+
+  tab.set_printing(false)
+  titles
+}
+
 // A download's clue, with a slash between its lines, and then all the rest of it.
 fn clue_and_rest(svg: Str) -> (Text, Text) {
   (before, some(from_clue)) = svg.cut_text(`<g class="clue"`) else return ("", Text(svg))
@@ -154,6 +165,48 @@ test "a clue is left off once a new answer is in it, and the dialog names its sh
   expect printed_clues(tab) == ["One", "", ""]
   expect tab.texts(role(:alert))
     == ["Sheet 2: the clue spells the answer or part of it, so it's left off."]
+}
+
+test "a clue that completes the answer's words with the title is left off its sheet" {
+  set_time_limit(120s)
+  tab = open_with_clues("RED FOX", ["Fox", "Dawn"])
+  tab.type("Title", "Red")
+  expect printed_titles(tab) == ["Red", "Red"] and printed_clues(tab) == ["", "Dawn"]
+  switch_to(tab, 1, row: "dialog")
+  expect clue_and_rest(download(tab)).0 == "" and tab.value("Clue") == "Fox"
+  switch_to(tab, 2, row: "dialog")
+  expect tab.texts(role(:alert)) == [
+    "Sheet 1: the title and the clue together have all the answer's words, so the clue is left off.",
+  ]
+  for title in ["Tracks", "Bored"] {
+    tab.type("Title", title)
+    expect printed_clues(tab) == ["Fox", "Dawn"] and tab.count(role(:alert)) == 0
+  }
+}
+
+test "a title or a clue that has all the answer's words is left off, and the dialog says why" {
+  set_time_limit(120s)
+  tab = open_tab("/")
+  write(tab, "RED HERRING")
+  tab.click("Print…")
+  tab.type("Clue", "Herring")
+  expect printed_clues(tab) == ["Herring"] and tab.count(role(:alert)) == 0
+
+  tab.type("Title", "HERRING!")
+  tab.type("Clue", "In réd")
+  expect printed_titles(tab) == ["HERRING!"] and printed_clues(tab) == [""]
+  expect tab.texts(role(:alert))
+    == ["The title and the clue together have all the answer's words, so the clue is left off."]
+
+  tab.type("Title", "Herring in red")
+  tab.type("Clue", "Red")
+  expect printed_titles(tab) == [""] and printed_clues(tab) == ["Red"]
+  expect tab.texts(role(:alert)) == ["The title has all the answer's words, so it's left off."]
+
+  tab.type("Title", "Fish")
+  tab.type("Clue", "Herring, red")
+  expect printed_titles(tab) == ["Fish"] and printed_clues(tab) == [""]
+  expect tab.texts(role(:alert)) == ["The clue has all the answer's words, so it's left off."]
 }
 
 test "each sheet has its own clue, which moves with it and is kept" {
