@@ -7,6 +7,7 @@ import ./design { Design }
 import ./paper { Point }
 import ./setup { Setup }
 import ./warp { Sheet, Smear }
+import ./words { words_in }
 
 pub const ruler_mm = 50
 
@@ -43,6 +44,9 @@ pub fn pages_of(design: Design, sheets: [Sheet]) -> List<Printout> {
       and keeps_secret(page.ruler_label, design.answer)
       and keeps_secret(page.number, design.answer)
   }
+
+  // Nor can a solver find all of its words in a page's title and clue.
+  claim every page in result { withholds_a_word(page, design.answer) }
 
   // The title is on every page or on none, and it's only left off for the answer or a long part.
   claim every page in result {
@@ -169,6 +173,15 @@ spec fn keeps_secret(words: Text?, answer: Str) -> Bool {
   if words is some(text) and not answer.is_empty() {
     not text.lower_ascii().contains(answer.lower_ascii())
   }
+}
+
+spec fn withholds_a_word(page: Printout, answer: Str) -> Bool {
+  words_in(answer).size < 2 or any word in words_in(answer) { not shows_word(page, word) }
+}
+
+spec fn shows_word(page: Printout, word: Text) -> Bool {
+  (page.title is some(title) and words_in(title).has(word))
+    or (page.clue is some(clue) and any line in clue.lines { words_in(line.words).has(word) })
 }
 
 spec fn is_printed_unless_it_spells(printed: Text?, words: [u8], answer: Str) -> Bool {

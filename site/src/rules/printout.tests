@@ -1,6 +1,7 @@
 import ./clue { Clue }
 import ./design { example }
 import ./drawing { Drawing }
+import ./lettering { Layout }
 import ./setup { usual }
 
 const blank = warp.warp(Drawing {}, usual)
@@ -66,4 +67,42 @@ test has_clues {
   "LIGHTHOUSE KEEPER", "Twi-light zone" => [true, true, false]
   "? !", "Eh?   !"                      => [true, false]
   "?!", "Incomprehensibl?!"             => [false]
+}
+
+// The words of the answer TO 2 BE, and two that only have one of those inside them.
+table Word | spellings: [Str; 2] {
+  to       | ["to", "TÖ"]
+  two      | ["2", "(2)"]
+  be       | ["Be", "be\u{301}"]
+  stop     | ["stop", "étoé"]
+  twenty   | ["20", "b2"]
+}
+
+type Wording = List<(Word, Bool)> where it.size <= 5
+
+fn text_of(wording: Wording) -> Text {
+  wording
+    .map(((word, is_odd)) => "{word.spellings[Int(is_odd)]}{if is_odd { ", " } else { " " }}")
+    .join("")
+}
+
+fn has_the_three(wording: [(Word, Bool)]) -> Bool {
+  [Word.to, Word.two, Word.be].all(wanted => wording.any(((word, _)) => word == wanted))
+}
+
+test "in any layout, a page is printed with as much of its title and clue as keeps a word back" (
+  layout: Layout,
+  title: Wording,
+  clue: Wording,
+) {
+  written = example().lettered("TO 2 BE", layout)
+  last = written.clues.size - 1
+  design = Design { ..written.with_clue(last, text_of(clue)), title: text_of(title) }
+  pages = pages_of(design, design.sheets())
+  has_title = not has_the_three(title)
+  for i, page in pages {
+    expect (page.title is not none) == has_title
+    expect (page.clue is none)
+      == (i == last and has_the_three(if has_title { title + clue } else { clue }))
+  }
 }
