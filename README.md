@@ -64,7 +64,13 @@ step for Undo. The clue is printed in the middle of the can's circle, the same w
   new last sheet. A sheet with only a clue is still blank.
 - **Giveaways.** A clue that spells the answer is left off, since no sheet may include the answer. For
   an answer written sheet by sheet, so is one that spells a part with four or more letters or digits.
-  It's kept in the design, and the dialog names its sheet.
+  It's kept in the design, and the dialog names its sheet. That holds even if it spells the answer by
+  chance, and there's no way to overrule it.
+- **All the words.** For an answer of several words, in any layout, a title that has them all is left
+  off. So is a clue that has them all, alone or together with the title that's printed. The dialog says
+  why. A word is a whole run of letters and digits, whatever its capitals and accents, and order doesn't
+  matter. So X-RAY has two words, and "Bora" has all those of BORA BORA. A piece of a long word in a
+  clue counts too, since it's printed apart.
 - **Keeping.** Save, Open and the browser keep a clue once you leave its field. An older design has
   none, and a sheet with no clue prints and downloads as it always has.
 
@@ -141,12 +147,19 @@ The rules below hold for each sheet, whether or not it's on show.
   warped ones and no others. The optics below say how far the warp itself is proved.
 - Proved: the title, a clue, the instructions, the ruler's label and the sheet's number are each left
   off if they spell the answer. For an answer written sheet by sheet, so is a title or a clue that
-  spells a part with four or more letters or digits. Nothing is left off for another reason.
+  spells a part with four or more letters or digits.
+- Proved: for an answer of several words, no page has them all in its title and its clue's lines. The
+  title is left off only if it has them all by itself, and otherwise it's the clue that goes. Nothing is
+  left off but for these reasons. Finding a text's words is only tested.
 - Proved: the instructions give the can's width and the eye's distance and height, unless the setter
   turns them off.
 - "Spells" goes by A to Z and the digits, and ignores capitals, accents, spaces and punctuation. So
-  "Start here" spells ART, but lookalike letters from another alphabet can get through. Each text is
-  checked alone, so the title "Red" and the clue "Fox" both print for RED FOX.
+  "Start here" spells ART.
+- The page can't catch every hint. For RED FOX, these can still get through: just some of the words,
+  "Red" in one sheet's clue and "Fox" in another's, a word inside a longer one or broken up ("Foxes",
+  "F-o-x"), a synonym, and lookalike letters from another alphabet. So can one word that's split
+  between the title and the clue ("Sec" and "Ret"), and an answer whose other words are in the
+  instructions or the sheet's number (the title "Red", for RED CAN).
 - Only tested: taking the accents off, that the parts which are checked are those that were written,
   and that the number is clear of other words. Also that the Print button calls the browser's print,
   and that the browser prints a page for each sheet and nothing else, even from its own menu.
@@ -211,7 +224,8 @@ The rules below hold for each sheet, whether or not it's on show.
 ## The code
 
 - site/src/rules/ has no vars or views. Start with warp.stet, mirror.stet and printout.stet.
-  clue.stet breaks a clue into lines, and caption.stet fits them in the circle.
+  clue.stet breaks a clue into lines, and caption.stet fits them in the circle. words.stet finds the
+  words that are compared with the answer's.
   mirror_laws.stet is all proof, and onlooker.tests is the slow model.
 - site/src/workshop.stet has the design, its history, the sheet on show and the drag in progress, and
   sketching.stet has the drawing tools.

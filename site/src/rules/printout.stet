@@ -2,16 +2,19 @@
 // where a point was in the drawing, so no view of one can draw the unwarped answer.
 import text_search
 import ./caption { Caption, has_words_of, is_clear_of_the_dot, set_in_circle }
-import ./clue { in_one_line }
+import ./clue { in_one_line, lines_of }
 import ./design { Design }
 import ./paper { Point }
 import ./setup { Setup }
 import ./warp { Sheet, Smear }
-import ./words { words_in }
+import ./words { have_all_words, words_in }
 
 pub const ruler_mm = 50
 
 pub data Ink { spine: List<Point>, edge: List<Point> }
+
+// Why a title or a clue is left off. The last is a clue that has the words that the title lacks.
+pub type Giveaway = spelling | all_words | all_words_with_title
 
 // Words that would give the answer away are none.
 pub type Printout {
@@ -48,19 +51,22 @@ pub fn pages_of(design: Design, sheets: [Sheet]) -> List<Printout> {
   // Nor can a solver find all of its words in a page's title and clue.
   claim every page in result { withholds_a_word(page, design.answer) }
 
-  // The title is on every page or on none, and it's only left off for the answer or a long part.
+  // The title is on every page or on none, and it's only left off for the answer, a long part or
+  // all the answer's words.
   claim every page in result {
     if spells_answer(design.title, design.answer)
-        or spells_a_long_part(design.title, design.parts()) {
+        or spells_a_long_part(design.title, design.parts())
+        or have_all_words([design.title], design.answer) {
       page.title is none
     } else {
       page.title == design.title
     }
   }
 
-  // Each page has its own sheet's clue, which is left off for the same reasons and no others.
+  // Each page has its own sheet's clue, which is left off for the same reasons and no others, but
+  // that the printed title's words count as its own.
   claim every i, page in result {
-    is_clue_for(page.clue, design.clues[i], sheets[i], design.answer, design.parts())
+    is_clue_for(page, design.clues[i], sheets[i], design.answer, design.parts())
   }
 
   parts = design.parts()
@@ -106,22 +112,22 @@ fn Printout.new(
   clue: Str = "",
 ) -> Printout {
   claim has_ink_of(result, sheet)
-  claim is_clue_for(result.clue, clue, sheet, answer, parts)
+  claim is_clue_for(result, clue, sheet, answer, parts)
 
+  claim withholds_a_word(result, answer)
   claim keeps_secret(result.title, answer)
     and keeps_secret(result.instructions, answer)
     and keeps_secret(result.ruler_label, answer)
     and keeps_secret(result.number, answer)
 
   // Of these, only the title is the setter's own words, so only it can have accents.
-  claim if spells_without_accents(title, answer) or spells_a_long_part(title, parts) {
-    result.title is none
-  }
+  spec is_spoiler = spells_without_accents(title, answer)
+    or spells_a_long_part(title, parts)
+    or have_all_words([title], answer)
+  claim if is_spoiler { result.title is none }
 
   // And nothing is left off for any other reason.
-  claim spells_without_accents(title, answer)
-    or spells_a_long_part(title, parts)
-    or is_printed_unless_it_spells(result.title, title, answer)
+  claim is_spoiler or is_printed_unless_it_spells(result.title, title, answer)
   claim is_printed_unless_it_spells(result.ruler_label, "50 mm", answer)
   claim is_printed_unless_it_spells(result.number, number, answer)
   claim is_printed_unless_it_spells(
@@ -130,38 +136,61 @@ fn Printout.new(
     answer,
   )
 
+  printed_title: Text? = if title_giveaway(title, answer, parts) is none {
+    Text(title)
+  } else {
+    none
+  }
+
   Printout {
     setup: sheet.setup,
     inks: sheet.smears.map(ink_of),
-    title: if spoils(title, answer, parts) { none } else { Text(title) },
+    title: printed_title,
     instructions: censored(
       if has_instructions { instructions_for(sheet.setup) } else { "" },
       answer,
     ),
     ruler_label: censored("{ruler_mm} mm", answer),
     number: censored(number, answer),
-    clue: if spoils(clue, answer, parts) or spoils(in_one_line(clue), answer, parts) {
-      none
-    } else {
+    clue: if clue_giveaway(clue, printed_title, answer, parts) is none {
       set_in_circle(clue, sheet)
+    } else {
+      none
     },
   }
 }
 
+pub fn title_giveaway(title: Str, answer: Str, parts: [Text]) -> Giveaway? {
+  if spoils(title, answer, parts) { return :spelling }
+  if have_all_words([title], answer) { :all_words } else { none }
+}
+
+// Cutting a long word into lines can make a word of the answer or break one, so both are read.
+pub fn clue_giveaway(clue: Str, printed_title: Text?, answer: Str, parts: [Text]) -> Giveaway? {
+  if spoils(clue, answer, parts) or spoils(in_one_line(clue), answer, parts) { return :spelling }
+  readings = lines_of(clue) + [Text(clue)]
+  if have_all_words(readings, answer) { return :all_words }
+  title = try printed_title
+  if have_all_words(readings + [title], answer) { :all_words_with_title } else { none }
+}
+
 // A clue is read as it was typed, and also straight through its lines, whose spaces may differ.
-spec fn is_clue_for(
-  printed: Caption?,
-  clue: Str,
-  sheet: Sheet,
-  answer: Str,
-  parts: [Text],
-) -> Bool {
+spec fn is_clue_for(page: Printout, clue: Str, sheet: Sheet, answer: Str, parts: [Text]) -> Bool {
   is_spoiler = spells_answer_or_part(clue, answer, parts)
     or spells_answer_or_part(in_one_line(clue), answer, parts)
-  match printed {
+    or completes_the_words(clue, page.title, answer)
+  match page.clue {
     some(caption) =>
       not is_spoiler and has_words_of(caption, clue) and is_clear_of_the_dot(caption, sheet)
     none => is_spoiler
+  }
+}
+
+spec fn completes_the_words(clue: Str, printed_title: Text?, answer: Str) -> Bool {
+  words_in(answer).size >= 2 and every word in words_in(answer) {
+    words_in(clue).has(word)
+      or (any line in lines_of(clue) { words_in(line).has(word) })
+      or (printed_title is some(title) and words_in(title).has(word))
   }
 }
 

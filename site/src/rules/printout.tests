@@ -12,7 +12,7 @@ test "a title that spells the answer is left off, however it's written" {
 }
 
 test "any other title is printed" {
-  expect Printout(blank, "Fox, red", false, each("red fox", "", "?")).title == "Fox, red"
+  expect Printout(blank, "Fox, reds", false, each("red fox", "", "?", "? !")).title == "Fox, reds"
 }
 
 test "the page's own words are left off if they hold the answer" {
@@ -67,6 +67,25 @@ test has_clues {
   "LIGHTHOUSE KEEPER", "Twi-light zone" => [true, true, false]
   "? !", "Eh?   !"                      => [true, false]
   "?!", "Incomprehensibl?!"             => [false]
+}
+
+// Whether the title and the clue are printed, when the answer is stacked.
+fn has_title_and_clue(answer: Str, title: Text, clue: Clue) -> (Bool, Bool) {
+  design = Design { ..example().lettered(answer, :stacked).with_clue(0, clue), title }
+  page = pages_of(design, design.sheets())[0]
+  (page.title is not none, page.clue is not none)
+}
+
+test has_title_and_clue {
+  "red fox", "Fox, red", ""               => (false, true)
+  "RED FOX", "Red", "Foxes"               => (true, true)
+  "RED FOX", "A red fox", "Fox"           => (false, true)
+  "RED FOX", "Red", "Incomprehensiblefox" => (true, false)
+  "RED FOX", "Red", "Out-of-the-way-fox"  => (true, false)
+  "ONE RED FOX", "Red", "Fox"             => (true, true)
+  "X-RAY", "Ray", "Marked with an X"      => (true, false)
+  "BORA BORA", "Bora", "Island"           => (false, true)
+  "SECRET", "Sec", "Ret"                  => (true, true)
 }
 
 // The words of the answer TO 2 BE, and two that only have one of those inside them.

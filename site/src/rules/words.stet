@@ -14,6 +14,17 @@ pub fn words_in(text: Str) -> List<Text> {
   plain.words().list().map(word => Text(word))
 }
 
+// Whether an answer has several words, and each of them is in one text or another.
+pub fn have_all_words(texts: [Text], answer: Str) -> Bool {
+  claim result
+    == (words_in(answer).size >= 2 and every word in words_in(answer) {
+      any text in texts { words_in(text).has(word) }
+    })
+
+  wanted = words_in(answer)
+  wanted.size >= 2 and wanted.all(word => texts.any(text => words_in(text).has(word)))
+}
+
 test words_in {
   "HERRING!"              => ["herring"]
   "In réd, or re\u{301}d" => ["in", "red", "or", "red"]

@@ -5,7 +5,9 @@ import widgets/dialog
 import widgets/tabs
 import ../rules/clue { Clue, max_clue_size }
 import ../rules/design { Design }
-import ../rules/printout { Printout, pages_of, ruler_mm, spells_answer }
+import ../rules/printout {
+  Giveaway, Printout, clue_giveaway, pages_of, ruler_mm, spells_answer, title_giveaway,
+}
 import ../rules/vector { Vector }
 import ../workshop
 import ./faults { FaultList, Marks }
@@ -150,7 +152,6 @@ fn try_clue(typed: Str) {
 
 view Wording() {
   live unnumbered = pages_where(page => page.number is none)
-  live spoiled = pages_where(page => page.clue is none)
 
   <label>
     "Title"
@@ -196,27 +197,45 @@ view Wording() {
       "The page can't read your drawing, so check that no words give it away."
     </small>
   }
-  if @printout.title is none {
-    <p class="warning" role="alert">
-      if spells_answer(@title, workshop.design.answer) {
-        "The title spells the answer, so it's left off."
-      } else {
-        "The title spells part of the answer, so it's left off every sheet."
-      }
-    </p>
-  }
-  if not @spoiled.is_empty() {
-    <p class="warning" role="alert">
-      if @pages.size == 1 { "The clue" } else { "{name_sheets(@spoiled)}: the clue" }
-      " spells the answer or part of it, so it's left off."
-    </p>
-  }
+  <Giveaways/>
   if @printout.instructions is none {
     <p class="warning" role="alert">"The instructions spell the answer, so they're left off."</p>
   }
   if not @unnumbered.is_empty() {
     <p class="warning" role="alert">
       "{name_sheets(@unnumbered)}: the number spells the answer, so it's left off."
+    </p>
+  }
+}
+
+table why_no_clue(giveaway: Giveaway) -> Str {
+  :spelling             => "clue spells the answer or part of it, so it's left off."
+  :all_words            => "clue has all the answer's words, so it's left off."
+  :all_words_with_title => "title and the clue together have all the answer's words, so the clue is left off."
+}
+
+view Giveaways() {
+  live answer = workshop.design.answer
+  live parts = workshop.design.parts()
+  live in_clues = @clues.map(clue => clue_giveaway(clue, @printout.title, @answer, @parts))
+
+  if title_giveaway(@title, @answer, @parts) is some(giveaway) {
+    <p class="warning" role="alert">
+      if giveaway == :all_words {
+        "The title has all the answer's words, so it's left off."
+      } else if spells_answer(@title, @answer) {
+        "The title spells the answer, so it's left off."
+      } else {
+        "The title spells part of the answer, so it's left off every sheet."
+      }
+    </p>
+  }
+  for giveaway in Giveaway.all {
+    sheets = List.filled_by(@in_clues.size, i => i).filter(i => @in_clues[i] == giveaway)
+    if sheets.is_empty() { continue }
+    <p class="warning" role="alert">
+      if @pages.size == 1 { "The " } else { "{name_sheets(sheets)}: the " }
+      {why_no_clue(giveaway)}
     </p>
   }
 }
