@@ -1,5 +1,6 @@
 // Typing a measure, and sliding to one.
-import test_tabs { BrowserTab, css, open_tab }
+import test_tabs { BrowserTab, css, open_blank_tab, open_tab }
+import ./views/measure { Quantity }
 
 with test_tabs
 
@@ -58,4 +59,55 @@ test "a measure that's out of range becomes the limit, and the page says so over
 
   // This step fails if anything covers the message.
   tab.point_at(css("[data-kind]"), 20.0, 20.0)
+}
+
+const endings = ["", " ", "mm", " mm", "cm", " CM", "°", " °", "\u{a0}mm ", " m", " mm mm", "x"]
+
+data Entry { quantity: Quantity, number: Int, ending: Int }
+  where -1500 <= number <= 1500 and 0 <= ending < endings.size
+
+// What a field should hold after an entry, and whether that's what was asked for.
+fn expected(entry: Entry, before: Text) -> (Text, Bool) {
+  (quantity, limits) = (entry.quantity, entry.quantity.limits)
+  unit = endings[entry.ending].replace("\u{a0}", "").trim().lower_ascii()
+  if not unit.is_empty() and unit != quantity.unit { return (before, false) }
+  var number = entry.number
+  while quantity == :eye_bearing and number > 180 { number -= 360 }
+  while quantity == :eye_bearing and number < -180 { number += 360 }
+  ("{number.clamp(limits.least, limits.most)}", limits.has(number))
+}
+
+test "whatever is typed in any field, it's used or the page says that it wasn't" (entry: Entry) {
+  set_time_limit(120s)
+  tab = open_tab("/")
+  field = entry.quantity.label
+  (shown, is_used) = expected(entry, tab.value(field))
+  enter(tab, field, "{entry.number}{endings[entry.ending]}")
+  expect tab.value(field) == shown and tab.value("{field} slider") == shown
+  expect messages(tab).map(message => message.starts_with(field))
+    == if is_used { [] } else { [true] }
+}
+
+test "however a field is left, what's typed is used or the message is in sight" {
+  set_time_limit(120s)
+  tab = open_blank_tab()
+  tab.add_touch_screen()
+  tab.resize(each(320, 1280), 700)
+  tab.visit("/")
+  tab.click("Add sheet")
+  for way in ["tab", "ctrl+p", "click", "tap", "another sheet"] {
+    tab.type("Pen width", "1")
+    match way {
+      "click" => tab.click("Print…")
+      "tap" => tab.tap("Print…")
+      "another sheet" => tab.tap(css(".draw-panel [role=tab][aria-selected=false]"))
+      else => tab.press(way)
+    }
+
+    expect messages(tab).size == 1
+    (box, screen) = (tab.bounding_box(css("[data-kind]")), tab.bounding_box(css("html")))
+    expect box.x >= 0.0 and box.x + box.width <= screen.width and 0.0 <= box.y <= 700.0 - box.height
+    tab.click("Dismiss")
+    if tab.is_visible("Back") { tab.click("Back") }
+  }
 }
