@@ -28,6 +28,15 @@ outlast a reload, so save one puzzle before you start or open another.
 Press ? for the keys. They can select, move and delete points. It takes a pointer to draw, to bend a
 curve, to add a point or to pull a join apart.
 
+## Measures
+
+- **Typing.** A number is used once you leave its field or press Enter, and is rounded to a whole one.
+  It may have a decimal comma, and be followed by the field's own unit, with or without a space. Any
+  other text changes nothing, and the page says so, even over the print dialog.
+- **Limits.** An eye direction past 180 either way has whole turns taken off until it's in range. Any
+  other number that's out of range becomes the nearest limit, and the page says so. A number that's too
+  large to read, or for a direction to read to its last digit, is refused as other text is.
+
 ## Several sheets
 
 A puzzle has from one to ten sheets, on which solvers stand the can in turn. Each has its own strokes,
@@ -181,6 +190,11 @@ The rules below hold for each sheet, whether or not it's on show.
 - A script prints from Chromium on all eight sizes and orientations, with one sheet and with ten, and
   measures the PDF. It hasn't been tried with a real can.
 
+**A typed measure is used, or the page says that it wasn't.**
+- Proved: a length or a pen width is taken as it is just when it's in range, and otherwise is noted as
+  changed to the nearest limit. Taking the turns off a direction leaves it in range, pointing the same way.
+- Only tested: reading the number and its unit from the text, and that the message is in sight.
+
 **Every design that Save writes can be opened again.**
 - Proved: the text that Save writes is small enough for Open, and reads back as the same design. Save
   checks the file's size and the limit on line, given below, on every call, and refuses for no other
@@ -225,7 +239,7 @@ The rules below hold for each sheet, whether or not it's on show.
 
 - site/src/rules/ has no vars or views. Start with warp.stet, mirror.stet and printout.stet.
   clue.stet breaks a clue into lines, and caption.stet fits them in the circle. words.stet finds the
-  words that are compared with the answer's.
+  words that are compared with the answer's. typing.stet reads a typed measure.
   mirror_laws.stet is all proof, and onlooker.tests is the slow model.
 - site/src/workshop.stet has the design, its history, the sheet on show and the drag in progress, and
   sketching.stet has the drawing tools.

@@ -217,4 +217,7 @@
   .studio > header .row { flex: 1; flex-wrap: nowrap; justify-content: space-between; --gap: 0px }
   .studio > main { grid-template: "draw" "sheet" "look" "table" / minmax(0, 1fr) }
   .print-dialog, .help-dialog { grid-template-columns: minmax(0, 1fr) }
+
+  /* At the bottom, a toast would cover the dialog's buttons, and the keyboard would cover it. */
+  .over-printing { --toasts-inset: 16px 16px auto auto }
 }

@@ -25,7 +25,7 @@ view Page() {
       if printing.is_open { <printing.PrintDialog/> }
       if keys.shows_help { <keys.HelpDialog/> }
       <Metals/>
-      <toasts.ToastList/>
+      <toasts.ToastList class.over-printing={printing.is_open}/>
       <tooltips.Tooltips/>
     </div>
     <printing.ForThePrinter/>

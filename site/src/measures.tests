@@ -1,5 +1,7 @@
 // Typing a measure, and sliding to one.
 import test_tabs { BrowserTab, css, open_blank_tab, open_tab }
+import ./reading { open_sheets }
+import ./rules/drawing { Drawing }
 import ./views/measure { Quantity }
 
 with test_tabs
@@ -9,7 +11,10 @@ fn enter(tab: BrowserTab, field: Str, typed: Str) {
   tab.press("enter")
 }
 
-fn messages(tab: BrowserTab) -> List<Text> { tab.texts(css("[data-kind]")) }
+// The toasts, newest first, without the button that dismisses each.
+fn messages(tab: BrowserTab) -> List<Text> {
+  tab.texts(css("[data-kind]")).map(toast => Text(toast.trim_suffix(" ×")))
+}
 
 test "a width that's typed with its unit is the one that's printed, as one step for Undo" {
   tab = open_tab("/")
@@ -45,8 +50,8 @@ test "text that isn't a measure changes nothing, and the page says so each time"
   for typed in ["5.3 cm", "wide"] {
     enter(tab, "Can width", typed)
     expect tab.value("Can width") == "66" and tab.is_disabled("Undo")
-    expect messages(tab).last()
-      == "Can width is still 66 mm, since “{typed}” wasn't used. Type a number from 30 to 120."
+    expect messages(tab).first()
+      == "Can width stayed at 66 mm, since “{typed}” wasn't used. Type a number from 30 to 120."
   }
 }
 
@@ -79,7 +84,7 @@ fn expected(entry: Entry, before: Text) -> (Text, Bool) {
 
 test "whatever is typed in any field, it's used or the page says that it wasn't" (entry: Entry) {
   set_time_limit(120s)
-  tab = open_tab("/")
+  tab = open_sheets([Drawing {}])
   field = entry.quantity.label
   (shown, is_used) = expected(entry, tab.value(field))
   enter(tab, field, "{entry.number}{endings[entry.ending]}")

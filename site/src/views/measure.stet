@@ -1,7 +1,10 @@
 // A whole number that can be slid to, or typed exactly.
+import unicode
+import widgets/toasts
 import ../rules/design { Design }
 import ../rules/drawing { Drawing, thickest_pen, thinnest_pen }
 import ../rules/setup { Limits }
+import ../rules/typing
 import ../workshop
 
 const pen_widths = Limits { least: thinnest_pen, most: thickest_pen }
@@ -45,15 +48,34 @@ fn Quantity.set(self, design: Design, amount: Int) -> Design {
   Design { ..design, setup: setup.Setup(design.setup.paper, can, eye) }
 }
 
+// This is only given what's been typed when the field is left, so that "1" on the way to "110"
+// isn't pulled up to the least value.
+fn Quantity.set_typed(self, typed: Str) {
+  range = "from {@limits.least} to {@limits.most}"
+  outcome = if self == :eye_bearing { typing.read_direction(typed, @unit) } else { typing.read_amount(typed, @unit, @limits) }
+  match outcome {
+    :used(amount) => workshop.apply(@set(workshop.design, amount))
+    :limited(limit) => {
+      workshop.apply(@set(workshop.design, limit))
+      warn("{@label} was changed to {@with_unit(limit)}, since it has to be {range}.")
+    }
+    :unused => {
+      kept = @with_unit(@read(workshop.design))
+      entry = if typed.is_blank() { "a blank" } else { "“{unicode.truncate(typed, 20)}”" }
+      warn("{@label} stayed at {kept}, since {entry} wasn't used. Type a number {range}.")
+    }
+  }
+}
+
+fn Quantity.with_unit(self, amount: Int) -> Text {
+  if @unit is "" | "°" { "{amount}{@unit}" } else { "{amount} {@unit}" }
+}
+
+// A toast shows over the print dialog too. It stays long enough to be noticed as that opens.
+fn warn(message: Str) { toasts.show(message, kind: :warning, duration: 10s) }
+
 pub view Measure(quantity: Quantity) {
   live amount = quantity.read(workshop.design)
-
-  // This is only given what's been typed when the field is left, so that "1" on the way to "110"
-  // isn't pulled up to the least value.
-  fn set_typed(typed: Str) {
-    number = typed.trim().replace(",", ".").to_float() else return
-    workshop.apply(quantity.set(workshop.design, number.round().to_int_clamped()))
-  }
 
   <div class="measure">
     <label for="measure-{quantity.name}">{quantity.label}</label>
@@ -71,7 +93,7 @@ pub view Measure(quantity: Quantity) {
       inputmode={if quantity.limits.least < 0 { "text" } else { "decimal" }}
       autocomplete="off"
       value="{@amount}"
-      on.change={set_typed(value)}
+      on.change={quantity.set_typed(value)}
     />
     <span class="muted">{quantity.unit}</span>
   </div>
