@@ -1,6 +1,6 @@
 // Typing a measure, and sliding to one.
 import test_tabs { BrowserTab, css, open_blank_tab, open_tab }
-import ./reading { open_sheets }
+import ./reading { can_on_sheet, open_sheets, saved_design }
 import ./rules/drawing { Drawing }
 import ./views/measure { Quantity }
 
@@ -115,4 +115,54 @@ test "however a field is left, what's typed is used or the message is in sight" 
     tab.click("Dismiss")
     if tab.is_visible("Back") { tab.click("Back") }
   }
+}
+
+fn open_touch_screen() -> BrowserTab {
+  tab = open_blank_tab()
+  tab.add_touch_screen()
+  tab.visit("/")
+  tab
+}
+
+// Where a slider's thumb is when it's at an amount, in pixels from the slider's corner.
+fn thumb_at(tab: BrowserTab, quantity: Quantity, amount: Int) -> (F64, F64) {
+  (box, limits) = (tab.bounding_box("{quantity.label} slider"), quantity.limits)
+  share = F64(amount - limits.least) / F64(limits.most - limits.least)
+  (8.0 + (box.width - 16.0) * share, box.height / 2.0)
+}
+
+// Slides with a finger, and doesn't lift it.
+fn slide(tab: BrowserTab, quantity: Quantity, from: Int, to: Int) {
+  (start, end) = (thumb_at(tab, quantity, from), thumb_at(tab, quantity, to))
+  tab.finger_down("{quantity.label} slider", start.0, start.1)
+  tab.finger_move("{quantity.label} slider", end.0, end.1)
+}
+
+// In the field, the slider, the plan, the printer's page and the file that Save writes.
+fn widths(tab: BrowserTab) -> List<F64> {
+  numbers =
+    [tab.value("Can width"), tab.value("Can width slider")].map(it => it.to_float() else 0.0)
+  radii = [can_on_sheet(tab)[2], tab.attribute(css("#printout .outline"), "r") else ""]
+  numbers
+    + radii.map(it => 2.0 * (it.to_float() else 0.0))
+    + [F64(saved_design(tab).setup.can.diameter)]
+}
+
+test "an interrupted slide is called off, and the next one is one step for Undo" {
+  set_time_limit(120s)
+  tab = open_touch_screen()
+  slide(tab, :can_diameter, 66, 48)
+  expect tab.value("Can width") == "48"
+  tab.cancel_touch()
+  expect widths(tab) == List.filled(5, 66.0) and tab.is_disabled("Undo")
+
+  tab.click("Dismiss")
+  slide(tab, :can_diameter, 66, 48)
+  tab.finger_up()
+  expect widths(tab) == List.filled(5, 48.0)
+  tab.click("Undo")
+  expect tab.value("Can width") == "66" and tab.is_disabled("Undo")
+  tab.click("Redo")
+  tab.reload()
+  expect widths(tab) == List.filled(5, 48.0)
 }
