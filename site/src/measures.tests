@@ -1,7 +1,9 @@
 // Typing a measure, and sliding to one.
 import test_tabs { BrowserTab, css, open_blank_tab, open_tab }
-import ./reading { can_on_sheet, open_sheets, saved_design }
+import ./reading { can_on_sheet, open_sheets, points_of, saved_design, write }
+import ./rules/design_file
 import ./rules/drawing { Drawing }
+import ./rules/vector { Vector }
 import ./views/measure { Quantity }
 
 with test_tabs
@@ -165,4 +167,71 @@ test "an interrupted slide is called off, and the next one is one step for Undo"
   tab.click("Redo")
   tab.reload()
   expect widths(tab) == List.filled(5, 48.0)
+}
+
+// The ink that's on show, the ink for the printer, and the ink of the design that the browser
+// keeps.
+fn inks(tab: BrowserTab) -> List<List<Vector>> {
+  kept = design_file.read(tab.stored(:local, "design") else "")
+  [
+    points_of(tab, "#plan .ink"),
+    points_of(tab, "#printout .smear path:first-child"),
+    kept.sheets()[0].smears[0].edge.map(speck => speck.at.in_mm()),
+  ]
+}
+
+fn expect_everywhere(tab: BrowserTab, quantity: Quantity, amount: Int) {
+  expect [quantity.label, "{quantity.label} slider"].all(it => tab.value(it) == "{amount}")
+  drawn = inks(tab)
+  expect drawn.all(ink => ink == drawn[0])
+}
+
+test "however a touch on any slider is cut short, it leaves nothing behind" {
+  set_time_limit(120s)
+  quantity = Quantity.all[each(0..Quantity.all.size)]
+  (field, slider, far) = (quantity.label, "{quantity.label} slider", quantity.limits.most - 5)
+  tab = open_touch_screen()
+  write(tab, "L")
+  start = tab.value(field).to_int() else panic("that's a number")
+  enter(tab, field, "{start + 2}")
+  tab.click("Undo")
+  kept = tab.stored(:local, "design")
+
+  slide(tab, quantity, start, far)
+  expect tab.value(field) != "{start}"
+  tab.cancel_touch()
+  expect_everywhere(tab, quantity, start)
+
+  // The browser takes over a swipe that begins on the track, to scroll the page.
+  (x, y) = thumb_at(tab, quantity, far)
+  tab.finger_down(slider, x, y)
+  tab.finger_move(slider, x, y - 80.0)
+  expect_everywhere(tab, quantity, start)
+  tab.finger_up()
+  expect_everywhere(tab, quantity, start)
+  expect tab.stored(:local, "design") == kept and tab.is_enabled("Redo")
+
+  // Coming back to where the interrupted slide began is a change like any other.
+  slide(tab, quantity, start, far)
+  tab.cancel_touch()
+  enter(tab, field, "{start + 1}")
+  tab.press_in(slider, "left")
+  expect_everywhere(tab, quantity, start)
+  expect tab.stored(:local, "design") == kept
+
+  // A finger doesn't take the focus, so this is still being typed as the touch begins.
+  tab.type(field, "{start + 3}")
+  slide(tab, quantity, start, far)
+  tab.cancel_touch()
+  expect_everywhere(tab, quantity, start + 3)
+}
+
+test "a measure that's still being typed outlasts an interrupted drag" {
+  tab = open_touch_screen()
+  tab.type("Can width", "53")
+  tab.finger_down(css("#plan"), 171.3, 28.7)
+  tab.finger_move(css("#plan"), 160.0, 40.0)
+  expect can_on_sheet(tab)[2] != "33" and can_on_sheet(tab)[2] != "26.5"
+  tab.cancel_touch()
+  expect widths(tab) == List.filled(5, 53.0)
 }
