@@ -36,6 +36,9 @@ curve, to add a point or to pull a join apart.
 - **Limits.** An eye direction past 180 either way has whole turns taken off until it's in range. Any
   other number that's out of range becomes the nearest limit, and the page says so. A number that's too
   large to read, or for a direction to read to its last digit, is refused as other text is.
+- **Sliding.** A slide is one step for Undo. If the browser interrupts it, for a call or to scroll the
+  page, it's called off at once, as a drag is, and leaves no step. Touching a slider or a picture that's
+  dragged in first uses a measure that's still being typed.
 
 ## Several sheets
 
@@ -189,6 +192,9 @@ The rules below hold for each sheet, whether or not it's on show.
   and looks for light's shortest path. The previews are only tested too.
 - A script prints from Chromium on all eight sizes and orientations, with one sheet and with ten, and
   measures the PDF. It hasn't been tried with a real can.
+
+**What's printed, downloaded and saved is for the measures that the page shows.**
+- Only tested, on every slider. The printer's pages catch up with a slide or a drag as it ends.
 
 **A typed measure is used, or the page says that it wasn't.**
 - Proved: a length or a pen width is taken as it is just when it's in range, and otherwise is noted as

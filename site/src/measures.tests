@@ -235,3 +235,20 @@ test "a measure that's still being typed outlasts an interrupted drag" {
   tab.cancel_touch()
   expect widths(tab) == List.filled(5, 53.0)
 }
+
+test "a key that calls off a slide ends it, and the arrow keys still keep their slider" {
+  set_time_limit(120s)
+  tab = open_touch_screen()
+  write(tab, "L")
+  tab.reload()
+  slide(tab, :can_diameter, 66, 48)
+  tab.press(each("ctrl+z", "ctrl+p"))
+  tab.finger_up()
+  if tab.is_visible("Back") { tab.click("Back") }
+  expect_everywhere(tab, :can_diameter, 66)
+  enter(tab, "Can width", "67")
+  tab.press_in("Can width slider", "left")
+  expect_everywhere(tab, :can_diameter, 66)
+  tab.press("left")
+  expect_everywhere(tab, :can_diameter, 65)
+}

@@ -25,6 +25,9 @@ var chosen = 0
 // number to another one.
 pub var renumberings = 0
 
+// Counts the changes that have been called off while they were still being made.
+pub var interruptions = 0
+
 pub live settled = @saved.value
 pub live design = @draft else @saved.value
 
@@ -58,6 +61,7 @@ pub fn show(index: Int) {
 pub fn try_out(changed: Design) { @draft = changed }
 
 pub fn abandon() {
+  if @draft is some(draft) and draft != @saved.value { @interruptions += 1 }
   @draft = none
   @gesture = none
 }

@@ -1,4 +1,5 @@
 // A whole number that can be slid to, or typed exactly.
+import browser
 import unicode
 import widgets/toasts
 import ../rules/design { Design }
@@ -52,7 +53,12 @@ fn Quantity.set(self, design: Design, amount: Int) -> Design {
 // isn't pulled up to the least value.
 fn Quantity.set_typed(self, typed: Str) {
   range = "from {@limits.least} to {@limits.most}"
-  outcome = if self == :eye_bearing { typing.read_direction(typed, @unit) } else { typing.read_amount(typed, @unit, @limits) }
+  outcome = if self == :eye_bearing {
+    typing.read_direction(typed, @unit)
+  } else {
+    typing.read_amount(typed, @unit, @limits)
+  }
+
   match outcome {
     :used(amount) => workshop.apply(@set(workshop.design, amount))
     :limited(limit) => {
@@ -74,17 +80,28 @@ fn Quantity.with_unit(self, amount: Int) -> Text {
 // A toast shows over the print dialog too. It stays long enough to be noticed as that opens.
 fn warn(message: Str) { toasts.show(message, kind: :warning, duration: 10s) }
 
+// A mouse's press leaves the field that's being typed in, but a finger's doesn't. What it then
+// moves could overwrite the entry, which would be lost if the touch were interrupted.
+pub fn finish_typing() {
+  if document.active_element is some(field) and field.matches(".measure > [id]") { field.blur() }
+}
+
 pub view Measure(quantity: Quantity) {
   live amount = quantity.read(workshop.design)
 
   <div class="measure">
     <label for="measure-{quantity.name}">{quantity.label}</label>
+    // A slider is replaced once its slide is called off. The browser would go on sliding it, and
+    // would report no change if it was later moved back to where that slide began.
     <input
+      key={workshop.interruptions}
       type="range"
       aria-label="{quantity.label} slider"
       min={quantity.limits.least}
       max={quantity.limits.most}
       value={@amount}
+      on.pointerdown={finish_typing()}
+      on.pointercancel={workshop.abandon()}
       on.input={workshop.try_out(quantity.set(workshop.settled, value))}
       on.change={workshop.apply(quantity.set(workshop.settled, value))}
     />

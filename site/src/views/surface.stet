@@ -2,6 +2,7 @@
 // follows the pointer from there.
 import ../rules/vector { Vector }
 import ../workshop
+import ./measure { finish_typing }
 import ./view_box { ViewBox }
 
 // One point, in the window and in the picture, and how many of the picture's units a pixel is.
@@ -38,6 +39,8 @@ pub view Surface(box: ViewBox, on.press: PointerEvent, on.finish, children: view
     class="picture draggable"
     viewBox={box.attribute()}
     role="group"
+    // A finger enters as it lands, so the entry is used before the press begins a drag.
+    on.pointerenter={if event.touch { finish_typing() }}
     on.pointerdown={press(event)}
     on.pointermove={follow(event)}
     on.pointerup={if workshop.release(event.id) { on.finish() }}
