@@ -1,7 +1,8 @@
 import json
-import test_tabs { BrowserTab, css, open_blank_tab, open_tab }
+import test_tabs { BrowserTab, css, open_blank_tab, open_tab, wait }
 import ./reading { bounds, drag, hold, points_of, saved_design, write }
 import ./rules/design { Design, example }
+import ./rules/design_file
 import ./rules/drawing { Drawing, Node, Spot, Stroke }
 import ./rules/samples { corners, dense_drawing }
 
@@ -150,6 +151,63 @@ test "the pen closes a loop on its first node, and ends a stroke on its last" {
   expect tab.count(css("#plan .ink")) == 3 and seen(tab, 2) == [800, 200, 800, 600]
 }
 
+const triangle = [(200, 200), (600, 200), (400, 500)]
+
+fn tap_at(tab: BrowserTab, x: F64, y: F64) {
+  tab.finger_down(css("#editor"), x, y)
+  tab.finger_up()
+}
+
+fn poke(tab: BrowserTab, place: (Int, Int), is_finger: Bool) {
+  (x, y) = (F64(place.0), F64(place.1))
+  if is_finger { tap_at(tab, x, y) } else { click_at(tab, x, y) }
+}
+
+// A finger doesn't land in quite the same place twice.
+fn poke_twice(tab: BrowserTab, place: (Int, Int), is_finger: Bool) {
+  if is_finger {
+    poke(tab, place, true)
+    wait(150ms)
+    poke(tab, (place.0 + 12, place.1 - 9), true)
+  } else {
+    tab.point_at(css("#editor"), F64(place.0), F64(place.1))
+    tab.double_click(css("#editor"))
+  }
+}
+
+fn open_with_three_corners(is_finger: Bool) -> BrowserTab {
+  tab = open_with_tool("Pen")
+  for corner in triangle { poke(tab, corner, is_finger) }
+  tab
+}
+
+test "a double click or a double tap closes a loop, and begins nothing" {
+  set_time_limit(120s)
+  is_finger = each(false, true)
+  closed = corners(triangle[..] + [triangle[0]])
+  tab = open_with_three_corners(is_finger)
+  poke_twice(tab, triangle[0], is_finger)
+  expect kept_strokes(tab) == [closed] and not tab.is_visible("Finish")
+  tab.click("Undo")
+  expect kept_strokes(tab) == [corners(triangle)]
+  tab.click("Redo")
+  for place in [(800, 200), (800, 600)] { poke(tab, place, is_finger) }
+  expect kept_strokes(tab) == [closed, corners([(800, 200), (800, 600)])]
+  tab.click("Print…")
+  tab.click("Download SVG")
+  expect tab.downloads()[0].text().split_text(`class="smear"`).list().size == 2 + 1
+}
+
+test "a later click on the corner that closed a loop begins a stroke that's joined to it" {
+  is_finger = each(false, true)
+  tab = open_with_three_corners(is_finger)
+  poke(tab, triangle[0], is_finger)
+  wait(1s)
+  for place in [(205, 195), (100, 700)] { poke(tab, place, is_finger) }
+  expect kept_strokes(tab)
+    == [corners(triangle[..] + [triangle[0]]), corners([triangle[0], (100, 700)])]
+}
+
 test "after Undo, the pen goes on from the node before" {
   tab = open_with_tool("Pen")
   for x in [200.0, 400.0, 900.0] { click_at(tab, x, 300.0) }
@@ -241,6 +299,11 @@ fn open_dense(length: Int) -> BrowserTab {
 
   tab.visit("/")
   tab
+}
+
+// This presses nothing, as Save would.
+fn kept_strokes(tab: BrowserTab) -> List<Stroke> {
+  design_file.read(tab.stored(:local, "design") else "").drawings[0].strokes
 }
 
 fn saved_drawing(tab: BrowserTab) -> Drawing { saved_design(tab).drawings[0] }
