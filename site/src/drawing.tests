@@ -198,6 +198,26 @@ test "a double click or a double tap closes a loop, and begins nothing" {
   expect tab.downloads()[0].text().split_text(`class="smear"`).list().size == 2 + 1
 }
 
+test "wherever a double click or tap ends a stroke, the next click begins one of its own" {
+  set_time_limit(120s)
+  (place, is_finger) = ((triangle[..] + [(700, 600)])[each(0..4)], each(false, true))
+  tab = open_with_three_corners(is_finger)
+  wait(1s)
+  poke_twice(tab, place, is_finger)
+  poke(tab, (900, 100), is_finger)
+  ended = if place == triangle[2] { triangle[..] + [] } else { triangle[..] + [place] }
+  expect kept_strokes(tab) == [corners(ended), corners([(900, 100)])]
+}
+
+test "on a phone, the second tap of the two that end a stroke can miss the point" {
+  (x, y) = each(triangle[0], triangle[2])
+  tab = open_with_three_corners(true)
+  tab.resize(360, 900)
+  wait(1s)
+  for place in [(x, y), (x + 48, y + 36)] { poke(tab, place, true) }
+  expect kept_strokes(tab).size == 1 and not tab.is_visible("Finish")
+}
+
 test "a later click on the corner that closed a loop begins a stroke that's joined to it" {
   is_finger = each(false, true)
   tab = open_with_three_corners(is_finger)
