@@ -28,6 +28,10 @@ outlast a reload, so save one puzzle before you start or open another.
 Press ? for the keys. They can select, move and delete points. It takes a pointer to draw, to bend a
 curve, to add a point or to pull a join apart.
 
+The pen's stroke ends when you click its first point, which closes a loop, or its last. A double click
+or tap there does the same: a second press in the same place within half a second does nothing, and a
+later one begins a new stroke there.
+
 ## Measures
 
 - **Typing.** A number is used once you leave its field or press Enter, and is rounded to a whole one.

@@ -8,6 +8,8 @@ import ./rules/picking
 import ./rules/vector { Vector }
 import ./workshop
 
+const double_click_ms = 500.0
+
 pub table Tool | label: Str | hint: Str {
   reshape      | "Reshape"  | "Drag a point or a stroke. Click a point for its handles."
   pen          | "Pen"      | "Click for a corner, or drag for a curve."
@@ -16,7 +18,8 @@ pub table Tool | label: Str | hint: Str {
 
 pub var tool = Tool.reshape
 
-pub type Selection = nothing | node(NodeId) | stroke(Int)
+// With `ended`, nothing is selected. It has the press or release that ended the pen's stroke.
+pub type Selection = nothing | node(NodeId) | stroke(Int) | ended(PointerEvent)
 
 // Undo may have removed what this names, so it's read through the live values below.
 var selection = Selection.nothing
@@ -94,17 +97,31 @@ fn check_room(stroke: Int?) -> Bool {
 fn press_with_pen(event: PointerEvent, place: Vector) {
   stroke = @open_stroke
 
+  // If the first click of two has ended a stroke, the second doesn't begin another.
+  if @selection is :ended(first) and is_double_click(first, event) { return }
+
   // Pressing the last node again ends the stroke, so a double click does.
-  if picking.snap(@drawing, place) == @selected_spot { return deselect() }
+  if picking.snap(@drawing, place) == @selected_spot {
+    @selection = :ended(event)
+    return
+  }
+
   if not check_room(stroke) { return }
   @selection = :stroke(stroke else @drawing.strokes.size)
   workshop.grab(event, :new_node(stroke), place)
 }
 
+// The browser counts no clicks for a press, and only reports a double tap once it's over.
+fn is_double_click(first: PointerEvent, second: PointerEvent) -> Bool {
+  moved = Vector { x: second.client_x - first.client_x, y: second.client_y - first.client_y }
+  leeway = if second.touch { 25.0 } else { 10.0 }
+  second.time_stamp - first.time_stamp <= double_click_ms and moved.length() <= leeway
+}
+
 // A stroke that has come back to its start is finished.
-pub fn finish_drag() {
+pub fn finish_drag(release: PointerEvent) {
   nodes = @drawing.strokes[@open_stroke else return].nodes
-  if nodes.size > 1 and nodes[0].at == nodes[nodes.size - 1].at { deselect() }
+  if nodes.size > 1 and nodes[0].at == nodes[nodes.size - 1].at { @selection = :ended(release) }
 }
 
 fn press_to_reshape(event: PointerEvent, place: Vector) {

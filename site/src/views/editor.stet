@@ -34,7 +34,7 @@ pub view Editor(drawing: Drawing, sheet: Sheet) {
     box={box}
     on.press={sketching.press(value, box.pointed_at(value))}
     class.drawing={sketching.tool != :reshape}
-    on.finish={sketching.finish_drag()}
+    on.finish={sketching.finish_drag(value)}
     on.keydown={nudge(event)}
     on.dblclick={sketching.add_node(event, box.pointed_at(event))}
   >
