@@ -1,5 +1,5 @@
 import json
-import test_tabs { css, open_blank_tab, open_tab, role }
+import test_tabs { BrowserTab, css, open_blank_tab, open_tab, role }
 import ./reading { write }
 import ./rules/design { Design, example }
 import ./rules/drawing { Drawing }
@@ -144,6 +144,30 @@ test "the page and its dialogs fit a phone and a tablet" {
   expect not tab.overflows_horizontally(css("html, .panel"))
   tab.click(each("Print…", "Help"))
   expect not tab.overflows_horizontally(css("dialog"))
+}
+
+fn expect_to_fit(tab: BrowserTab, width: Int) {
+  tab.resize(width, 800)
+  expect not tab.overflows_horizontally(css("html"))
+  buttons = tab.bounding_boxes(css(".studio > header .row > *"))
+  expect buttons.size == 6
+  for i, button in buttons {
+    expect 0.0 <= button.x and button.x + button.width <= F64(width)
+    expect button.width >= 24.0 and not buttons[..i].any(other => other.overlaps(button))
+  }
+}
+
+test "the top bar's buttons are all in sight on a phone" {
+  set_time_limit(120s)
+  tab = open_blank_tab()
+  tab.add_touch_screen()
+  tab.visit("/")
+  if each(false, true) {
+    tab.type("Answer", "LIGHTHOUSE KEEPER")
+    tab.type("Layout", "Sheet by sheet")
+  }
+
+  for width in [320, 360, 390, 412] { expect_to_fit(tab, width) }
 }
 
 test "nothing that's done at random breaks the page" {
