@@ -170,6 +170,21 @@ test "the top bar's buttons are all in sight on a phone" {
   for width in [320, 360, 390, 412] { expect_to_fit(tab, width) }
 }
 
+test "from 320 pixels up, with touch or a mouse, the busiest page fits the screen" {
+  set_time_limit(120s)
+  tab = open_blank_tab()
+  if each(true, false) { tab.add_touch_screen() }
+  tab.visit("/")
+  tab.type("Answer", "A B C D E F G H I J")
+  tab.type("Layout", "Sheet by sheet")
+  tab.type("Can width slider", "120")
+  tab.type("Can height slider", "40")
+  expect tab.is_visible("Make it fit")
+
+  // The styles change at multiples of 20, so this tries each layout at its narrowest.
+  for width in 320..=1200 by 20 { expect_to_fit(tab, width) }
+}
+
 test "nothing that's done at random breaks the page" {
   set_time_limit(120s)
   open_tab("/").run_random_steps(80)
