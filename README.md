@@ -25,6 +25,8 @@ kept the scale. The design is kept in the browser, and Save and Open move it to 
 That file has the answer in it. The browser keeps one design for all its tabs, and Undo doesn't
 outlast a reload, so save one puzzle before you start or open another.
 
+The page fits any screen from 320 pixels wide, with touch or a mouse.
+
 Press ? for the keys. They can select, move and delete points. It takes a pointer to draw, to bend a
 curve, to add a point or to pull a join apart.
 

@@ -214,10 +214,16 @@
 
 @media (width < 780px) {
   .studio { padding-inline: 8px }
-  .studio > header .row { flex: 1; flex-wrap: nowrap; justify-content: space-between; --gap: 0px }
+  .studio > header .row { flex: auto; justify-content: space-between; --gap: 0px }
   .studio > main { grid-template: "draw" "sheet" "look" "table" / minmax(0, 1fr) }
   .print-dialog, .help-dialog { grid-template-columns: minmax(0, 1fr) }
 
   /* At the bottom, a toast would cover the dialog's buttons, and the keyboard would cover it. */
   .over-printing { --toasts-inset: 16px 16px auto auto }
+}
+
+/* Without their icons, the top bar's buttons with words fit in one row. If they don't, it wraps. */
+@media (width < 440px) {
+  .studio > header .row > :not(.icon) { padding-inline: 5px }
+  .studio > header .row > :not(.icon) svg { display: none }
 }
