@@ -59,6 +59,16 @@ async function reachOfClue(sheet) {
 }
 """
 
+# Types a can's width, and leaves the cursor in its field.
+TYPE_WIDTH = """
+addEventListener("load", () => {
+  const field = document.querySelector("#measure-can_diameter");
+  field.focus();
+  field.select();
+  document.execCommand("insertText", false, "53");
+});
+"""
+
 # The widest, the tallest and the oddest that a setter could paste, one for each of ten sheets.
 CLUES = [
     "W" * 48,
@@ -93,14 +103,19 @@ def design(paper, is_landscape, can_y=60, sheets=1, diameter=None):
 
 
 class Site(http.server.SimpleHTTPRequestHandler):
-    """Serves the page at /?PAPER-ORIENTATION[-CAN_Y[-SHEETS[-DIAMETER]]] with such a design already saved."""
+    """Serves the page at /?PAPER-ORIENTATION[-CAN_Y[-SHEETS[-DIAMETER]]] with such a design already saved.
+
+    If the address ends in "&typing", a width is being typed too.
+    """
 
     def do_GET(self):
         if not self.path.startswith("/?"):
             return super().do_GET()
-        paper, orientation, *rest = self.path[2:].split("-")
+        query, _, typing = self.path[2:].partition("&")
+        paper, orientation, *rest = query.split("-")
+        script = TYPE_WIDTH if typing else PRESS_BUTTONS
         saved = json.dumps(json.dumps(design(paper, orientation == "landscape", *rest)))
-        seed = f"<head><script>localStorage.setItem('design', {saved});{PRESS_BUTTONS}</script>"
+        seed = f"<head><script>localStorage.setItem('design', {saved});{script}</script>"
         self.send_response(200)
         self.send_header("Content-Type", "text/html; charset=utf-8")
         self.end_headers()
@@ -154,6 +169,13 @@ def drawing_commands(pdf, number):
     return zlib.decompress(stream).decode("latin-1")
 
 
+def check_typing(chromium, site):
+    pdf = print_page(chromium, f"{site}/?a4-landscape&typing")
+    commands = drawing_commands(pdf, re.search(rb"/Contents (\d+) 0 R", pdf)[1])
+    rims = re.findall(r"^(\S+) 60 m$", commands, re.M)
+    assert rims == ["126.5"], f"a can 53 mm wide, with its middle at 100, has its rim at {rims}"
+
+
 def check(pdf, size, sheets=1):
     pages = re.findall(rb"/MediaBox \[0 0 (\S+) (\S+)\].*?/Contents (\d+) 0 R", pdf, re.S)
     assert len(pages) == sheets, f"it took {len(pages)} sheets"
@@ -189,6 +211,7 @@ def main():
     site = f"http://127.0.0.1:{server.server_port}"
     check_buttons(chromium, site)
     check_clues(chromium, site)
+    check_typing(chromium, site)
     check(print_page(chromium, f"{site}/?a4-landscape-60-10-66"), (297, 210), sheets=10)
     for paper, size in PAPERS.items():
         for orientation, sides in (("portrait", size), ("landscape", size[::-1])):
