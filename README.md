@@ -36,15 +36,14 @@ later one begins a new stroke there.
 
 ## Measures
 
-- **Typing.** A number is used once you leave its field or press Enter, and is rounded to a whole one.
-  It may have a decimal comma, and be followed by the field's own unit, with or without a space. Any
-  other text changes nothing, and the page says so, even over the print dialog.
+- **Typing.** A number is used once you leave its field, press Enter, begin a slide or a drag, or print.
+  It's rounded to a whole one. It may have a decimal comma, and be followed by the field's own unit, with
+  or without a space. Any other text changes nothing, and the page says so, even over the print dialog.
 - **Limits.** An eye direction past 180 either way has whole turns taken off until it's in range. Any
   other number that's out of range becomes the nearest limit, and the page says so. A number that's too
   large to read, or for a direction to read to its last digit, is refused as other text is.
 - **Sliding.** A slide is one step for Undo. If the browser interrupts it, for a call or to scroll the
-  page, it's called off at once, as a drag is, and leaves no step. Touching a slider or a picture that's
-  dragged in first uses a measure that's still being typed.
+  page, it's called off at once, as a drag is, and leaves no step.
 
 ## Several sheets
 

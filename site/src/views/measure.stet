@@ -86,6 +86,14 @@ pub fn finish_typing() {
   if document.active_element is some(field) and field.matches(".measure > [id]") { field.blur() }
 }
 
+// Printing from the browser's own menu doesn't leave the field either.
+task finish_typing_to_print {
+  loop {
+    await Window.wait_for(["beforeprint"])
+    finish_typing()
+  }
+}
+
 pub view Measure(quantity: Quantity) {
   live amount = quantity.read(workshop.design)
 
