@@ -25,7 +25,8 @@ kept the scale. The design is kept in the browser, and Save and Open move it to 
 That file has the answer in it. The browser keeps one design for all its tabs, and Undo doesn't
 outlast a reload, so save one puzzle before you start or open another.
 
-The page fits any screen from 320 pixels wide, with touch or a mouse.
+The page fits a screen of 320 pixels or more, with touch or a mouse. Touch has only been tried in
+Chromium's emulation.
 
 Press ? for the keys. They can select, move and delete points. It takes a pointer to draw, to bend a
 curve, to add a point or to pull a join apart.
@@ -41,7 +42,7 @@ later one begins a new stroke there.
   or without a space. Any other text changes nothing, and the page says so, even over the print dialog.
 - **Limits.** An eye direction past 180 either way has whole turns taken off until it's in range. Any
   other number that's out of range becomes the nearest limit, and the page says so. A number that's too
-  large to read, or for a direction to read to its last digit, is refused as other text is.
+  large to read, such as 1e999 or a direction of 1e99, is refused as other text is.
 - **Sliding.** A slide is one step for Undo. If the browser interrupts it, for a call or to scroll the
   page, it's called off at once, as a drag is, and leaves no step.
 
@@ -166,8 +167,9 @@ The rules below hold for each sheet, whether or not it's on show.
   off if they spell the answer. For an answer written sheet by sheet, so is a title or a clue that
   spells a part with four or more letters or digits.
 - Proved: for an answer of several words, no page has them all in its title and its clue's lines. The
-  title is left off only if it has them all by itself, and otherwise it's the clue that goes. Nothing is
-  left off but for these reasons. Finding a text's words is only tested.
+  title goes if it has them all by itself, and otherwise the clue does. Finding a text's words is only
+  tested, and so are the reasons that the dialog gives.
+- Proved: nothing is left off for a reason other than those two rules.
 - Proved: the instructions give the can's width and the eye's distance and height, unless the setter
   turns them off.
 - "Spells" goes by A to Z and the digits, and ignores capitals, accents, spaces and punctuation. So

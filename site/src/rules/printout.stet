@@ -63,8 +63,8 @@ pub fn pages_of(design: Design, sheets: [Sheet]) -> List<Printout> {
     }
   }
 
-  // Each page has its own sheet's clue, which is left off for the same reasons and no others, but
-  // that the printed title's words count as its own.
+  // Each page has its own sheet's clue, which is left off for the same reasons and no others. The
+  // printed title's words count along with the clue's.
   claim every i, page in result {
     is_clue_for(page, design.clues[i], sheets[i], design.answer, design.parts())
   }

@@ -12,7 +12,13 @@ pub fn client_place(event: PointerEvent) -> Vector {
   Vector { x: event.client_x, y: event.client_y }
 }
 
-pub view Surface(box: ViewBox, on.press: PointerEvent, on.finish: PointerEvent, children: view(), ...svg) {
+pub view Surface(
+  box: ViewBox,
+  on.press: PointerEvent,
+  on.finish: PointerEvent,
+  children: view(),
+  ...svg,
+) {
   // The picture may zoom during a drag, or be pushed down the page by a warning. Neither should
   // move what's held, so the drag is measured from the press and at the scale that it began with.
   var anchor = Anchor {}
