@@ -85,15 +85,17 @@ test has_title_and_clue {
   "ONE RED FOX", "Red", "Fox"             => (true, true)
   "X-RAY", "Ray", "Marked with an X"      => (true, false)
   "BORA BORA", "Bora", "Island"           => (false, true)
+  "TO 2 BE", "", "étoé, 2 Be"             => (true, false)
   "SECRET", "Sec", "Ret"                  => (true, true)
 }
 
-// The words of the answer TO 2 BE, and two that only have one of those inside them.
+// The words of the answer TO 2 BE, and two that only have one of those inside them. No row of them
+// spells the answer unless it has all three words.
 table Word | spellings: [Str; 2] {
   to       | ["to", "TÖ"]
   two      | ["2", "(2)"]
   be       | ["Be", "be\u{301}"]
-  stop     | ["stop", "étoé"]
+  stop     | ["stop", "étoél"]
   twenty   | ["20", "b2"]
 }
 
