@@ -248,6 +248,16 @@ The rules below hold for each sheet, whether or not it's on show.
   would hang the page. A drag stops where it last had room. If the browser holds a drawing from before
   the tools had that limit, it can be edited down, and can't be saved to a file until then.
 
+## Known limits
+
+- Undo keeps 200 steps, and each press of an arrow key is one.
+- "Make it fit" can shrink letters until they merge, so look at the preview afterward.
+- Choosing a layout writes the answer at once, so it needs an answer first, and can drop the later
+  sheets' clues.
+- An arrow key that lands one point on another joins them. A freehand loop isn't joined to its own
+  start, and deleting the point that closes a loop opens it.
+- On a screen 320 pixels wide, the small previews' captions can overlap.
+
 ## The code
 
 - site/src/rules/ has no vars or views. Start with warp.stet, mirror.stet and printout.stet.
