@@ -1,6 +1,6 @@
 import json
 import test_tabs { BrowserTab, css, open_blank_tab, open_tab, role }
-import ./reading { write }
+import ./reading { can_on_sheet, write }
 import ./rules/design { Design, example }
 import ./rules/drawing { Drawing }
 import ./rules/samples { corners }
@@ -62,6 +62,22 @@ test "Undo and Redo go through the changes, and writing the same thing twice is 
   expect tab.value("Answer") == "SECRET" and tab.is_disabled("Undo")
   tab.click("Redo")
   expect tab.count(css("#plan .ink")) == 2 and tab.is_disabled("Redo")
+}
+
+test "Undo keeps 200 steps, and each press of an arrow key is one" {
+  set_time_limit(120s)
+  tab = open_tab("/")
+  tab.click("Clear")
+  tab.reload()
+  expect can_on_sheet(tab) == ["148", "52", "33"]
+  tab.focus(css(".can-top"))
+  for _ in 0..101 { tab.press("left") }
+  for _ in 0..100 { tab.press("down") }
+  expect can_on_sheet(tab) == ["47", "152", "33"]
+  for _ in 0..200 { tab.press("ctrl+z") }
+  expect can_on_sheet(tab) == ["147", "52", "33"] and tab.is_disabled("Undo")
+  tab.press("ctrl+y")
+  expect can_on_sheet(tab) == ["146", "52", "33"]
 }
 
 test "the design outlasts a reload" {

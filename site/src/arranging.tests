@@ -97,6 +97,16 @@ test "the eye and the can's corner are dragged in the view from the side" {
   expect tab.texts(css("#side text")) == ["38 cm up", "30 cm from the can's middle"]
 }
 
+test "a right click on the eye doesn't make the next press drag it" {
+  tab = open_tab("/")
+  tab.right_click(css("#side .knob:last-of-type"))
+  drag(tab, "#side", (200.0, -380.0), (300.0, -300.0))
+  expect tab.texts(css("#side text")) == ["35 cm up", "45 cm from the can's middle"]
+  expect tab.is_disabled("Undo")
+  drag(tab, "#side", (450.0, -350.0), (300.0, -380.0))
+  expect tab.texts(css("#side text")) == ["38 cm up", "30 cm from the can's middle"]
+}
+
 test "the sight lines come back off the can at the angle at which they met it" {
   tab = open_tab("/")
   [eye, hit, landing] = points_of(tab, "#side .plumb + .sight") else panic("it has two legs")

@@ -228,6 +228,16 @@ test "a later click on the corner that closed a loop begins a stroke that's join
     == [corners(triangle[..] + [triangle[0]]), corners([triangle[0], (100, 700)])]
 }
 
+test "a quick click where a stroke ended counts, if something else was done in between" {
+  (between, last) =
+    each(("escape", corners([(200, 200)])), ("click", corners([(800, 600), (200, 200)])))
+  tab = open_with_three_corners(false)
+  click_at(tab, 200.0, 200.0)
+  if between == "click" { click_at(tab, 800.0, 600.0) } else { tab.press(between) }
+  click_at(tab, 200.0, 200.0)
+  expect kept_strokes(tab) == [corners(triangle[..] + [triangle[0]]), last]
+}
+
 test "after Undo, the pen goes on from the node before" {
   tab = open_with_tool("Pen")
   for x in [200.0, 400.0, 900.0] { click_at(tab, x, 300.0) }

@@ -1,6 +1,8 @@
 // Typing a measure, and sliding to one.
 import test_tabs { BrowserTab, css, open_blank_tab, open_tab }
-import ./reading { can_on_sheet, open_sheets, points_of, saved_design, write }
+import ./reading {
+  can_on_sheet, open_sheets, place_in_row, points_of, saved_design, switch_to, write,
+}
 import ./rules/design_file
 import ./rules/drawing { Drawing }
 import ./rules/vector { Vector }
@@ -66,6 +68,38 @@ test "a measure that's out of range becomes the limit, and the page says so over
 
   // This step fails if anything covers the message.
   tab.point_at(css("[data-kind]"), 20.0, 20.0)
+}
+
+test "a number is rounded before its limits are checked" {
+  tab = open_tab("/")
+  enter(tab, "Can width", "120.4")
+  expect tab.value("Can width") == "120" and messages(tab).is_empty()
+  enter(tab, "Can width", "120.5")
+  expect tab.value("Can width") == "120"
+  expect messages(tab) == ["Can width was changed to 120 mm, since it has to be from 30 to 120."]
+}
+
+test "the message about unused text gives the field's own amount, unit and limits" {
+  (field, typed, message) = each(
+    (
+      "Can width",
+      " ",
+      "Can width stayed at 66 mm, since a blank wasn't used. Type a number from 30 to 120.",
+    ),
+    (
+      "Pen width",
+      "40 mm",
+      "Pen width stayed at 34, since “40 mm” wasn't used. Type a number from 12 to 60.",
+    ),
+    (
+      "Eye direction",
+      "90 deg",
+      "Eye direction stayed at 0°, since “90 deg” wasn't used. Type a number from -180 to 180.",
+    ),
+  )
+  tab = open_tab("/")
+  enter(tab, field, typed)
+  expect messages(tab) == [message]
 }
 
 const endings = ["", " ", "mm", " mm", "cm", " CM", "°", " °", "\u{a0}mm ", " m", " mm mm", "x"]
@@ -167,6 +201,22 @@ test "an interrupted slide is called off, and the next one is one step for Undo"
   tab.click("Redo")
   tab.reload()
   expect widths(tab) == List.filled(5, 48.0)
+}
+
+test "an interrupted slide of the pen's width leaves the sheet on show, and its last step" {
+  set_time_limit(120s)
+  tab = open_touch_screen()
+  tab.type("Answer", "RED HERRING")
+  tab.type("Layout", "Sheet by sheet")
+  switch_to(tab, 2)
+  enter(tab, "Pen width", "50")
+  slide(tab, :pen_width, 50, 20)
+  expect tab.value("Pen width") == "20"
+  tab.cancel_touch()
+  expect place_in_row(tab) == (2, 2)
+    and saved_design(tab).drawings.map(it => Int(it.pen)) == [34, 50]
+  tab.click("Undo")
+  expect saved_design(tab).drawings.map(it => Int(it.pen)) == [34, 25]
 }
 
 // The ink that's on show, the ink for the printer, and the ink of the design that the browser
