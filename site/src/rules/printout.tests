@@ -2,29 +2,32 @@ import ./clue { Clue }
 import ./design { example }
 import ./drawing { Drawing }
 import ./lettering { Layout }
-import ./setup { usual }
 
-const blank = warp.warp(Drawing {}, usual)
+// The page for a blank sheet. Its answer needn't be one that can be written.
+fn page_with(title: Text, answer: Text) -> Printout {
+  design = Design { ..example(), drawings: [Drawing {}], title, answer }
+  pages_of(design, design.sheets())[0]
+}
 
 test "a title that spells the answer is left off, however it's written" {
   title = each("Red Fox", "the REDFOX puzzle", "r.e.d. f-o-x")
-  expect Printout(blank, title, false, "red fox").title is none
+  expect page_with(title, "red fox").title is none
 }
 
 test "any other title is printed" {
-  expect Printout(blank, "Fox, reds", false, each("red fox", "", "?", "? !")).title == "Fox, reds"
+  expect page_with("Fox, reds", each("red fox", "", "?", "? !")).title == "Fox, reds"
 }
 
 test "the page's own words are left off if they hold the answer" {
-  expect Printout(blank, "", true, "circle").instructions is none
-  expect Printout(blank, "", true, "50").ruler_label is none
-  expect Printout(blank, "", true, "owl").ruler_label == "50 mm"
+  expect page_with("", "circle").instructions is none
+  expect page_with("", "50").ruler_label is none
+  expect page_with("", "owl").ruler_label == "50 mm"
 }
 
 test "accents don't disguise an answer" {
-  expect Printout(blank, "Café de Paris", false, "CAFE").title is none
-  expect Printout(blank, "Año nuevo", false, "A O").title is none
-  expect Printout(blank, "Café de Paris", false, "CAFES").title == "Café de Paris"
+  expect page_with("Café de Paris", "CAFE").title is none
+  expect page_with("Año nuevo", "A O").title is none
+  expect page_with("Café de Paris", "CAFES").title == "Café de Paris"
 }
 
 // Whether the title is printed on each page, when the answer is written sheet by sheet.
@@ -99,22 +102,22 @@ table Word | spellings: [Str; 2] {
   twenty   | ["20", "b2"]
 }
 
-type Wording = List<(Word, Bool)> where it.size <= 5
+type Phrase = List<(Word, Bool)> where it.size <= 5
 
-fn text_of(wording: Wording) -> Text {
-  wording
+fn text_of(phrase: Phrase) -> Text {
+  phrase
     .map(((word, is_odd)) => "{word.spellings[Int(is_odd)]}{if is_odd { ", " } else { " " }}")
     .join("")
 }
 
-fn has_the_three(wording: [(Word, Bool)]) -> Bool {
-  [Word.to, Word.two, Word.be].all(wanted => wording.any(((word, _)) => word == wanted))
+fn has_the_three(phrase: [(Word, Bool)]) -> Bool {
+  [Word.to, Word.two, Word.be].all(wanted => phrase.any(((word, _)) => word == wanted))
 }
 
 test "in any layout, a page is printed with as much of its title and clue as keeps a word back" (
   layout: Layout,
-  title: Wording,
-  clue: Wording,
+  title: Phrase,
+  clue: Phrase,
 ) {
   written = example().lettered("TO 2 BE", layout)
   last = written.clues.size - 1

@@ -5,9 +5,10 @@ import widgets/dialog
 import widgets/tabs
 import ../rules/clue { Clue, max_clue_size }
 import ../rules/design { Design }
-import ../rules/printout {
-  Giveaway, Printout, clue_giveaway, pages_of, ruler_mm, spells_answer, title_giveaway,
+import ../rules/giveaways {
+  Giveaway, Secret, clue_giveaway, contains_ignoring_accents, title_giveaway,
 }
+import ../rules/printout { Printout, pages_of, ruler_mm }
 import ../rules/vector { Vector }
 import ../workshop
 import ./faults { FaultList, Marks }
@@ -215,15 +216,14 @@ table why_no_clue(giveaway: Giveaway) -> Str {
 }
 
 view Giveaways() {
-  live answer = workshop.design.answer
-  live parts = workshop.design.parts()
-  live in_clues = @clues.map(clue => clue_giveaway(clue, @printout.title, @answer, @parts))
+  live secret = Secret { answer: workshop.design.answer, parts: workshop.design.parts() }
+  live in_clues = @clues.map(clue => clue_giveaway(clue, @printout.title, @secret))
 
-  if title_giveaway(@title, @answer, @parts) is some(giveaway) {
+  if title_giveaway(@title, @secret) is some(giveaway) {
     <p class="warning" role="alert">
       if giveaway == :all_words {
         "The title has all the answer's words, so it's left off."
-      } else if spells_answer(@title, @answer) {
+      } else if contains_ignoring_accents(@title, @secret.answer) {
         "The title spells the answer, so it's left off."
       } else {
         "The title spells part of the answer, so it's left off every sheet."
