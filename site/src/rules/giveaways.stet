@@ -9,14 +9,23 @@ import ./clue { in_one_line, lines_of }
 // The parts are what each sheet says, if the answer was written sheet by sheet.
 pub data Secret { answer: Text, parts: List<Text> }
 
-// Why a title or a clue is left off. The last is a clue that has the words that the title lacks.
-pub type Giveaway = spelling | all_words | all_words_with_title
+// Each reason that the setter can be given for words that are left off, in the order they're given.
+pub type Giveaway =
+  | title_spells_answer
+  | title_spells_part
+  | title_has_all_words
+  | clue_spells_answer_or_part
+  | clue_has_all_words
+  | clue_has_all_words_with_title
+  | instructions_spell_answer
+  | number_spells_answer
 
 pub fn title_giveaway(title: Str, secret: Secret) -> Giveaway? {
   claim (result is not none) == is_title_a_giveaway(title, secret)
 
-  if contains_answer_or_part(title, secret) { return :spelling }
-  if have_all_words([title], secret.answer) { :all_words } else { none }
+  if contains_ignoring_accents(title, secret.answer) { return :title_spells_answer }
+  if secret.parts.any(part => contains_long_part(title, part)) { return :title_spells_part }
+  if have_all_words([title], secret.answer) { :title_has_all_words } else { none }
 }
 
 // Cutting a long word into lines can make a word of the answer or break one, so a clue is read both
@@ -25,13 +34,17 @@ pub fn clue_giveaway(clue: Str, printed_title: Text?, secret: Secret) -> Giveawa
   claim (result is not none) == is_clue_a_giveaway(clue, printed_title, secret)
 
   if contains_answer_or_part(clue, secret) or contains_answer_or_part(in_one_line(clue), secret) {
-    return :spelling
+    return :clue_spells_answer_or_part
   }
 
   readings = lines_of(clue) + [Text(clue)]
-  if have_all_words(readings, secret.answer) { return :all_words }
+  if have_all_words(readings, secret.answer) { return :clue_has_all_words }
   title = try printed_title
-  if have_all_words(readings + [title], secret.answer) { :all_words_with_title } else { none }
+  if have_all_words(readings + [title], secret.answer) {
+    :clue_has_all_words_with_title
+  } else {
+    none
+  }
 }
 
 // For the page's own lines, such as the instructions. Only the whole answer counts against them,
@@ -56,7 +69,7 @@ fn contains_long_part(text: Str, part: Str) -> Bool {
   bare_letters(part).size >= 4 and contains_ignoring_accents(text, part)
 }
 
-pub fn contains_ignoring_accents(text: Str, sought: Str) -> Bool {
+fn contains_ignoring_accents(text: Str, sought: Str) -> Bool {
   claim result == (spells(text, sought) or spells_without_accents(text, sought))
 
   contains_letters(text, sought)

@@ -3,8 +3,8 @@
 import ./caption { Caption, has_words_of, is_clear_of_the_dot, set_in_circle }
 import ./design { Design }
 import ./giveaways {
-  Secret, clue_giveaway, is_clue_a_giveaway, is_printed_unless_it_spells, is_title_a_giveaway,
-  title_giveaway, unless_it_spells, words_in,
+  Giveaway, Secret, clue_giveaway, is_clue_a_giveaway, is_printed_unless_it_spells,
+  is_title_a_giveaway, title_giveaway, unless_it_spells, words_in,
 }
 import ./paper { Point }
 import ./setup { Setup }
@@ -14,7 +14,8 @@ pub const ruler_mm = 50
 
 pub data Ink { spine: List<Point>, edge: List<Point> }
 
-// Words that would give the answer away are none.
+// Words that would give the answer away are none, and `giveaways` says why. It has no reason for
+// the ruler's label, which is left off without a word.
 pub type Printout {
   pub readonly setup: Setup,
   pub readonly inks: List<Ink>,
@@ -23,6 +24,7 @@ pub type Printout {
   pub readonly ruler_label: Text?,
   pub readonly number: Text?,
   pub readonly clue: Caption?,
+  pub readonly giveaways: List<Giveaway>,
 }
 
 // What a page would say if nothing had to be left off. A line that isn't wanted is empty.
@@ -86,19 +88,25 @@ fn Printout.new(sheet: Sheet, wording: Wording, secret: Secret) -> Printout {
   claim is_clue_for(result, wording.clue, sheet, secret)
   claim withholds_a_word(result, secret.answer)
 
-  title: Text? = if title_giveaway(wording.title, secret) is none { wording.title } else { none }
+  in_title = title_giveaway(wording.title, secret)
+  title: Text? = if in_title is none { wording.title } else { none }
+  in_clue = clue_giveaway(wording.clue, title, secret)
+  instructions = unless_it_spells(wording.instructions, secret.answer)
+  number = unless_it_spells(wording.number, secret.answer)
+
+  var giveaways = [in_title, in_clue].filter_map(giveaway => giveaway)
+  if instructions is none { giveaways.push(:instructions_spell_answer) }
+  if number is none { giveaways.push(:number_spells_answer) }
+
   Printout {
     setup: sheet.setup,
     inks: sheet.smears.map(ink_of),
     title,
-    instructions: unless_it_spells(wording.instructions, secret.answer),
+    instructions,
     ruler_label: unless_it_spells("{ruler_mm} mm", secret.answer),
-    number: unless_it_spells(wording.number, secret.answer),
-    clue: if clue_giveaway(wording.clue, title, secret) is none {
-      set_in_circle(wording.clue, sheet)
-    } else {
-      none
-    },
+    number,
+    clue: if in_clue is none { set_in_circle(wording.clue, sheet) } else { none },
+    giveaways,
   }
 }
 

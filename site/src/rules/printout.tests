@@ -92,6 +92,24 @@ test has_title_and_clue {
   "SECRET", "Sec", "Ret"                  => (true, true)
 }
 
+// The reasons on the last page, when the answer is written sheet by sheet.
+fn reasons(answer: Str, title: Text, clue: Clue) -> List<Giveaway> {
+  written = example().lettered(answer, :sheet_by_sheet)
+  last = written.clues.size - 1
+  design = Design { ..written.with_clue(last, clue), title }
+  pages_of(design, design.sheets())[last].giveaways
+}
+
+test reasons {
+  "RED HERRING", "Fish", "Red"              => []
+  "RED HERRING", "A red herring", "Herring" => [:title_spells_answer, :clue_spells_answer_or_part]
+  "RED HERRING", "Herring, red", ""         => [:title_spells_part]
+  "RED FOX", "Fox, red", "Fox, red"         => [:title_has_all_words, :clue_has_all_words]
+  "RED FOX", "Red", "Fox"                   => [:clue_has_all_words_with_title]
+  "SHINY CAN", "", ""                       => [:instructions_spell_answer]
+  "SHEET 2", "", ""                         => [:number_spells_answer]
+}
+
 // The words of the answer TO 2 BE, and two that only have one of those inside them. No row of them
 // spells the answer unless it has all three words.
 table Word | spellings: [Str; 2] {

@@ -5,9 +5,7 @@ import widgets/dialog
 import widgets/tabs
 import ../rules/clue { Clue, max_clue_size }
 import ../rules/design { Design }
-import ../rules/giveaways {
-  Giveaway, Secret, clue_giveaway, contains_ignoring_accents, title_giveaway,
-}
+import ../rules/giveaways { Giveaway }
 import ../rules/printout { Printout, pages_of, ruler_mm }
 import ../rules/vector { Vector }
 import ../workshop
@@ -152,8 +150,6 @@ fn try_clue(typed: Str) {
 }
 
 view Wording() {
-  live unnumbered = pages_where(page => page.number is none)
-
   <label>
     "Title"
     <input
@@ -198,44 +194,29 @@ view Wording() {
       "The page can't read your drawing, so check that no words give it away."
     </small>
   }
-  <Giveaways/>
-  if @printout.instructions is none {
-    <p class="warning" role="alert">"The instructions spell the answer, so they're left off."</p>
-  }
-  if not @unnumbered.is_empty() {
-    <p class="warning" role="alert">
-      "{name_sheets(@unnumbered)}: the number spells the answer, so it's left off."
-    </p>
+  <GiveawayWarnings/>
+}
+
+// A clue or a number belongs to one sheet, so its warning names the sheets if there are several.
+fn explanation(giveaway: Giveaway, sheets: [Int]) -> Text {
+  the = if @pages.size == 1 { "The" } else { "{name_sheets(sheets)}: the" }
+  match giveaway {
+    :title_spells_answer => "The title spells the answer, so it's left off."
+    :title_spells_part => "The title spells part of the answer, so it's left off every sheet."
+    :title_has_all_words => "The title has all the answer's words, so it's left off."
+    :clue_spells_answer_or_part => "{the} clue spells the answer or part of it, so it's left off."
+    :clue_has_all_words => "{the} clue has all the answer's words, so it's left off."
+    :clue_has_all_words_with_title =>
+      "{the} title and the clue together have all the answer's words, so the clue is left off."
+    :instructions_spell_answer => "The instructions spell the answer, so they're left off."
+    :number_spells_answer => "{the} number spells the answer, so it's left off."
   }
 }
 
-table why_no_clue(giveaway: Giveaway) -> Str {
-  :spelling             => "clue spells the answer or part of it, so it's left off."
-  :all_words            => "clue has all the answer's words, so it's left off."
-  :all_words_with_title => "title and the clue together have all the answer's words, so the clue is left off."
-}
-
-view Giveaways() {
-  live secret = Secret { answer: workshop.design.answer, parts: workshop.design.parts() }
-  live in_clues = @clues.map(clue => clue_giveaway(clue, @printout.title, @secret))
-
-  if title_giveaway(@title, @secret) is some(giveaway) {
-    <p class="warning" role="alert">
-      if giveaway == :all_words {
-        "The title has all the answer's words, so it's left off."
-      } else if contains_ignoring_accents(@title, @secret.answer) {
-        "The title spells the answer, so it's left off."
-      } else {
-        "The title spells part of the answer, so it's left off every sheet."
-      }
-    </p>
-  }
+view GiveawayWarnings() {
   for giveaway in Giveaway.all {
-    sheets = List.filled_by(@in_clues.size, i => i).filter(i => @in_clues[i] == giveaway)
+    sheets = pages_where(page => page.giveaways.has(giveaway))
     if sheets.is_empty() { continue }
-    <p class="warning" role="alert">
-      if @pages.size == 1 { "The " } else { "{name_sheets(sheets)}: the " }
-      {why_no_clue(giveaway)}
-    </p>
+    <p class="warning" role="alert">{explanation(giveaway, sheets)}</p>
   }
 }
