@@ -6,7 +6,8 @@ import ./views/design_files { DesignFiles }
 import ./views/draw_panel { DrawPanel }
 import ./views/keys
 import ./views/look_panel { LookPanel }
-import ./views/printing
+import ./views/print_dialog { PrintDialog }
+import ./views/printer { ForThePrinter }
 import ./views/scene_view { Metals }
 import ./views/sheet_panel { SheetPanel }
 import ./views/table_panel { TablePanel }
@@ -22,13 +23,13 @@ view Page() {
         <LookPanel/>
         <TablePanel/>
       </main>
-      if printing.is_open { <printing.PrintDialog/> }
+      if print_dialog.is_open { <PrintDialog/> }
       if keys.shows_help { <keys.HelpDialog/> }
       <Metals/>
-      <toasts.ToastList class.over-printing={printing.is_open}/>
+      <toasts.ToastList class.over-printing={print_dialog.is_open}/>
       <tooltips.Tooltips/>
     </div>
-    <printing.ForThePrinter/>
+    <ForThePrinter/>
   </div>
 }
 
@@ -47,7 +48,7 @@ view TopBar() {
       </IconButton>
       <DesignFiles/>
       <IconButton label="Help" on.click={keys.show_help()}><Icon name={icons.info}/></IconButton>
-      <button class="primary" on.click={printing.open()}>
+      <button class="primary" on.click={print_dialog.open()}>
         <Icon name={icons.printer}/>
         "Print…"
       </button>

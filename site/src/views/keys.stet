@@ -3,7 +3,7 @@ import widgets/dialog
 import widgets/shortcuts { Command }
 import ../sketching { Tool }
 import ../workshop
-import ./printing
+import ./print_dialog
 
 type Action = undo | redo | print | use(Tool) | next_node | previous_node | delete | finish | help
 
@@ -37,7 +37,7 @@ pub fn press(event: KeyEvent) {
   match chosen {
     :undo => workshop.undo_step()
     :redo => workshop.redo_step()
-    :print => printing.open()
+    :print => print_dialog.open()
     :use(tool) => sketching.choose(tool)
     :next_node => step_through_nodes(1)
     :previous_node => step_through_nodes(-1)
