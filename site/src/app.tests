@@ -1,6 +1,6 @@
 import json
 import test_tabs { BrowserTab, css, open_blank_tab, open_tab, role }
-import ./reading { can_on_sheet, write }
+import ./page_helpers { can_on_sheet, open_file, open_touch_screen, write, write_sheet_by_sheet }
 import ./rules/design { Design, example }
 import ./rules/drawing { Drawing }
 import ./rules/samples { corners }
@@ -116,11 +116,10 @@ test "a saved design opens again, twice over, and opening can be undone" {
   write(tab, "LO")
   tab.type("Can width slider", "50")
   tab.click("Save")
-  tab.add_file("mine.json", "application/json", tab.downloads()[0].body)
   for _ in 0..2 {
     write(tab, "HIT")
     tab.type("Can width slider", "70")
-    tab.type("Open", "mine.json")
+    open_file(tab, tab.downloads()[0].body)
     expect tab.value("Answer") == "LO" and tab.value("Can width") == "50"
     expect tab.count(css("#plan .ink")) == 2
   }
@@ -138,8 +137,7 @@ test "a file that isn't a possible design is refused" {
     good.replace(`"y":40`, `"y":4000`),
   )
   tab = open_tab("/")
-  tab.add_file("bad.json", "application/json", bad.bytes)
-  tab.type("Open", "bad.json")
+  open_file(tab, bad)
   expect tab.is_visible("That isn't a design that this page saved.") and tab.is_disabled("Undo")
 }
 
@@ -147,8 +145,7 @@ test "a file that would hang the page is refused" {
   zigzag = corners(List.filled_by(60, i => (i % 2 * 1000, i % 2 * 1000)))
   design = Design { ..example(), drawings: [Drawing { strokes: List.filled(100, zigzag) }] }
   tab = open_tab("/")
-  tab.add_file("huge.json", "application/json", json.encode(design).bytes)
-  tab.type("Open", "huge.json")
+  open_file(tab, json.encode(design))
   expect tab.is_visible("That drawing is too intricate to open.") and tab.is_disabled("Undo")
 }
 
@@ -175,24 +172,15 @@ fn expect_to_fit(tab: BrowserTab, width: Int) {
 
 test "the top bar's buttons are all in sight on a phone" {
   set_time_limit(120s)
-  tab = open_blank_tab()
-  tab.add_touch_screen()
-  tab.visit("/")
-  if each(false, true) {
-    tab.type("Answer", "LIGHTHOUSE KEEPER")
-    tab.type("Layout", "Sheet by sheet")
-  }
-
+  tab = open_touch_screen()
+  if each(false, true) { write_sheet_by_sheet(tab, "LIGHTHOUSE KEEPER") }
   for width in [320, 360, 390, 412] { expect_to_fit(tab, width) }
 }
 
 test "from 320 pixels up, with touch or a mouse, the busiest page fits the screen" {
   set_time_limit(120s)
-  tab = open_blank_tab()
-  if each(true, false) { tab.add_touch_screen() }
-  tab.visit("/")
-  tab.type("Answer", "A B C D E F G H I J")
-  tab.type("Layout", "Sheet by sheet")
+  tab = if each(true, false) { open_touch_screen() } else { open_tab("/") }
+  write_sheet_by_sheet(tab, "A B C D E F G H I J")
   tab.type("Can width slider", "120")
   tab.type("Can height slider", "40")
   expect tab.is_visible("Make it fit")

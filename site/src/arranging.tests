@@ -1,5 +1,5 @@
 import test_tabs { BrowserTab, css, open_tab }
-import ./reading { bounds, can_on_sheet, drag, hold, points_of, write }
+import ./page_helpers { bounds, can_on_sheet, drag, hold, points_of, write }
 
 with test_tabs
 

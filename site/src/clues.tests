@@ -1,13 +1,13 @@
 // Typing a sheet's clue, and how it's printed.
-import json
 import test_tabs { BrowserTab, css, open_tab, role }
-import ./reading { open_written, place_in_row, saved_design, stacked, switch_to, write }
+import ./page_helpers {
+  change_in_another_tab, download, open_file, open_written, pixels_per_mm, place_in_row, printed,
+  saved_design, stacked, switch_to, write,
+}
 import ./rules/design { example }
 import ./rules/vector { Vector }
 
 with test_tabs
-
-const pixels_per_mm = 96.0 / 25.4
 
 fn open_dialog() -> BrowserTab {
   tab = open_tab("/")
@@ -28,33 +28,6 @@ fn open_with_clues(answer: Str, clues: [Text]) -> BrowserTab {
   tab
 }
 
-fn download(tab: BrowserTab) -> Text {
-  tab.click("Download SVG")
-  tab.downloads().last()?.text() else panic("there's a download")
-}
-
-// The clue on each printed page, with a slash between its lines.
-fn printed_clues(tab: BrowserTab) -> List<Text> {
-  tab.set_printing(true)
-  clues = List.filled_by(tab.count(css("#printer .leaf")), i => {
-    tab.texts(css("#printer .leaf:nth-child({i + 1}) .clue text")).join("/")
-  })
-
-  tab.set_printing(false)
-  clues
-}
-
-// The title on each printed page, which is the footer's only large type.
-fn printed_titles(tab: BrowserTab) -> List<Text> {
-  tab.set_printing(true)
-  titles = List.filled_by(tab.count(css("#printer .leaf")), i => {
-    tab.texts(css("#printer .leaf:nth-child({i + 1}) text[font-size='4.4']")).join("")
-  })
-
-  tab.set_printing(false)
-  titles
-}
-
 // A download's clue, with a slash between its lines, and then all the rest of it.
 fn clue_and_rest(svg: Str) -> (Text, Text) {
   (before, some(from_clue)) = svg.cut_text(`<g class="clue"`) else return ("", Text(svg))
@@ -66,7 +39,7 @@ fn clue_and_rest(svg: Str) -> (Text, Text) {
 test "a clue shows as it's typed, changes nothing else, outlasts Escape and is one step for Undo" {
   set_time_limit(120s)
   tab = open_dialog()
-  plain = download(tab)
+  plain = download(tab).text()
   expect tab.value("Clue") == "" and tab.count(css(".clue")) == 0
   tab.type("Clue", "Look")
   expect tab.texts(css("#proof .clue text")) == ["Look"]
@@ -75,34 +48,34 @@ test "a clue shows as it's typed, changes nothing else, outlasts Escape and is o
   expect tab.texts(css("dialog .faults b")) == ["All of it is on the paper and clear of the can"]
   expect not tab.has_text(role(:dialog), "can't read") and tab.count(css("dialog .warning")) == 0
   tab.press("escape")
-  expect printed_clues(tab) == ["Look before you/leap"]
+  expect printed(tab, :clue) == ["Look before you/leap"]
   tab.click("Print…")
   expect tab.value("Clue") == "Look before you leap"
-  expect clue_and_rest(download(tab)) == ("Look before you/leap", plain)
+  expect clue_and_rest(download(tab).text()) == ("Look before you/leap", plain)
   tab.click("Back")
   tab.click("Undo")
-  expect printed_clues(tab) == [""] and tab.is_disabled("Undo")
+  expect printed(tab, :clue) == [""] and tab.is_disabled("Undo")
 }
 
 test "a clue is printed and downloaded as it was typed, but for its spaces" {
   set_time_limit(120s)
   tab = open_dialog()
-  plain = download(tab)
-  for (typed, printed) in [
+  plain = download(tab).text()
+  for (typed, lines) in [
     ("Sixteen letters!", "Sixteen letters!"),
     ("Incomprehensibilities abound", "Incomprehensibil/ities abound"),
     ("  Café   au lait ", "Café au lait"),
   ] {
     tab.type("Clue", typed)
-    expect printed_clues(tab) == [printed] and clue_and_rest(download(tab)) == (printed, plain)
+    expect printed(tab, :clue) == [lines] and clue_and_rest(download(tab).text()) == (lines, plain)
     expect tab.value("Clue") == typed
   }
 
   tab.type("Clue", "<b> & </b>")
-  expect printed_clues(tab) == ["<b> & </b>"]
-  expect clue_and_rest(download(tab)) == ("&lt;b&gt; &amp; &lt;/b&gt;", plain)
+  expect printed(tab, :clue) == ["<b> & </b>"]
+  expect clue_and_rest(download(tab).text()) == ("&lt;b&gt; &amp; &lt;/b&gt;", plain)
   tab.type("Clue", "   ")
-  expect download(tab) == plain
+  expect download(tab).text() == plain
 }
 
 test "the field takes 48 characters and no more" {
@@ -128,7 +101,7 @@ test "the widest clue is in the middle of the circle and clear of the dot, for a
   tab.type("Can width slider", "{diameter}")
   for bearing in [0, 70, 90, 180] {
     tab.type("Eye direction slider", "{bearing}")
-    expect printed_clues(tab) == [List.filled(3, "W".repeat(16)).join("/")]
+    expect printed(tab, :clue) == [List.filled(3, "W".repeat(16)).join("/")]
     tab.set_printing(true)
     [(from, to), circle, dot] = [".clue", ".outline", ".dot"].map(
       part => corners_of(tab, part)
@@ -148,21 +121,21 @@ test "the widest clue is in the middle of the circle and clear of the dot, for a
 test "a clue that spells the answer is left off as it's typed, and the dialog says so" {
   set_time_limit(120s)
   tab = open_dialog()
-  plain = download(tab)
+  plain = download(tab).text()
   tab.type("Clue", "Whatever is a sec ret")
   expect tab.texts(role(:alert)) == ["The clue spells the answer or part of it, so it's left off."]
-  expect tab.count(css(".clue")) == 0 and download(tab) == plain
+  expect tab.count(css(".clue")) == 0 and download(tab).text() == plain
   expect tab.value("Clue") == "Whatever is a sec ret"
 }
 
 test "a clue is left off once a new answer is in it, and the dialog names its sheet" {
   set_time_limit(120s)
   tab = open_with_clues("RED HERRING", ["One", "At first light"])
-  expect printed_clues(tab) == ["One", "At first light"] and tab.count(role(:alert)) == 0
+  expect printed(tab, :clue) == ["One", "At first light"] and tab.count(role(:alert)) == 0
   tab.click("Back")
   write(tab, "LIGHTHOUSE KEEPER")
   tab.click("Print…")
-  expect printed_clues(tab) == ["One", "", ""]
+  expect printed(tab, :clue) == ["One", "", ""]
   expect tab.texts(role(:alert))
     == ["Sheet 2: the clue spells the answer or part of it, so it's left off."]
 }
@@ -171,16 +144,16 @@ test "a clue that completes the answer's words with the title is left off its sh
   set_time_limit(120s)
   tab = open_with_clues("RED FOX", ["Fox", "Dawn"])
   tab.type("Title", "Red")
-  expect printed_titles(tab) == ["Red", "Red"] and printed_clues(tab) == ["", "Dawn"]
+  expect printed(tab, :title) == ["Red", "Red"] and printed(tab, :clue) == ["", "Dawn"]
   switch_to(tab, 1, row: "dialog")
-  expect clue_and_rest(download(tab)).0 == "" and tab.value("Clue") == "Fox"
+  expect clue_and_rest(download(tab).text()).0 == "" and tab.value("Clue") == "Fox"
   switch_to(tab, 2, row: "dialog")
   expect tab.texts(role(:alert)) == [
     "Sheet 1: the title and the clue together have all the answer's words, so the clue is left off.",
   ]
   for title in ["Tracks", "Bored"] {
     tab.type("Title", title)
-    expect printed_clues(tab) == ["Fox", "Dawn"] and tab.count(role(:alert)) == 0
+    expect printed(tab, :clue) == ["Fox", "Dawn"] and tab.count(role(:alert)) == 0
   }
 }
 
@@ -190,45 +163,44 @@ test "a title or a clue that has all the answer's words is left off, and the dia
   write(tab, "RED HERRING")
   tab.click("Print…")
   tab.type("Clue", "Herring")
-  expect printed_clues(tab) == ["Herring"] and tab.count(role(:alert)) == 0
+  expect printed(tab, :clue) == ["Herring"] and tab.count(role(:alert)) == 0
 
   tab.type("Title", "HERRING!")
   tab.type("Clue", "In réd")
-  expect printed_titles(tab) == ["HERRING!"] and printed_clues(tab) == [""]
+  expect printed(tab, :title) == ["HERRING!"] and printed(tab, :clue) == [""]
   expect tab.texts(role(:alert))
     == ["The title and the clue together have all the answer's words, so the clue is left off."]
 
   tab.type("Title", "Herring in red")
   tab.type("Clue", "Red")
-  expect printed_titles(tab) == [""] and printed_clues(tab) == ["Red"]
+  expect printed(tab, :title) == [""] and printed(tab, :clue) == ["Red"]
   expect tab.texts(role(:alert)) == ["The title has all the answer's words, so it's left off."]
 
   tab.type("Title", "Fish")
   tab.type("Clue", "Herring, red")
-  expect printed_titles(tab) == ["Fish"] and printed_clues(tab) == [""]
+  expect printed(tab, :title) == ["Fish"] and printed(tab, :clue) == [""]
   expect tab.texts(role(:alert)) == ["The clue has all the answer's words, so it's left off."]
 }
 
 test "each sheet has its own clue, which moves with it and is kept" {
   set_time_limit(120s)
   tab = open_with_clues("RED HERRING", ["First at dawn", "Last at dusk"])
-  expect printed_clues(tab) == ["First at dawn", "Last at dusk"]
+  expect printed(tab, :clue) == ["First at dawn", "Last at dusk"]
   tab.click("Number the sheets")
-  expect printed_clues(tab) == ["First at dawn", "Last at dusk"]
-  expect clue_and_rest(download(tab)).0 == "Last at dusk"
+  expect printed(tab, :clue) == ["First at dawn", "Last at dusk"]
+  expect clue_and_rest(download(tab).text()).0 == "Last at dusk"
   expect tab.downloads()[0].name == "puzzle-sheet-2.svg"
   herring = tab.attribute(css("#printout .smear:first-child path:first-child"), "d")
   tab.click("Back")
   tab.click("Move sheet earlier")
   tab.reload()
-  expect printed_clues(tab) == ["Last at dusk", "First at dawn"]
+  expect printed(tab, :clue) == ["Last at dusk", "First at dawn"]
   expect tab.attribute(css(".leaf:first-child .smear:first-child path:first-child"), "d") == herring
 
   expect saved_design(tab).drawings == stacked(["HERRING", "RED"])
-  tab.add_file("mine.json", "application/json", tab.downloads().last()?.body else [])
   write(tab, "L")
-  tab.type("Open", "mine.json")
-  expect printed_clues(tab) == ["Last at dusk", "First at dawn"]
+  open_file(tab, tab.downloads().last()?.body else [])
+  expect printed(tab, :clue) == ["Last at dusk", "First at dawn"]
 }
 
 test "an added sheet has no clue, is still blank with one, and takes it along when it's removed" {
@@ -237,15 +209,15 @@ test "an added sheet has no clue, is still blank with one, and takes it along wh
   switch_to(tab, 1, row: "dialog")
   tab.click("Back")
   tab.click("Add sheet")
-  expect printed_clues(tab) == ["One", "", "Two", "Three"]
+  expect printed(tab, :clue) == ["One", "", "Two", "Three"]
   tab.click("Print…")
   tab.type("Clue", "Rest here")
   expect tab.texts(css("dialog .warning")) == ["Sheet 2 is blank."]
   tab.click("Back")
   tab.click("Remove sheet")
-  expect printed_clues(tab) == ["One", "Two", "Three"]
+  expect printed(tab, :clue) == ["One", "Two", "Three"]
   tab.click("Undo")
-  expect printed_clues(tab) == ["One", "Rest here", "Two", "Three"] and place_in_row(tab) == (2, 4)
+  expect printed(tab, :clue) == ["One", "Rest here", "Two", "Three"] and place_in_row(tab) == (2, 4)
 }
 
 test "the clues outlast a new answer, Make it fit and Clear" {
@@ -253,12 +225,12 @@ test "the clues outlast a new answer, Make it fit and Clear" {
   tab = open_with_clues("LIGHTHOUSE KEEPER", ["One", "Two", "Three"])
   tab.click("Back")
   write(tab, "RED HERRING")
-  expect printed_clues(tab) == ["One", "Two"]
+  expect printed(tab, :clue) == ["One", "Two"]
   tab.type("Can width slider", "96")
   tab.click("Make it fit")
-  expect printed_clues(tab) == ["One", "Two"] and not tab.is_visible("Make it fit")
+  expect printed(tab, :clue) == ["One", "Two"] and not tab.is_visible("Make it fit")
   tab.click("Clear")
-  expect printed_clues(tab) == ["One", "Two"] and tab.count(css("#plan .ink")) == 0
+  expect printed(tab, :clue) == ["One", "Two"] and tab.count(css("#plan .ink")) == 0
 }
 
 test "Undo takes the clues away one at a time, and shows the sheet that each was on" {
@@ -272,8 +244,10 @@ test "Undo takes the clues away one at a time, and shows the sheet that each was
 
 test "another tab can remove the sheet whose clue is being typed" {
   tab = open_with_clues("RED HERRING", ["One", "Two"])
-  tab.store(:local, "design", json.encode(example().with_clue(0, "Theirs")))
-  expect tab.value("Clue") == "Theirs"
+  change_in_another_tab(tab, example().with_clue(0, "Theirs"))
+  expect tab.value("Clue") == "Theirs" and printed(tab, :clue) == ["Theirs"]
+  expect tab.attribute(css("#printout .smear:first-child path:first-child"), "d")
+    == tab.attribute(css("#plan .gaze + .ink"), "d")
   tab.click("Back")
   expect saved_design(tab).clues == ["Theirs"] and tab.count(role(:alert)) == 0
 }

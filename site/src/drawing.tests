@@ -1,8 +1,10 @@
 import json
-import test_tabs { BrowserTab, css, open_blank_tab, open_tab, wait }
-import ./reading { bounds, drag, hold, points_of, saved_design, write }
-import ./rules/design { Design, example }
-import ./rules/design_file
+import test_tabs { BrowserTab, css, open_tab, wait }
+import ./page_helpers {
+  bounds, change_in_another_tab, download, drag, hold, kept_design, open_file, open_sheets,
+  points_of, saved_design, write,
+}
+import ./rules/design { example }
 import ./rules/drawing { Drawing, Node, Spot, Stroke }
 import ./rules/samples { corners, dense_drawing }
 
@@ -151,6 +153,8 @@ test "the pen closes a loop on its first node, and ends a stroke on its last" {
   expect tab.count(css("#plan .ink")) == 3 and seen(tab, 2) == [800, 200, 800, 600]
 }
 
+fn kept_strokes(tab: BrowserTab) -> List<Stroke> { kept_design(tab).drawings[0].strokes }
+
 const triangle = [(200, 200), (600, 200), (400, 500)]
 
 fn tap_at(tab: BrowserTab, x: F64, y: F64) {
@@ -194,8 +198,7 @@ test "a double click or a double tap closes a loop, and begins nothing" {
   for place in [(800, 200), (800, 600)] { poke(tab, place, is_finger) }
   expect kept_strokes(tab) == [closed, corners([(800, 200), (800, 600)])]
   tab.click("Print…")
-  tab.click("Download SVG")
-  expect tab.downloads()[0].text().split_text(`class="smear"`).list().size == 2 + 1
+  expect download(tab).text().split_text(`class="smear"`).list().size == 2 + 1
 }
 
 test "wherever a double click or tap ends a stroke, the next click begins one of its own" {
@@ -275,15 +278,13 @@ test "however the drawing is replaced, the pen's next click begins a stroke of i
     :undo => for _ in 0..2 { tab.click("Undo") }
     :redo => tab.click("Redo")
     :write => write(tab, letter.answer)
-    :open => {
-      tab.add_file("letter.json", "application/json", json.encode(letter).bytes)
-      tab.type("Open", "letter.json")
-    }
-    :other_tab => tab.store(:local, "design", json.encode(letter))
+    :open => open_file(tab, json.encode(letter))
+    :other_tab => change_in_another_tab(tab, letter)
   }
 
   click_at(tab, 800.0, 600.0)
-  expect saved_drawing(tab).strokes == letter.drawings[0].strokes + [corners([(800, 600)])]
+  expect saved_design(tab).drawings[0].strokes
+    == letter.drawings[0].strokes + [corners([(800, 600)])]
 }
 
 test "a freehand stroke shows as it's drawn, and an interrupted one leaves nothing" {
@@ -298,49 +299,25 @@ test "a freehand stroke shows as it's drawn, and an interrupted one leaves nothi
 }
 
 test "a full drawing says so" {
-  tab = open_with_tool("Freehand")
   dots = List.filled(100, Stroke { nodes: [Node.corner(Spot { x: 500, y: 500 })] })
-  tab.store(:local, "design", json.encode(Design {
-    ..example(),
-    drawings: [Drawing { strokes: dots }],
-  }))
-
+  tab = open_sheets([Drawing { strokes: dots }])
+  tab.click("Freehand")
   click_at(tab, 200.0, 200.0)
   expect tab.is_visible("A drawing can have 100 strokes at most.")
   expect tab.count(css("#plan .ink")) == 100
 }
 
 test "a full stroke isn't split, and says so" {
-  tab = open_tab("/")
   nodes = List.filled_by(60, i => Node.corner(Spot { x: 500, y: if i == 0 { 100 } else { 700 } }))
-  full = Drawing { strokes: [Stroke { nodes }] }
-  tab.store(:local, "design", json.encode(Design { ..example(), drawings: [full] }))
+  tab = open_sheets([Drawing { strokes: [Stroke { nodes }] }])
   tab.point_at(css("#editor"), 500.0, 400.0)
   tab.double_click(css("#editor"))
   expect tab.is_visible("A stroke can have 60 points at most.") and tab.count(css(".node")) == 2
 }
 
-fn open_dense(length: Int) -> BrowserTab {
-  tab = open_blank_tab()
-  tab.store(:local, "design", json.encode(Design {
-    ..example(),
-    drawings: [dense_drawing(length)],
-  }))
-
-  tab.visit("/")
-  tab
-}
-
-// This presses nothing, as Save would.
-fn kept_strokes(tab: BrowserTab) -> List<Stroke> {
-  design_file.read(tab.stored(:local, "design") else "").drawings[0].strokes
-}
-
-fn saved_drawing(tab: BrowserTab) -> Drawing { saved_design(tab).drawings[0] }
-
 test "the tools stop at the most line that can be opened again" {
   set_time_limit(120s)
-  tab = open_dense(399_500)
+  tab = open_sheets([dense_drawing(399_500)])
   hold(tab, "#editor", (500.0, 500.0), (900.0, 500.0))
   tab.point_at(css("#editor"), 990.0, 900.0)
   tab.pointer_up()
@@ -349,12 +326,13 @@ test "the tools stop at the most line that can be opened again" {
   drag(tab, "#editor", (100.0, 700.0), (300.0, 700.0))
 
   // The drag stayed where it last had room, and of the new stroke there's only its first dot.
-  expect saved_drawing(tab).strokes == dense_drawing(399_900).strokes + [corners([(100, 700)])]
+  expect saved_design(tab).drawings[0].strokes
+    == dense_drawing(399_900).strokes + [corners([(100, 700)])]
 }
 
 test "a drawing that's already too intricate can lose line but not gain it, and is saved once it fits" {
   set_time_limit(120s)
-  tab = open_dense(400_008)
+  tab = open_sheets([dense_drawing(400_008)])
   tab.press_in("Clear", "b")
   tab.press("right")
   expect tab.is_visible("The drawing has no room for more line.") and tab.is_disabled("Undo")
@@ -365,7 +343,7 @@ test "a drawing that's already too intricate can lose line but not gain it, and 
     "This drawing is too intricate to open again. Delete some of it, and then save."
   )
   tab.press_in("The drawing", "left")
-  expect saved_drawing(tab).strokes.last()?.nodes.last()?.at == Spot { x: 0, y: 500 }
+  expect saved_design(tab).drawings[0].strokes.last()?.nodes.last()?.at == Spot { x: 0, y: 500 }
 }
 
 test "a drawing can be reshaped with the keyboard alone" {

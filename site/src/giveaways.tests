@@ -1,6 +1,6 @@
 // The words that are left off the printed pages, and what the dialog says about them.
 import test_tabs { css, open_tab, role }
-import ./reading { open_written, switch_to, write }
+import ./page_helpers { lines_on, open_written, printed, switch_to, write }
 
 with test_tabs
 
@@ -14,10 +14,7 @@ test "the clues' warnings come in the order of their reasons, and each names all
     tab.type("Clue", clue)
   }
 
-  tab.set_printing(true)
-  expect tab.texts(css("#printer text[font-size='4.4']")) == ["One", "One", "One"]
-  expect tab.count(css("#printer .clue")) == 0
-  tab.set_printing(false)
+  expect printed(tab, :title) == ["One", "One", "One"] and printed(tab, :clue) == ["", "", ""]
   expect tab.texts(css("dialog .warning")) == [
     "Sheet 3: the clue spells the answer or part of it, so it's left off.",
     "Sheet 2: the clue has all the answer's words, so it's left off.",
@@ -50,7 +47,7 @@ test "the ruler's label is left off with no warning, and the instructions with o
   tab = open_tab("/")
   write(tab, "50")
   tab.click("Print…")
-  expect tab.texts(css("#proof text")).filter(words => not words.is_empty()) == [
+  expect lines_on(tab, "#proof") == [
     "A Moment of Reflection",
     "Stand a shiny can, 66 mm wide, on the circle. Look from the dot's side, 45 cm away and 35 cm up.",
   ]
@@ -58,8 +55,7 @@ test "the ruler's label is left off with no warning, and the instructions with o
   tab.click("Back")
   tab.type("Can width", "50")
   tab.click("Print…")
-  expect tab.texts(css("#proof text")).filter(words => not words.is_empty())
-    == ["A Moment of Reflection"]
+  expect lines_on(tab, "#proof") == ["A Moment of Reflection"]
   expect tab.texts(css("dialog .warning"))
     == ["The instructions spell the answer, so they're left off."]
 }

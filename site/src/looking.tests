@@ -1,5 +1,5 @@
 import test_tabs { css, open_tab }
-import ./reading { bounds, drag, points_of, write }
+import ./page_helpers { bounds, drag, points_of, write }
 import ./rules/viewers { Viewer }
 
 with test_tabs

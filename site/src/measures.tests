@@ -1,9 +1,9 @@
 // Typing a measure, and sliding to one.
-import test_tabs { BrowserTab, css, open_blank_tab, open_tab }
-import ./reading {
-  can_on_sheet, open_sheets, place_in_row, points_of, saved_design, switch_to, write,
+import test_tabs { BrowserTab, css, open_tab }
+import ./page_helpers {
+  can_on_sheet, kept_design, open_sheets, open_touch_screen, place_in_row, points_of, saved_design,
+  switch_to, write, write_sheet_by_sheet,
 }
-import ./rules/design_file
 import ./rules/drawing { Drawing }
 import ./rules/vector { Vector }
 import ./views/measure { Quantity }
@@ -131,10 +131,8 @@ test "whatever is typed in any field, it's used or the page says that it wasn't"
 
 test "however a field is left, what's typed is used or the message is in sight" {
   set_time_limit(120s)
-  tab = open_blank_tab()
-  tab.add_touch_screen()
+  tab = open_touch_screen()
   tab.resize(each(320, 1280), 700)
-  tab.visit("/")
   tab.click("Add sheet")
   for way in ["tab", "ctrl+p", "click", "tap", "another sheet"] {
     tab.type("Pen width", "1")
@@ -151,13 +149,6 @@ test "however a field is left, what's typed is used or the message is in sight" 
     tab.click("Dismiss")
     if tab.is_visible("Back") { tab.click("Back") }
   }
-}
-
-fn open_touch_screen() -> BrowserTab {
-  tab = open_blank_tab()
-  tab.add_touch_screen()
-  tab.visit("/")
-  tab
 }
 
 // Where a slider's thumb is when it's at an amount, in pixels from the slider's corner.
@@ -206,8 +197,7 @@ test "an interrupted slide is called off, and the next one is one step for Undo"
 test "an interrupted slide of the pen's width leaves the sheet on show, and its last step" {
   set_time_limit(120s)
   tab = open_touch_screen()
-  tab.type("Answer", "RED HERRING")
-  tab.type("Layout", "Sheet by sheet")
+  write_sheet_by_sheet(tab, "RED HERRING")
   switch_to(tab, 2)
   enter(tab, "Pen width", "50")
   slide(tab, :pen_width, 50, 20)
@@ -222,11 +212,10 @@ test "an interrupted slide of the pen's width leaves the sheet on show, and its 
 // The ink that's on show, the ink for the printer, and the ink of the design that the browser
 // keeps.
 fn inks(tab: BrowserTab) -> List<List<Vector>> {
-  kept = design_file.read(tab.stored(:local, "design") else "")
   [
     points_of(tab, "#plan .ink"),
     points_of(tab, "#printout .smear path:first-child"),
-    kept.sheets()[0].smears[0].edge.map(speck => speck.at.in_mm()),
+    kept_design(tab).sheets()[0].smears[0].edge.map(speck => speck.at.in_mm()),
   ]
 }
 

@@ -2,7 +2,9 @@
 import codec
 import sha256
 import test_tabs { BrowserTab, css, open_tab }
-import ./reading { drag, place_in_row, saved_design, switch_to }
+import ./page_helpers {
+  download, drag, open_file, open_stored, place_in_row, saved_design, switch_to,
+}
 
 with test_tabs
 
@@ -25,15 +27,9 @@ fn older_design(has_instructions: Bool = true) -> Text {
 }
 
 fn open_older(text: Str, is_from_file: Bool) -> BrowserTab {
+  if not is_from_file { return open_stored(text) }
   tab = open_tab("/")
-  if is_from_file {
-    tab.add_file("older.json", "application/json", text.bytes)
-    tab.type("Open", "older.json")
-  } else {
-    tab.store(:local, "design", text)
-    tab.reload()
-  }
-
+  open_file(tab, text)
   tab
 }
 
@@ -49,8 +45,7 @@ test "an older design opens as one sheet, with all that was chosen" {
 test "an older design downloads just as it did" {
   tab = open_older(older_design(), each(false, true))
   tab.click("Print…")
-  tab.click("Download SVG")
-  file = tab.downloads()[0]
+  file = download(tab)
   expect file.name == "puzzle-sheet.svg"
 
   // This is the digest of the file that the page gave before it had several sheets.
@@ -122,13 +117,13 @@ test "an older design of three sheets opens with no clues, and with all that was
 test "each sheet of an older design downloads just as it did" {
   tab = open_older(older_three_sheets(), each(false, true))
   tab.click("Print…")
-  for sheet in 1..=3 {
+  files = [1, 2, 3].map(sheet => {
     switch_to(tab, sheet, row: "dialog")
-    tab.click("Download SVG")
-  }
+    download(tab)
+  })
 
   // These are the digests of the files that the page gave before it had clues.
-  expect tab.downloads().map(file => codec.hex(sha256.sha256(file.text().bytes))) == [
+  expect files.map(file => codec.hex(sha256.sha256(file.text().bytes))) == [
     "1078c8a1dcbe6a3fde1d285ab7fafdd9bdb815de942a602df3894e122c13539a",
     "8af562d0b1ff671dacddfe2a50e9059f61140dee943e4d423104dcc96bdc8229",
     "11b93acf8104d26eb134468b0d98343f0c4a33abd6e867767b0ebe8ee2d5f9fc",

@@ -1,6 +1,7 @@
-import json
-import test_tabs { BrowserTab, css, open_tab, role }
-import ./reading { bounds, drag, points_of, write }
+import test_tabs { css, open_tab, role }
+import ./page_helpers {
+  bounds, download, drag, lines_on, open_design, pixels_per_mm, points_of, write,
+}
 import ./rules/design { Design, example }
 import ./rules/drawing { Drawing, Node, Spot, Stroke }
 import ./rules/lettering { Layout }
@@ -10,12 +11,7 @@ import ./rules/warp { warp }
 
 with test_tabs
 
-const pixels_per_mm = 96.0 / 25.4
 const unread_notice = "The page can't read your drawing, so check that no words give it away."
-
-fn words_on(tab: BrowserTab, sheet: Str) -> List<Text> {
-  tab.texts(css("{sheet} text")).filter(words => not words.is_empty())
-}
 
 test "the printed sheet has the same smears as the one on the screen" {
   tab = open_tab("/")
@@ -60,7 +56,7 @@ test "nothing but the sheet is printed, whether or not the dialog is open" {
   expect unwarped.all(part => tab.is_visible(css(part))) and not tab.is_visible(css("#printout"))
   tab.set_printing(true)
   expect not unwarped.any(part => tab.is_visible(css(part))) and not tab.is_visible(css("dialog"))
-  expect words_on(tab, "#printout") == [
+  expect lines_on(tab, "#printout") == [
     "A Moment of Reflection",
     "Stand a shiny can, 66 mm wide, on the circle. Look from the dot's side, 45 cm away and 35 cm up.",
     "50 mm",
@@ -76,7 +72,7 @@ test "the instructions give the can and the eye as they've been set" {
   tab.type("Eye height slider", "83")
   expect tab.attribute(css("#printout .outline"), "r") == "52"
   tab.click("Print…")
-  expect words_on(tab, "#proof")[1]
+  expect lines_on(tab, "#proof")[1]
     == "Stand a shiny can, 104 mm wide, on the circle. Look from the dot's side, 62 cm away and 83 cm up."
 }
 
@@ -88,13 +84,7 @@ test "any design is printed with its own points, can and figures" (
   set_time_limit(120s)
   (table_top, drawing) = (wish.setup(), Drawing { strokes: [Stroke { nodes: [from, to] }] })
   (can, eye) = (table_top.can, table_top.eye)
-  tab = open_tab("/")
-  tab.store(:local, "design", json.encode(Design {
-    ..example(),
-    drawings: [drawing],
-    setup: table_top,
-  }))
-
+  tab = open_design(Design { ..example(), drawings: [drawing], setup: table_top })
   smear = warp(drawing, table_top).smears[0]
   expect tab.count(css("#printout path")) == 3
   expect points_of(tab, "#printout .smear path:first-child") == smear.edge.map(it => it.at.in_mm())
@@ -103,7 +93,7 @@ test "any design is printed with its own points, can and figures" (
     == [some(F64(can.x)), some(F64(can.y)), some(F64(can.diameter) / 2.0)]
 
   tab.click("Print…")
-  [_, instructions, ruler] = words_on(tab, "#proof") else panic("there are three lines")
+  [_, instructions, ruler] = lines_on(tab, "#proof") else panic("there are three lines")
   expect instructions.words().list().filter_map(word => word.to_int())
     == [can.diameter, eye.distance, eye.height]
   expect ruler == "50 mm"
@@ -120,7 +110,7 @@ test "the setter is told when the instructions are left off" {
   tab = open_tab("/")
   write(tab, "Circle")
   tab.click("Print…")
-  expect words_on(tab, "#proof") == ["A Moment of Reflection", "50 mm"]
+  expect lines_on(tab, "#proof") == ["A Moment of Reflection", "50 mm"]
   expect tab.texts(role(:alert)) == ["The instructions spell the answer, so they're left off."]
 }
 
@@ -161,10 +151,10 @@ test "a title that spells the answer is left off as it's typed" {
   tab.click("Print…")
   tab.click("Tell solvers about the can")
   tab.type("Title", "Night OWLS")
-  expect words_on(tab, "#proof") == ["50 mm"]
+  expect lines_on(tab, "#proof") == ["50 mm"]
   expect tab.texts(role(:alert)) == ["The title spells the answer, so it's left off."]
   tab.type("Title", "Night birds")
-  expect words_on(tab, "#proof") == ["Night birds", "50 mm"] and tab.count(role(:alert)) == 0
+  expect lines_on(tab, "#proof") == ["Night birds", "50 mm"] and tab.count(role(:alert)) == 0
 }
 
 test "a title that's being typed outlasts Escape and a reload" {
@@ -182,9 +172,8 @@ test "the download is the sheet alone, in millimeters" {
   write(tab, "Owl")
   tab.click("Print…")
   tab.type("Title", "Owl & <friends>")
-  tab.click("Download SVG")
-  [file] = tab.downloads() else panic("there's one download")
-  expect file.name == "puzzle-sheet.svg"
+  file = download(tab)
+  expect file.name == "puzzle-sheet.svg" and tab.downloads().size == 1
   expect file.text().contains(`xmlns="http://www.w3.org/2000/svg"`)
   expect file.text().contains(`width="297mm"`) and file.text().contains(`height="210mm"`)
   expect file.text().split_text(`class="smear"`).list().size == 3 + 1
@@ -195,18 +184,15 @@ test "a title that's pasted with a slide's line break doesn't spoil the download
   tab = open_tab("/")
   tab.click("Print…")
   tab.paste("Title", "\u{b}Round 3")
-  tab.click("Download SVG")
-  expect tab.downloads()[0].text().contains(">A Moment of Reflection Round 3</text>")
+  expect download(tab).text().contains(">A Moment of Reflection Round 3</text>")
 }
 
 test "whatever the title holds, the download has only characters that XML allows" {
   var title = "\u{fffe}\u{ffff}"
   for code in 0..256 { title.push_char(Char(u8(code))) }
-  tab = open_tab("/")
-  tab.store(:local, "design", json.encode(Design { ..example(), title: title + "é猫🦉" }))
+  tab = open_design(Design { ..example(), title: title + "é猫🦉" })
   tab.click("Print…")
-  tab.click("Download SVG")
-  text = tab.downloads()[0].text()
+  text = download(tab).text()
   expect text.bytes.all(byte => byte >= 32 or byte is 9 | 10 | 13)
   expect not text.contains("\u{fffe}") and not text.contains("\u{ffff}")
   expect text.contains("é猫🦉</text>")
@@ -256,8 +242,7 @@ fn touched(take design: Design, touch: Touch) -> Design {
 
 test "the dialog keeps quiet only while the strokes are just those that were typed" {
   (layout, touch) = (Layout.all[each(0..Layout.all.size)], Touch.all[each(0..Touch.all.size)])
-  tab = open_tab("/")
-  tab.store(:local, "design", json.encode(touched(example().lettered("Hi", layout), touch)))
+  tab = open_design(touched(example().lettered("Hi", layout), touch))
   tab.click("Print…")
   expect tab.is_visible(unread_notice) == (touch is not (:table_only | :pen_width))
 }

@@ -1,28 +1,10 @@
 // Printing a puzzle of several sheets.
-import test_tabs { BrowserTab, css, role }
-import ./reading { open_written, place_in_row, switch_to }
+import test_tabs { css, role }
+import ./page_helpers {
+  download, open_written, pixels_per_mm, place_in_row, printed, printed_page, switch_to,
+}
 
 with test_tabs
-
-const pixels_per_mm = 96.0 / 25.4
-
-fn page(number: Int) -> Text { "#printer .leaf:nth-child({number})" }
-
-// The text of all that a selector finds on the printed pages.
-fn printed(tab: BrowserTab, selector: Str) -> List<Text> {
-  tab.set_printing(true)
-  texts = tab.texts(css("#printer {selector}"))
-  tab.set_printing(false)
-  texts
-}
-
-fn numbers(tab: BrowserTab) -> List<Text> { printed(tab, ".numbering") }
-
-fn download(tab: BrowserTab) -> (Text, Text) {
-  tab.click("Download SVG")
-  file = tab.downloads().last() else panic("there's a download")
-  (file.name, file.text())
-}
 
 // What comes between the start of a downloaded sheet and its footer.
 fn curves_in(svg: Str) -> Text { svg.cut_text("<g font-family").0 }
@@ -31,21 +13,24 @@ test "each sheet is printed at its true size, in order, whichever is on show" {
   tab = open_written("LIGHTHOUSE KEEPER")
   for sheet in 1..=3 {
     switch_to(tab, sheet)
-    expect tab.count(css("{page(sheet)} .smear")) == tab.count(css("#plan .ink"))
-    expect tab.attribute(css("{page(sheet)} .smear:first-child path:first-child"), "d")
+    expect tab.count(css("{printed_page(sheet)} .smear")) == tab.count(css("#plan .ink"))
+    expect tab.attribute(css("{printed_page(sheet)} .smear:first-child path:first-child"), "d")
       == tab.attribute(css("#plan .gaze + .ink"), "d")
   }
 
   if each(false, true) { tab.click("Print…") }
-  expect numbers(tab) == ["Sheet 1 of 3", "Sheet 2 of 3", "Sheet 3 of 3"]
+  expect printed(tab, :number) == ["Sheet 1 of 3", "Sheet 2 of 3", "Sheet 3 of 3"]
   tab.set_printing(true)
   expect not ["#editor", "#proof", "[role=tab]"].any(part => tab.is_visible(css(part)))
   for sheet in 1..=3 {
-    box = tab.bounding_box(css("{page(sheet)} > svg"))
+    box = tab.bounding_box(css("{printed_page(sheet)} > svg"))
     expect (box.width / pixels_per_mm).is_near(297.0, 0.05)
     expect (box.height / pixels_per_mm).is_near(210.0, 0.05)
     for (part, mm) in [(".outline", 66.0), (".ruler", 50.0)] {
-      expect (tab.bounding_box(css("{page(sheet)} {part}")).width / pixels_per_mm).is_near(mm, 0.3)
+      expect (tab.bounding_box(css("{printed_page(sheet)} {part}")).width / pixels_per_mm).is_near(
+        mm,
+        0.3,
+      )
     }
   }
 }
@@ -57,12 +42,12 @@ test "the longest number is clear of the widest title, on the narrowest paper" {
   tab.type("Title", "W".repeat(40))
   tab.set_printing(true)
   [number, title, instructions] = [1, 2, 3].map(
-    line => tab.bounding_box(css("{page(10)} text:nth-of-type({line})"))
+    line => tab.bounding_box(css("{printed_page(10)} text:nth-of-type({line})"))
   ) else {
     panic("there are three")
   }
 
-  expect numbers(tab).last() == "Sheet 10 of 10"
+  expect printed(tab, :number).last() == "Sheet 10 of 10"
   expect number.x + number.width < title.x and number.y + number.height < instructions.y
   expect (title.x + title.width) / pixels_per_mm < 210.0
 }
@@ -75,10 +60,10 @@ test "the numbers can be turned off, which Undo and a reload remember" {
   expect tab.count(css(".numbering")) == 0 and tab.count(role(:alert)) == 0
   tab.click("Back")
   tab.click("Undo")
-  expect numbers(tab).size == 3
+  expect printed(tab, :number) == ["Sheet 1 of 3", "Sheet 2 of 3", "Sheet 3 of 3"]
   tab.click("Redo")
   tab.reload()
-  expect numbers(tab).is_empty() and tab.count(css("#printer .leaf")) == 3
+  expect printed(tab, :number) == ["", "", ""]
 }
 
 test "the download is the sheet that the dialog shows" {
@@ -87,15 +72,17 @@ test "the download is the sheet that the dialog shows" {
   switch_to(tab, 2, row: "dialog")
   expect tab.texts(css("#proof .numbering")) == ["Sheet 2 of 3"]
   expect tab.attribute(css("#proof .smear:first-child path:first-child"), "d")
-    == tab.attribute(css("{page(2)} .smear:first-child path:first-child"), "d")
-  (name, second) = download(tab)
-  expect name == "puzzle-sheet-2.svg" and second.contains(">Sheet 2 of 3</text>")
+    == tab.attribute(css("{printed_page(2)} .smear:first-child path:first-child"), "d")
+  file = download(tab)
+  second = file.text()
+  expect file.name == "puzzle-sheet-2.svg" and second.contains(">Sheet 2 of 3</text>")
 
   tab.click("Back")
   tab.type("Answer", "HOUSE")
   tab.type("Layout", "Stacked")
   tab.click("Print…")
-  expect curves_in(second) == curves_in(download(tab).1) and curves_in(second).contains("smear")
+  expect curves_in(second) == curves_in(download(tab).text())
+    and curves_in(second).contains("smear")
 }
 
 test "an answer of one part downloads just as it does when it's stacked" {
@@ -106,7 +93,7 @@ test "an answer of one part downloads just as it does when it's stacked" {
   tab.click("Back")
   tab.type("Layout", "Stacked")
   tab.click("Print…")
-  expect alone == download(tab) and alone.0 == "puzzle-sheet.svg"
+  expect alone == download(tab) and alone.name == "puzzle-sheet.svg"
 }
 
 test "a title that's being typed outlasts a look at another sheet" {
@@ -139,7 +126,7 @@ test "the dialog names the blank sheets, and cautions once the sheets aren't as 
 test "a number that spells the answer is left off, and the dialog says so on any sheet" {
   tab = open_written("Sheet 2")
   tab.click("Print…")
-  expect numbers(tab) == ["Sheet 1 of 2"]
+  expect printed(tab, :number) == ["Sheet 1 of 2", ""]
   expect tab.texts(role(:alert)) == ["Sheet 2: the number spells the answer, so it's left off."]
 }
 
@@ -158,12 +145,13 @@ test "a title that spells a long part is left off every sheet, and the dialog sa
   tab.click("Print…")
   tab.type("Title", title)
   expect tab.texts(role(:alert)).join("") == reason
-  expect printed(tab, "text").count(words => words == title) == copies
+  expect printed(tab, :title).count(line => line == title) == copies
+  expect printed(tab, :everything).count(page => page.contains(title)) == copies
 }
 
 test "the instructions are left off only for the whole answer" {
   (answer, copies) = each(("DARK SIDE", 2), ("SHINY CAN", 0))
-  expect printed(open_written(answer), "text").count(words => words.contains("dot's side"))
+  expect printed(open_written(answer), :everything).count(page => page.contains("dot's side"))
     == copies
 }
 
@@ -172,5 +160,5 @@ test "the title stays off while any sheet is left to show the answer" {
   tab.click(each("Clear", "Remove sheet"))
   tab.click("Print…")
   tab.type("Title", "Keeper")
-  expect tab.count(role(:alert)) == 1 and not printed(tab, "text").has("Keeper")
+  expect tab.count(role(:alert)) == 1 and not printed(tab, :everything).join("/").contains("Keeper")
 }

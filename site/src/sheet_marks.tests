@@ -1,6 +1,8 @@
 // The marks and warnings on a puzzle of several sheets.
 import test_tabs { BrowserTab, css }
-import ./reading { drag, hold, open_sheets, open_written, saved_design, stacked, switch_to, write }
+import ./page_helpers {
+  drag, hold, open_sheets, open_written, saved_design, stacked, switch_to, write,
+}
 import ./rules/drawing { Drawing }
 import ./rules/samples { corners }
 

@@ -1,10 +1,10 @@
 // Adding, removing, moving and switching sheets.
-import json
 import test_tabs { BrowserTab, css, open_tab }
-import ./reading {
-  drag, hold, open_sheets, open_written, place_in_row, saved_design, stacked, switch_to, write,
+import ./page_helpers {
+  change_in_another_tab, drag, hold, open_file, open_sheets, open_written, place_in_row,
+  saved_design, stacked, switch_to, write,
 }
-import ./rules/design { Design, example }
+import ./rules/design { example }
 import ./rules/drawing { Drawing }
 import ./rules/samples { corners, dense_drawing }
 
@@ -196,7 +196,7 @@ test "another tab can remove the sheet that's being drawn on" {
   tab = open_three()
   switch_to(tab, 3)
   hold(tab, "#editor", (300.0, 400.0), (400.0, 600.0))
-  tab.store(:local, "design", json.encode(example().with_drawings([bars(1), bars(2)])))
+  change_in_another_tab(tab, example().with_drawings([bars(1), bars(2)]))
   tab.pointer_up()
   expect place_in_row(tab) == (2, 2) and saved_design(tab).drawings == [bars(1), bars(2)]
 }
@@ -237,12 +237,12 @@ test "a sheet that's drawn by hand keeps its place through a reload, and through
   drawings = saved_design(tab).drawings
   expect drawings[0].strokes == [corners([(300, 300), (600, 500)])]
   expect drawings[1..] == stacked(["RED", "HERRING"])
-  tab.add_file("mine.json", "application/json", tab.downloads()[0].body)
+  file = tab.downloads()[0]
   tab.reload()
   expect saved_design(tab).drawings == drawings
   write(tab, "A B")
   switch_to(tab, 2)
-  tab.type("Open", "mine.json")
+  open_file(tab, file.body)
   expect saved_design(tab).drawings == drawings and place_in_row(tab) == (1, 3)
 }
 

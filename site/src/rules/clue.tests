@@ -20,7 +20,8 @@ test "any kind of space is a space, and so is a character that can't be download
   expect lines_of("{space}Go{space} {space}west{space}") == ["Go west"]
 }
 
-// The ticket's rule, a character at a time. Each word is given by its characters.
+// A long word is cut after every 16 characters, and each line takes as many words as fit in 16.
+// Each word is given by its characters.
 fn slow_lines(words: [List<Text>]) -> List<Text> {
   var lines = List<Text>(), line = List<Text>()
   for word in words {

@@ -1,5 +1,6 @@
 import ./design { example }
-import ./lettering { Layout, max_letters }
+import ./lettering { Layout }
+import ./samples { answer_from }
 import ./vector { Vector }
 
 // Each of these has a stroke that's as wide as the letter, whichever way up it is.
@@ -12,12 +13,7 @@ test "narrow letters are easy to spot and wide ones aren't, however they came to
   layout: Layout,
   percent: Percent,
 ) {
-  var answer = "H"
-  for pick in picks[..min(picks.size, max_letters - 1)] {
-    answer.push(if pick % 7 == 0 { ' ' } else { full_letters[Int(pick) % full_letters.size] })
-  }
-
-  typed = example().lettered(answer, layout)
+  typed = example().lettered(answer_from(picks, full_letters), layout)
   strokes = typed.drawings[0].strokes.map(stroke => {
     stroke.mapped(place => Vector { x: 500.0, y: 500.0 }.toward(place, F64(percent) / 100.0))
   })

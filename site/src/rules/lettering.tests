@@ -1,7 +1,7 @@
 import ./editing { figure_of }
 import ./ink
 import ./marks
-import ./samples { distance_to_line }
+import ./samples { answer_from, distance_to_line }
 import ./setup { usual }
 import ./warp { warp }
 
@@ -45,11 +45,7 @@ test "what can't be written is refused, with the reason" {
 }
 
 test "any answer fits the usual can and paper" (picks: List<u8>, layout: Layout) {
-  var answer = "H"
-  for pick in picks[..min(picks.size, max_letters - 1)] {
-    answer.push_char(if pick % 7 == 0 { ' ' } else { Char(alphabet[Int(pick) % alphabet.size]) })
-  }
-
+  answer = answer_from(picks, alphabet)
   sheets = write_sheets(answer, layout)
   expect 1 <= sheets.size <= 10 and sheets.all(drawing => marks.is_clean(warp(drawing, usual)))
 }
@@ -89,11 +85,7 @@ test "each part is lettered as Stacked letters it alone" {
 }
 
 test "a sheet has the strokes of each of its part's characters, in order" (picks: List<u8>) {
-  var answer = "H"
-  for pick in picks[..min(picks.size, max_letters - 1)] {
-    answer.push_char(if pick % 7 == 0 { ' ' } else { Char(alphabet[Int(pick) % alphabet.size]) })
-  }
-
+  answer = answer_from(picks, alphabet)
   alone = answer.replace(" ", "").bytes.map(letter => write("{Char(letter)}", :stacked))
   expect node_counts(write_sheets(answer, :sheet_by_sheet)) == node_counts(alone)
 }

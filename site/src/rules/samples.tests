@@ -1,5 +1,6 @@
-// Drawings and measures that several files' tests share.
+// Drawings, answers and measures that several files' tests share.
 import ./drawing { Drawing, Node, Spot, Stroke }
+import ./lettering { max_letters }
 import ./paper { Paper }
 import ./setup { Can, Eye, Limits, Setup }
 import ./vector { Vector }
@@ -22,6 +23,17 @@ pub fn dense_drawing(length: Int) -> Drawing {
   passes = List.filled_by(length / 1000, i => i).chunks(50)
   strokes = passes.map(some_of => corners(List.filled_by(some_of.size + 1, i => (i % 2 * 1000, 0))))
   Drawing { strokes: strokes + [corners([(0, 500), (length % 1000, 500)])] }
+}
+
+// An answer that can be written, from generated numbers. It's an H, and then spaces and these
+// letters.
+pub fn answer_from(picks: [u8], letters: Str) -> Text {
+  var answer = "H"
+  for pick in picks[..min(picks.size, max_letters - 1)] {
+    answer.push(if pick % 7 == 0 { ' ' } else { letters[Int(pick) % letters.size] })
+  }
+
+  answer
 }
 
 // Whether a browser would paint a place when it fills a loop by the nonzero rule.

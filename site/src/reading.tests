@@ -1,90 +1,0 @@
-// Steps and questions that the page's tests share.
-import json
-import test_tabs { BrowserTab, css, open_blank_tab, open_tab }
-import ./rules/design { Design, example }
-import ./rules/design_file
-import ./rules/drawing { Drawing }
-import ./rules/lettering
-import ./rules/vector { Vector }
-
-pub fn write(tab: BrowserTab, answer: Str) {
-  tab.type("Answer", answer)
-  tab.click("Write it")
-}
-
-// The points of the first path that a selector finds.
-pub fn points_of(tab: BrowserTab, selector: Str) -> List<Vector> {
-  points_in(tab.attribute(css(selector), "d") else panic("that isn't a path"))
-}
-
-pub fn points_in(path: Str) -> List<Vector> {
-  numbers = path
-    .replace("M", " ")
-    .replace("L", " ")
-    .replace("Z", " ")
-    .words()
-    .list()
-    .map(word => word.to_float() else panic("a path has only numbers"))
-  numbers.chunks(2).map(pair => Vector { x: pair[0], y: pair[1] })
-}
-
-// The left, top, right and bottom of some points, to the nearest unit.
-pub fn bounds(points: [Vector]) -> [Int; 4] {
-  xs = points.map(point => point.x.round().to_int_clamped()).sorted()
-  ys = points.map(point => point.y.round().to_int_clamped()).sorted()
-  [xs[0], ys[0], xs[xs.size - 1], ys[ys.size - 1]]
-}
-
-// Presses at one place in a picture and moves to another, without letting go.
-pub fn hold(tab: BrowserTab, picture: Str, from: (F64, F64), to: (F64, F64)) {
-  tab.point_at(css(picture), from.0, from.1)
-  tab.pointer_down()
-  tab.point_at(css(picture), to.0, to.1)
-}
-
-pub fn drag(tab: BrowserTab, picture: Str, from: (F64, F64), to: (F64, F64)) {
-  hold(tab, picture, from, to)
-  tab.pointer_up()
-}
-
-// The middle and the radius of the can on the sheet.
-pub fn can_on_sheet(tab: BrowserTab) -> List<Text> {
-  ["cx", "cy", "r"].map(name => tab.attribute(css(".can-top"), name) else "")
-}
-
-// The design that the Save button writes.
-pub fn saved_design(tab: BrowserTab) -> Design {
-  tab.click("Save")
-  design_file.read(tab.downloads().last()?.text() else "")
-}
-
-// The sheet that's on show, counting from 1, and how many there are.
-pub fn place_in_row(tab: BrowserTab, row: Str = ".draw-panel") -> (Int, Int) {
-  shown = tab.texts(css("{row} [role=tab][aria-selected=true] .sheet-number"))[0]
-  (shown.to_int() else panic("that isn't a number"), tab.count(css("{row} [role=tab]")))
-}
-
-pub fn switch_to(tab: BrowserTab, sheet: Int, row: Str = ".draw-panel") {
-  tab.click(css("{row} [role=tab]:nth-of-type({sheet})"))
-}
-
-// Opens the page on a design that has these drawings.
-pub fn open_sheets(drawings: [Drawing]) -> BrowserTab {
-  tab = open_blank_tab()
-  tab.store(:local, "design", json.encode(example().with_drawings(drawings)))
-  tab.visit("/")
-  tab
-}
-
-// Opens the page, and writes an answer sheet by sheet.
-pub fn open_written(answer: Str) -> BrowserTab {
-  tab = open_tab("/")
-  tab.type("Answer", answer)
-  tab.type("Layout", "Sheet by sheet")
-  tab
-}
-
-// What Stacked gives for each of these alone.
-pub fn stacked(parts: [Text]) -> List<Drawing> {
-  parts.map(part => lettering.write(part, :stacked))
-}
