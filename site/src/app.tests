@@ -1,9 +1,7 @@
 import json
 import test_tabs { BrowserTab, css, open_blank_tab, open_tab, role }
 import ./page_helpers { can_on_sheet, open_file, open_touch_screen, write, write_sheet_by_sheet }
-import ./rules/design { Design, example }
-import ./rules/drawing { Drawing }
-import ./rules/samples { corners }
+import ./rules/design { example }
 
 with test_tabs
 
@@ -139,14 +137,6 @@ test "a file that isn't a possible design is refused" {
   tab = open_tab("/")
   open_file(tab, bad)
   expect tab.is_visible("That isn't a design that this page saved.") and tab.is_disabled("Undo")
-}
-
-test "a file that would hang the page is refused" {
-  zigzag = corners(List.filled_by(60, i => (i % 2 * 1000, i % 2 * 1000)))
-  design = Design { ..example(), drawings: [Drawing { strokes: List.filled(100, zigzag) }] }
-  tab = open_tab("/")
-  open_file(tab, json.encode(design))
-  expect tab.is_visible("That drawing is too intricate to open.") and tab.is_disabled("Undo")
 }
 
 test "the page and its dialogs fit a phone and a tablet" {

@@ -1,5 +1,5 @@
-import test_tabs { BrowserTab, css, open_tab }
-import ./page_helpers { bounds, can_on_sheet, drag, hold, points_of, write }
+import test_tabs { css, open_tab }
+import ./page_helpers { bounds, can_on_sheet, drag, hold, measures, points_of, write }
 
 with test_tabs
 
@@ -83,12 +83,6 @@ test "the paper can be changed" {
   expect tab.attribute(css("#plan .paper"), "height") == "420"
 }
 
-fn measures(tab: BrowserTab) -> List<Text> {
-  ["Can width", "Can height", "Eye distance", "Eye height", "Eye direction"].map(
-    it => tab.value(it)
-  )
-}
-
 test "the eye and the can's corner are dragged in the view from the side" {
   tab = open_tab("/")
   drag(tab, "#side", (450.0, -350.0), (300.0, -380.0))
@@ -112,36 +106,6 @@ test "the sight lines come back off the can at the angle at which they met it" {
   [eye, hit, landing] = points_of(tab, "#side .plumb + .sight") else panic("it has two legs")
   expect (eye.x, eye.y, hit.x, landing.y) == (450.0, -350.0, 33.0, 0.0)
   expect ((hit.y - eye.y) / (eye.x - hit.x)).is_near(-hit.y / (landing.x - hit.x), 0.001)
-}
-
-test "each slider sets its own measure, as one step for Undo" {
-  tab = open_tab("/")
-  tab.type("Can width slider", "50")
-  tab.type("Can height slider", "90")
-  tab.type("Eye distance slider", "60")
-  tab.type("Eye height slider", "70")
-  tab.type("Eye direction slider", "-30")
-  expect measures(tab) == ["50", "90", "60", "70", "-30"]
-  tab.click("Undo")
-  expect measures(tab) == ["50", "90", "60", "70", "0"]
-}
-
-test "a typed measure is rounded and kept within limits, and nonsense is put back" {
-  (typed, shown) =
-    each(("110", "110"), ("72,6", "73"), ("5", "30"), ("1e99", "120"), ("wide", "66"), ("", "66"))
-  tab = open_tab("/")
-  for _ in 0..2 {
-    tab.type("Can width", typed)
-    tab.press("enter")
-    expect tab.value("Can width") == shown and tab.value("Can width slider") == shown
-  }
-}
-
-test "a measure that's left half typed is kept when a drag begins" {
-  tab = open_tab("/")
-  tab.type("Can width", "50")
-  drag(tab, "#plan", (148.0, 52.0), (138.0, 52.0))
-  expect can_on_sheet(tab) == ["138", "52", "25"]
 }
 
 test "a can that's too short for the drawing is marked" {

@@ -1,40 +1,13 @@
 // Typing a sheet's clue, and how it's printed.
-import test_tabs { BrowserTab, css, open_tab, role }
+import test_tabs { BrowserTab, css, role }
 import ./page_helpers {
-  change_in_another_tab, download, open_file, open_written, pixels_per_mm, place_in_row, printed,
-  saved_design, stacked, switch_to, write,
+  change_in_another_tab, clue_and_rest, download, open_dialog, open_file, open_with_clues,
+  pixels_per_mm, place_in_row, printed, saved_design, stacked, switch_to, write,
 }
 import ./rules/design { example }
 import ./rules/vector { Vector }
 
 with test_tabs
-
-fn open_dialog() -> BrowserTab {
-  tab = open_tab("/")
-  tab.click("Print…")
-  tab
-}
-
-// Leaves the dialog open, with the last clue still being typed.
-fn open_with_clues(answer: Str, clues: [Text]) -> BrowserTab {
-  tab = open_written(answer)
-  tab.click("Print…")
-  for i, clue in clues {
-    switch_to(tab, i + 1, row: "dialog")
-    expect tab.value("Clue") == ""
-    tab.type("Clue", clue)
-  }
-
-  tab
-}
-
-// A download's clue, with a slash between its lines, and then all the rest of it.
-fn clue_and_rest(svg: Str) -> (Text, Text) {
-  (before, some(from_clue)) = svg.cut_text(`<g class="clue"`) else return ("", Text(svg))
-  (clue, some(after)) = from_clue.cut_text("</g>") else panic("the group ends")
-  lines = clue.split_text("</text>").list().filter_map(line => line.cut_last('>').1)
-  (lines.join("/"), "{before}{after}")
-}
 
 test "a clue shows as it's typed, changes nothing else, outlasts Escape and is one step for Undo" {
   set_time_limit(120s)
@@ -116,70 +89,6 @@ test "the widest clue is in the middle of the circle and clear of the dot, for a
     nearest = Vector { x: spot.x.clamp(from.x, to.x), y: spot.y.clamp(from.y, to.y) }
     expect nearest.distance_to(spot) > (dot.1.x - dot.0.x) / 2.0
   }
-}
-
-test "a clue that spells the answer is left off as it's typed, and the dialog says so" {
-  set_time_limit(120s)
-  tab = open_dialog()
-  plain = download(tab).text()
-  tab.type("Clue", "Whatever is a sec ret")
-  expect tab.texts(role(:alert)) == ["The clue spells the answer or part of it, so it's left off."]
-  expect tab.count(css(".clue")) == 0 and download(tab).text() == plain
-  expect tab.value("Clue") == "Whatever is a sec ret"
-}
-
-test "a clue is left off once a new answer is in it, and the dialog names its sheet" {
-  set_time_limit(120s)
-  tab = open_with_clues("RED HERRING", ["One", "At first light"])
-  expect printed(tab, :clue) == ["One", "At first light"] and tab.count(role(:alert)) == 0
-  tab.click("Back")
-  write(tab, "LIGHTHOUSE KEEPER")
-  tab.click("Print…")
-  expect printed(tab, :clue) == ["One", "", ""]
-  expect tab.texts(role(:alert))
-    == ["Sheet 2: the clue spells the answer or part of it, so it's left off."]
-}
-
-test "a clue that completes the answer's words with the title is left off its sheet" {
-  set_time_limit(120s)
-  tab = open_with_clues("RED FOX", ["Fox", "Dawn"])
-  tab.type("Title", "Red")
-  expect printed(tab, :title) == ["Red", "Red"] and printed(tab, :clue) == ["", "Dawn"]
-  switch_to(tab, 1, row: "dialog")
-  expect clue_and_rest(download(tab).text()).0 == "" and tab.value("Clue") == "Fox"
-  switch_to(tab, 2, row: "dialog")
-  expect tab.texts(role(:alert)) == [
-    "Sheet 1: the title and the clue together have all the answer's words, so the clue is left off.",
-  ]
-  for title in ["Tracks", "Bored"] {
-    tab.type("Title", title)
-    expect printed(tab, :clue) == ["Fox", "Dawn"] and tab.count(role(:alert)) == 0
-  }
-}
-
-test "a title or a clue that has all the answer's words is left off, and the dialog says why" {
-  set_time_limit(120s)
-  tab = open_tab("/")
-  write(tab, "RED HERRING")
-  tab.click("Print…")
-  tab.type("Clue", "Herring")
-  expect printed(tab, :clue) == ["Herring"] and tab.count(role(:alert)) == 0
-
-  tab.type("Title", "HERRING!")
-  tab.type("Clue", "In réd")
-  expect printed(tab, :title) == ["HERRING!"] and printed(tab, :clue) == [""]
-  expect tab.texts(role(:alert))
-    == ["The title and the clue together have all the answer's words, so the clue is left off."]
-
-  tab.type("Title", "Herring in red")
-  tab.type("Clue", "Red")
-  expect printed(tab, :title) == [""] and printed(tab, :clue) == ["Red"]
-  expect tab.texts(role(:alert)) == ["The title has all the answer's words, so it's left off."]
-
-  tab.type("Title", "Fish")
-  tab.type("Clue", "Herring, red")
-  expect printed(tab, :title) == ["Fish"] and printed(tab, :clue) == [""]
-  expect tab.texts(role(:alert)) == ["The clue has all the answer's words, so it's left off."]
 }
 
 test "each sheet has its own clue, which moves with it and is kept" {

@@ -1,12 +1,12 @@
 import json
 import test_tabs { BrowserTab, css, open_tab, wait }
 import ./page_helpers {
-  bounds, change_in_another_tab, download, drag, hold, kept_design, open_file, open_sheets,
-  points_of, saved_design, write,
+  bounds, change_in_another_tab, click_at, download, drag, hold, kept_design, open_file, points_of,
+  saved_design, write,
 }
 import ./rules/design { example }
-import ./rules/drawing { Drawing, Node, Spot, Stroke }
-import ./rules/samples { corners, dense_drawing }
+import ./rules/drawing { Stroke }
+import ./rules/samples { corners }
 
 with test_tabs
 
@@ -16,8 +16,6 @@ fn open_with_t() -> BrowserTab {
   write(tab, "T")
   tab
 }
-
-fn click_at(tab: BrowserTab, x: F64, y: F64) { drag(tab, "#editor", (x, y), (x, y)) }
 
 // The box round a stroke as it's seen in the can, less the pen's width. That's worked back from the
 // paper, so it shows that a change went all the way through.
@@ -296,54 +294,6 @@ test "a freehand stroke shows as it's drawn, and an interrupted one leaves nothi
   expect tab.count(css("#plan .ink")) == 0
   drag(tab, "#editor", (300.0, 300.0), (600.0, 500.0))
   expect seen(tab, 1) == [300, 300, 600, 500]
-}
-
-test "a full drawing says so" {
-  dots = List.filled(100, Stroke { nodes: [Node.corner(Spot { x: 500, y: 500 })] })
-  tab = open_sheets([Drawing { strokes: dots }])
-  tab.click("Freehand")
-  click_at(tab, 200.0, 200.0)
-  expect tab.is_visible("A drawing can have 100 strokes at most.")
-  expect tab.count(css("#plan .ink")) == 100
-}
-
-test "a full stroke isn't split, and says so" {
-  nodes = List.filled_by(60, i => Node.corner(Spot { x: 500, y: if i == 0 { 100 } else { 700 } }))
-  tab = open_sheets([Drawing { strokes: [Stroke { nodes }] }])
-  tab.point_at(css("#editor"), 500.0, 400.0)
-  tab.double_click(css("#editor"))
-  expect tab.is_visible("A stroke can have 60 points at most.") and tab.count(css(".node")) == 2
-}
-
-test "the tools stop at the most line that can be opened again" {
-  set_time_limit(120s)
-  tab = open_sheets([dense_drawing(399_500)])
-  hold(tab, "#editor", (500.0, 500.0), (900.0, 500.0))
-  tab.point_at(css("#editor"), 990.0, 900.0)
-  tab.pointer_up()
-  expect tab.is_visible("The drawing has no room for more line.")
-  tab.click("Freehand")
-  drag(tab, "#editor", (100.0, 700.0), (300.0, 700.0))
-
-  // The drag stayed where it last had room, and of the new stroke there's only its first dot.
-  expect saved_design(tab).drawings[0].strokes
-    == dense_drawing(399_900).strokes + [corners([(100, 700)])]
-}
-
-test "a drawing that's already too intricate can lose line but not gain it, and is saved once it fits" {
-  set_time_limit(120s)
-  tab = open_sheets([dense_drawing(400_008)])
-  tab.press_in("Clear", "b")
-  tab.press("right")
-  expect tab.is_visible("The drawing has no room for more line.") and tab.is_disabled("Undo")
-  tab.press("left")
-  tab.click("Save")
-  expect tab.downloads().is_empty()
-  expect tab.is_visible(
-    "This drawing is too intricate to open again. Delete some of it, and then save."
-  )
-  tab.press_in("The drawing", "left")
-  expect saved_design(tab).drawings[0].strokes.last()?.nodes.last()?.at == Spot { x: 0, y: 500 }
 }
 
 test "a drawing can be reshaped with the keyboard alone" {

@@ -1,8 +1,8 @@
 // Typing a measure, and sliding to one.
 import test_tabs { BrowserTab, css, open_tab }
 import ./page_helpers {
-  can_on_sheet, kept_design, open_sheets, open_touch_screen, place_in_row, points_of, saved_design,
-  switch_to, write, write_sheet_by_sheet,
+  can_on_sheet, drag, kept_design, measures, open_sheets, open_touch_screen, place_in_row,
+  points_of, saved_design, switch_to, write, write_sheet_by_sheet,
 }
 import ./rules/drawing { Drawing }
 import ./rules/vector { Vector }
@@ -68,6 +68,16 @@ test "a measure that's out of range becomes the limit, and the page says so over
 
   // This step fails if anything covers the message.
   tab.point_at(css("[data-kind]"), 20.0, 20.0)
+}
+
+test "a typed measure is rounded and kept within limits, and nonsense is put back" {
+  (typed, shown) =
+    each(("110", "110"), ("72,6", "73"), ("5", "30"), ("1e99", "120"), ("wide", "66"), ("", "66"))
+  tab = open_tab("/")
+  for _ in 0..2 {
+    enter(tab, "Can width", typed)
+    expect tab.value("Can width") == shown and tab.value("Can width slider") == shown
+  }
 }
 
 test "a number is rounded before its limits are checked" {
@@ -175,6 +185,18 @@ fn widths(tab: BrowserTab) -> List<F64> {
     + [F64(saved_design(tab).setup.can.diameter)]
 }
 
+test "each slider sets its own measure, as one step for Undo" {
+  tab = open_tab("/")
+  tab.type("Can width slider", "50")
+  tab.type("Can height slider", "90")
+  tab.type("Eye distance slider", "60")
+  tab.type("Eye height slider", "70")
+  tab.type("Eye direction slider", "-30")
+  expect measures(tab) == ["50", "90", "60", "70", "-30"]
+  tab.click("Undo")
+  expect measures(tab) == ["50", "90", "60", "70", "0"]
+}
+
 test "an interrupted slide is called off, and the next one is one step for Undo" {
   set_time_limit(120s)
   tab = open_touch_screen()
@@ -263,6 +285,13 @@ test "however a touch on any slider is cut short, it leaves nothing behind" {
   slide(tab, quantity, start, far)
   tab.cancel_touch()
   expect_everywhere(tab, quantity, start + 3)
+}
+
+test "a measure that's left half typed is kept when a drag begins" {
+  tab = open_tab("/")
+  tab.type("Can width", "50")
+  drag(tab, "#plan", (148.0, 52.0), (138.0, 52.0))
+  expect can_on_sheet(tab) == ["138", "52", "25"]
 }
 
 test "a measure that's still being typed outlasts an interrupted drag" {

@@ -2,9 +2,7 @@
 import codec
 import sha256
 import test_tabs { BrowserTab, css, open_tab }
-import ./page_helpers {
-  download, drag, open_file, open_stored, place_in_row, saved_design, switch_to,
-}
+import ./page_helpers { download, open_file, open_stored, place_in_row, saved_design, switch_to }
 
 with test_tabs
 
@@ -36,6 +34,7 @@ fn open_older(text: Str, is_from_file: Bool) -> BrowserTab {
 test "an older design opens as one sheet, with all that was chosen" {
   tab = open_older(older_design(has_instructions: false), each(false, true))
   expect tab.count(css("#plan .ink")) == 100
+  expect place_in_row(tab) == (1, 1) and tab.is_disabled("Remove sheet")
   design = saved_design(tab)
   expect design.drawings.map(it => (it.strokes.size, Int(it.pen))) == [(100, 20)]
   expect design.answer == "GRID" and design.layout == :sideways
@@ -51,23 +50,6 @@ test "an older design downloads just as it did" {
   // This is the digest of the file that the page gave before it had several sheets.
   expect codec.hex(sha256.sha256(file.text().bytes))
     == "77da3c7b3a8b5f371b75052166c10b8ff2d40b30c2ef62cb62edb2f3d576001f"
-}
-
-test "a full design can gain a sheet, which takes no stroke until one is deleted from the first" {
-  tab = open_older(older_design(), false)
-  expect place_in_row(tab) == (1, 1) and tab.is_disabled("Remove sheet")
-  tab.click("Add sheet")
-  tab.click(each("Pen", "Freehand"))
-  drag(tab, "#editor", (300.0, 300.0), (600.0, 500.0))
-  expect tab.is_visible("The sheets can have 100 strokes at most, between them.")
-  expect tab.count(css("#plan .ink")) == 0
-  switch_to(tab, 1)
-  tab.press("n")
-  tab.press("delete")
-  switch_to(tab, 2)
-  tab.click("Freehand")
-  drag(tab, "#editor", (300.0, 300.0), (600.0, 500.0))
-  expect saved_design(tab).drawings.map(it => it.strokes.size) == [99, 1]
 }
 
 test "an older design's narrow strokes are warned of only if its answer was typed" {

@@ -30,6 +30,26 @@ pub fn open_written(answer: Str) -> BrowserTab {
   tab
 }
 
+// Opens the page, and then the print dialog.
+pub fn open_dialog() -> BrowserTab {
+  tab = open_tab("/")
+  tab.click("Print…")
+  tab
+}
+
+// Leaves the dialog open, with the last clue still being typed.
+pub fn open_with_clues(answer: Str, clues: [Text]) -> BrowserTab {
+  tab = open_written(answer)
+  tab.click("Print…")
+  for i, clue in clues {
+    switch_to(tab, i + 1, row: "dialog")
+    expect tab.value("Clue") == ""
+    tab.type("Clue", clue)
+  }
+
+  tab
+}
+
 pub fn open_touch_screen() -> BrowserTab {
   tab = open_blank_tab()
   tab.add_touch_screen()
@@ -93,9 +113,18 @@ pub fn drag(tab: BrowserTab, picture: Str, from: (F64, F64), to: (F64, F64)) {
   tab.pointer_up()
 }
 
+// Clicks at a place in the drawing.
+pub fn click_at(tab: BrowserTab, x: F64, y: F64) { drag(tab, "#editor", (x, y), (x, y)) }
+
 // The middle and the radius of the can on the sheet.
 pub fn can_on_sheet(tab: BrowserTab) -> List<Text> {
   ["cx", "cy", "r"].map(name => tab.attribute(css(".can-top"), name) else "")
+}
+
+pub fn measures(tab: BrowserTab) -> List<Text> {
+  ["Can width", "Can height", "Eye distance", "Eye height", "Eye direction"].map(
+    it => tab.value(it)
+  )
 }
 
 // The design that the Save button writes.
@@ -129,6 +158,14 @@ pub fn download(tab: BrowserTab) -> TestFile {
   count = tab.downloads().size
   tab.click("Download SVG")
   tab.downloads().get(count) else panic("there's a new download")
+}
+
+// A download's clue, with a slash between its lines, and then all the rest of it.
+pub fn clue_and_rest(svg: Str) -> (Text, Text) {
+  (before, some(from_clue)) = svg.cut_text(`<g class="clue"`) else return ("", Text(svg))
+  (clue, some(after)) = from_clue.cut_text("</g>") else panic("the group ends")
+  lines = clue.split_text("</text>").list().filter_map(line => line.cut_last('>').1)
+  (lines.join("/"), "{before}{after}")
 }
 
 // Selects one of the printer's pages, counting from 1.

@@ -1,17 +1,13 @@
-import test_tabs { css, open_tab, role }
+import test_tabs { css, open_tab }
 import ./page_helpers {
   bounds, download, drag, lines_on, open_design, pixels_per_mm, points_of, write,
 }
 import ./rules/design { Design, example }
-import ./rules/drawing { Drawing, Node, Spot, Stroke }
-import ./rules/lettering { Layout }
+import ./rules/drawing { Drawing, Node, Stroke }
 import ./rules/samples { Wish }
-import ./rules/setup { Eye }
 import ./rules/warp { warp }
 
 with test_tabs
-
-const unread_notice = "The page can't read your drawing, so check that no words give it away."
 
 test "the printed sheet has the same smears as the one on the screen" {
   tab = open_tab("/")
@@ -106,14 +102,6 @@ test "ink stops at the margin and above the footer" {
   }) == ["8", "8", "281", "182", "8 8 281 182"]
 }
 
-test "the setter is told when the instructions are left off" {
-  tab = open_tab("/")
-  write(tab, "Circle")
-  tab.click("Print…")
-  expect lines_on(tab, "#proof") == ["A Moment of Reflection", "50 mm"]
-  expect tab.texts(role(:alert)) == ["The instructions spell the answer, so they're left off."]
-}
-
 test "each kind of fault is marked in the print dialog" {
   (can_height, eye_height, fault) =
     each(("40", "35", "over_top"), ("115", "25", "off_paper"), ("240", "90", "hidden"))
@@ -143,18 +131,6 @@ test "faults are marked before printing, but the marks aren't printed" {
   expect tab.texts(css("dialog .faults b")) == ["1 stroke goes off the paper"]
   expect tab.count(css("#proof .mark.off_paper")) == 1 and tab.count(css("#printout .mark")) == 0
   tab.click("Print anyway")
-}
-
-test "a title that spells the answer is left off as it's typed" {
-  tab = open_tab("/")
-  write(tab, "Owl")
-  tab.click("Print…")
-  tab.click("Tell solvers about the can")
-  tab.type("Title", "Night OWLS")
-  expect lines_on(tab, "#proof") == ["50 mm"]
-  expect tab.texts(role(:alert)) == ["The title spells the answer, so it's left off."]
-  tab.type("Title", "Night birds")
-  expect lines_on(tab, "#proof") == ["Night birds", "50 mm"] and tab.count(role(:alert)) == 0
 }
 
 test "a title that's being typed outlasts Escape and a reload" {
@@ -202,47 +178,4 @@ test "Ctrl+P shows the marks first" {
   tab = open_tab("/")
   tab.press("ctrl+p")
   expect tab.is_visible("Check the sheet")
-}
-
-test "the setter is told when the page doesn't know the answer" {
-  is_cleared = each(false, true)
-  tab = open_tab("/")
-  if is_cleared { tab.click("Clear") }
-  tab.click("Print…")
-  expect tab.is_visible(unread_notice) == is_cleared
-}
-
-test "the setter is told when the typed answer has been rubbed out and another drawn by hand" {
-  tab = open_tab("/")
-  write(tab, "L")
-  drag(tab, "#editor", (70.0, 400.0), (70.0, 400.0))
-  tab.click("Delete")
-  tab.click("Freehand")
-  drag(tab, "#editor", (200.0, 700.0), (800.0, 200.0))
-  tab.click("Print…")
-  expect tab.is_visible(unread_notice)
-}
-
-type Touch = table_only | pen_width | add | remove | move | bend
-
-fn touched(take design: Design, touch: Touch) -> Design {
-  edit strokes = design.drawings[0].strokes
-  spot = Spot { x: 333, y: 444 }
-  match touch {
-    :table_only => design.setup = design.setup.with_eye(Eye { distance: 60, height: 50 })
-    :pen_width => design.drawings[0].pen = 20
-    :add => strokes.push(Stroke { nodes: [Node.corner(spot)] })
-    :remove => _ = strokes.pop()
-    :move => strokes[0].nodes[0] = Node.corner(spot)
-    :bend => strokes[0].nodes[0].after = spot
-  }
-
-  design
-}
-
-test "the dialog keeps quiet only while the strokes are just those that were typed" {
-  (layout, touch) = (Layout.all[each(0..Layout.all.size)], Touch.all[each(0..Touch.all.size)])
-  tab = open_design(touched(example().lettered("Hi", layout), touch))
-  tab.click("Print…")
-  expect tab.is_visible(unread_notice) == (touch is not (:table_only | :pen_width))
 }

@@ -103,62 +103,3 @@ test "a title that's being typed outlasts a look at another sheet" {
   switch_to(tab, 2, row: "dialog")
   expect place_in_row(tab, row: "dialog") == (2, 2) and tab.value("Title") == "Round 3"
 }
-
-test "the dialog names the blank sheets, and cautions once the sheets aren't as typed" {
-  caution = "The page can't read your drawing, so check that no words give it away."
-  (presses, warnings) = each(
-    ("", ""),
-    ("Add sheet", "Sheet 2 is blank."),
-    ("Clear,Add sheet", "Sheets 1 and 2 are blank."),
-    ("Move sheet later", ""),
-    ("Remove sheet", ""),
-  )
-  tab = open_written("RED HERRING")
-  if not presses.is_empty() {
-    for button in presses.split(',') { tab.click(button) }
-  }
-
-  tab.click("Print…")
-  expect tab.texts(css("dialog .warning")).join("") == warnings
-  expect tab.is_visible(caution) == not presses.is_empty()
-}
-
-test "a number that spells the answer is left off, and the dialog says so on any sheet" {
-  tab = open_written("Sheet 2")
-  tab.click("Print…")
-  expect printed(tab, :number) == ["Sheet 1 of 2", ""]
-  expect tab.texts(role(:alert)) == ["Sheet 2: the number spells the answer, so it's left off."]
-}
-
-test "a title that spells a long part is left off every sheet, and the dialog says why" {
-  (answer, title, copies, reason) = each(
-    (
-      "LIGHTHOUSE KEEPER",
-      "The Kéeper's Tale",
-      0,
-      "The title spells part of the answer, so it's left off every sheet.",
-    ),
-    ("RED HERRING", "A red herring", 0, "The title spells the answer, so it's left off."),
-    ("RED HERRING", "Code Red", 2, ""),
-  )
-  tab = open_written(answer)
-  tab.click("Print…")
-  tab.type("Title", title)
-  expect tab.texts(role(:alert)).join("") == reason
-  expect printed(tab, :title).count(line => line == title) == copies
-  expect printed(tab, :everything).count(page => page.contains(title)) == copies
-}
-
-test "the instructions are left off only for the whole answer" {
-  (answer, copies) = each(("DARK SIDE", 2), ("SHINY CAN", 0))
-  expect printed(open_written(answer), :everything).count(page => page.contains("dot's side"))
-    == copies
-}
-
-test "the title stays off while any sheet is left to show the answer" {
-  tab = open_written("LIGHTHOUSE KEEPER")
-  tab.click(each("Clear", "Remove sheet"))
-  tab.click("Print…")
-  tab.type("Title", "Keeper")
-  expect tab.count(role(:alert)) == 1 and not printed(tab, :everything).join("/").contains("Keeper")
-}

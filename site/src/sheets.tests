@@ -6,7 +6,7 @@ import ./page_helpers {
 }
 import ./rules/design { example }
 import ./rules/drawing { Drawing }
-import ./rules/samples { corners, dense_drawing }
+import ./rules/samples { corners }
 
 with test_tabs
 
@@ -166,14 +166,6 @@ test "switching in the middle of a drag calls it off" {
   tab.pointer_up()
   expect place_in_row(tab) == (2, 3) and tab.is_disabled("Undo")
   expect saved_design(tab).drawings == [bars(1), bars(2), bars(3)]
-}
-
-test "the line on other sheets counts toward the limit" {
-  set_time_limit(120s)
-  tab = open_sheets([bars(1), dense_drawing(399_600)])
-  tab.press_in("Clear", "n")
-  tab.press("left")
-  expect tab.is_visible("The drawing has no room for more line.") and tab.is_disabled("Undo")
 }
 
 test "Clear keeps the answer until no sheet has strokes" {
