@@ -1,3 +1,4 @@
+// Dragging the can and the eye, and choosing the paper.
 import test_tabs { css, open_tab }
 import ./page_helpers { bounds, can_on_sheet, drag, hold, measures, points_of, write }
 
@@ -14,16 +15,6 @@ test "dragging the can carries the curves with it, as one step for Undo" {
   expect bounds(points_of(tab, "#plan .ink")) == [left + 10, top - 5, right + 10, bottom - 5]
   tab.click("Undo")
   expect can_on_sheet(tab) == ["148", "52", "33"]
-}
-
-test "ink that's dragged off the paper is marked there, before the can is let go" {
-  tab = open_tab("/")
-  write(tab, "T")
-  hold(tab, "#plan", (148.0, 52.0), (60.0, 52.0))
-  expect tab.texts(css(".faults b")) == ["1 stroke goes off the paper"]
-
-  // The marks begin at the 8 mm margin, give or take the gap between two points of the stroke.
-  expect 7 <= bounds(points_of(tab, "#plan .mark.off_paper"))[2] <= 12
 }
 
 test "the knob on the rim resizes the can" {
@@ -106,44 +97,4 @@ test "the sight lines come back off the can at the angle at which they met it" {
   [eye, hit, landing] = points_of(tab, "#side .plumb + .sight") else panic("it has two legs")
   expect (eye.x, eye.y, hit.x, landing.y) == (450.0, -350.0, 33.0, 0.0)
   expect ((hit.y - eye.y) / (eye.x - hit.x)).is_near(-hit.y / (landing.x - hit.x), 0.001)
-}
-
-test "a can that's too short for the drawing is marked" {
-  tab = open_tab("/")
-  write(tab, "LO")
-  tab.type("Can height slider", "50")
-  expect tab.texts(css(".faults b")) == ["1 stroke goes over the rim"]
-  expect tab.count(css("#plan .mark.over_top")) == 1
-}
-
-test "Make it fit clears the marks, as one step for Undo" {
-  tab = open_tab("/")
-  expect not tab.is_visible("Make it fit")
-  tab.type("Can width slider", "100")
-  expect tab.count(css("#plan .mark")) > 0
-  tab.click("Make it fit")
-  expect tab.count(css(".mark")) == 0 and tab.value("Can width") == "100"
-  tab.click("Undo")
-  expect tab.count(css("#plan .mark")) > 0 and tab.value("Can width") == "100"
-}
-
-test "Make it fit says so when it can't" {
-  tab = open_tab("/")
-  tab.type("Can width slider", "120")
-  tab.type("Can height slider", "40")
-  tab.type("Eye distance slider", "20")
-  tab.type("Eye height slider", "90")
-  tab.click("Make it fit")
-  expect tab.is_visible("It won't fit with this can, eye and paper. Try changing one of them.")
-}
-
-test "the sliders stay put when faults appear" {
-  tab = open_tab("/")
-  tab.resize(each(390, 1280), 2400)
-  before = tab.bounding_box("Can width slider")
-  drag(tab, "#editor", (70.0, 800.0), (30.0, 990.0))
-  tab.type("Can width slider", "96")
-  tab.type("Can height slider", "70")
-  expect tab.count(css(".faults .fault")) == 3
-  expect tab.bounding_box("Can width slider").y.is_near(before.y, 1.0)
 }

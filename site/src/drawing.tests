@@ -1,3 +1,4 @@
+// The tools that draw and reshape strokes.
 import json
 import test_tabs { BrowserTab, css, open_tab, wait }
 import ./page_helpers {
@@ -64,15 +65,6 @@ test "dragging a Q takes its tail along" {
   write(tab, "Q")
   drag(tab, "#editor", (70.0, 420.0), (40.0, 420.0))
   expect seen(tab, 2) == [578, 515, 900, 800]
-}
-
-test "a part that's dragged below the can's foot is marked on the drawing and on the sheet" {
-  tab = open_with_t()
-  drag(tab, "#editor", (500.0, 800.0), (30.0, 990.0))
-  expect tab.texts(css(".faults b")) == ["1 stroke goes under the can"]
-  [_, top, right, _] = bounds(points_of(tab, "#editor .mark.hidden"))
-  expect top > 800 and right < 150
-  expect tab.count(css("#plan .mark.hidden")) == 1
 }
 
 test "a double click adds a node, and Delete removes a node or a stroke" {

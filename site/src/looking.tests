@@ -1,3 +1,4 @@
+// The previews of what each viewer sees in the can.
 import test_tabs { css, open_tab }
 import ./page_helpers { bounds, drag, points_of, write }
 import ./rules/viewers { Viewer }

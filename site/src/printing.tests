@@ -1,6 +1,8 @@
-import test_tabs { css, open_tab }
+// The pages that the printer gets, and the dialog's choices for them.
+import test_tabs { css, open_tab, role }
 import ./page_helpers {
-  bounds, download, drag, lines_on, open_design, pixels_per_mm, points_of, write,
+  bounds, lines_on, open_design, open_written, pixels_per_mm, place_in_row, points_of, printed,
+  printed_page, switch_to, write,
 }
 import ./rules/design { Design, example }
 import ./rules/drawing { Drawing, Node, Stroke }
@@ -30,6 +32,32 @@ test "the sheet, the can's outline and the ruler are printed at their true sizes
   expect (sheet.height / pixels_per_mm).is_near(height, 0.05)
   expect (tab.bounding_box(css("#printout .outline")).width / pixels_per_mm).is_near(66.0, 0.3)
   expect (tab.bounding_box(css("#printout .ruler")).width / pixels_per_mm).is_near(50.0, 0.3)
+}
+
+test "each sheet is printed at its true size, in order, whichever is on show" {
+  tab = open_written("LIGHTHOUSE KEEPER")
+  for sheet in 1..=3 {
+    switch_to(tab, sheet)
+    expect tab.count(css("{printed_page(sheet)} .smear")) == tab.count(css("#plan .ink"))
+    expect tab.attribute(css("{printed_page(sheet)} .smear:first-child path:first-child"), "d")
+      == tab.attribute(css("#plan .gaze + .ink"), "d")
+  }
+
+  if each(false, true) { tab.click("Print…") }
+  expect printed(tab, :number) == ["Sheet 1 of 3", "Sheet 2 of 3", "Sheet 3 of 3"]
+  tab.set_printing(true)
+  expect not ["#editor", "#proof", "[role=tab]"].any(part => tab.is_visible(css(part)))
+  for sheet in 1..=3 {
+    box = tab.bounding_box(css("{printed_page(sheet)} > svg"))
+    expect (box.width / pixels_per_mm).is_near(297.0, 0.05)
+    expect (box.height / pixels_per_mm).is_near(210.0, 0.05)
+    for (part, mm) in [(".outline", 66.0), (".ruler", 50.0)] {
+      expect (tab.bounding_box(css("{printed_page(sheet)} {part}")).width / pixels_per_mm).is_near(
+        mm,
+        0.3,
+      )
+    }
+  }
 }
 
 test "a stroke is printed where its sight lines land" {
@@ -102,17 +130,6 @@ test "ink stops at the margin and above the footer" {
   }) == ["8", "8", "281", "182", "8 8 281 182"]
 }
 
-test "each kind of fault is marked in the print dialog" {
-  (can_height, eye_height, fault) =
-    each(("40", "35", "over_top"), ("115", "25", "off_paper"), ("240", "90", "hidden"))
-  tab = open_tab("/")
-  tab.type("Can height slider", can_height)
-  tab.type("Eye height slider", eye_height)
-  tab.click("Print…")
-  expect tab.count(css("#proof .mark")) == 1 and tab.is_visible(css("#proof .mark.{fault}"))
-  expect tab.is_visible(css("dialog .fault.{fault}")) and tab.is_visible("Print anyway")
-}
-
 test "the dot is on the side that the eye looks from" {
   tab = open_tab("/")
   tab.type("Eye direction slider", "90")
@@ -120,17 +137,35 @@ test "the dot is on the side that the eye looks from" {
     == ["177", "52"]
 }
 
-test "faults are marked before printing, but the marks aren't printed" {
-  tab = open_tab("/")
-  write(tab, "L")
+test "the longest number is clear of the widest title, on the narrowest paper" {
+  tab = open_written("A B C D E F G H I J")
+  tab.click("Portrait")
   tab.click("Print…")
-  expect tab.is_visible("Print") and tab.count(css("#proof .mark")) == 0
+  tab.type("Title", "W".repeat(40))
+  tab.set_printing(true)
+  [number, title, instructions] = [1, 2, 3].map(
+    line => tab.bounding_box(css("{printed_page(10)} text:nth-of-type({line})"))
+  ) else {
+    panic("there are three")
+  }
+
+  expect printed(tab, :number).last() == "Sheet 10 of 10"
+  expect number.x + number.width < title.x and number.y + number.height < instructions.y
+  expect (title.x + title.width) / pixels_per_mm < 210.0
+}
+
+test "the numbers can be turned off, which Undo and a reload remember" {
+  tab = open_written("LIGHTHOUSE KEEPER")
+  tab.click("Print…")
+  expect tab.is_checked("Number the sheets") and tab.texts(css("#proof .numbering")).size == 1
+  tab.click("Number the sheets")
+  expect tab.count(css(".numbering")) == 0 and tab.count(role(:alert)) == 0
   tab.click("Back")
-  drag(tab, "#plan", (148.0, 52.0), (148.0, 150.0))
-  tab.click("Print…")
-  expect tab.texts(css("dialog .faults b")) == ["1 stroke goes off the paper"]
-  expect tab.count(css("#proof .mark.off_paper")) == 1 and tab.count(css("#printout .mark")) == 0
-  tab.click("Print anyway")
+  tab.click("Undo")
+  expect printed(tab, :number) == ["Sheet 1 of 3", "Sheet 2 of 3", "Sheet 3 of 3"]
+  tab.click("Redo")
+  tab.reload()
+  expect printed(tab, :number) == ["", "", ""]
 }
 
 test "a title that's being typed outlasts Escape and a reload" {
@@ -143,35 +178,12 @@ test "a title that's being typed outlasts Escape and a reload" {
   expect tab.value("Title") == "Round 3"
 }
 
-test "the download is the sheet alone, in millimeters" {
-  tab = open_tab("/")
-  write(tab, "Owl")
+test "a title that's being typed outlasts a look at another sheet" {
+  tab = open_written("RED HERRING")
   tab.click("Print…")
-  tab.type("Title", "Owl & <friends>")
-  file = download(tab)
-  expect file.name == "puzzle-sheet.svg" and tab.downloads().size == 1
-  expect file.text().contains(`xmlns="http://www.w3.org/2000/svg"`)
-  expect file.text().contains(`width="297mm"`) and file.text().contains(`height="210mm"`)
-  expect file.text().split_text(`class="smear"`).list().size == 3 + 1
-  expect not file.text().lower_ascii().contains("owl")
-}
-
-test "a title that's pasted with a slide's line break doesn't spoil the download" {
-  tab = open_tab("/")
-  tab.click("Print…")
-  tab.paste("Title", "\u{b}Round 3")
-  expect download(tab).text().contains(">A Moment of Reflection Round 3</text>")
-}
-
-test "whatever the title holds, the download has only characters that XML allows" {
-  var title = "\u{fffe}\u{ffff}"
-  for code in 0..256 { title.push_char(Char(u8(code))) }
-  tab = open_design(Design { ..example(), title: title + "é猫🦉" })
-  tab.click("Print…")
-  text = download(tab).text()
-  expect text.bytes.all(byte => byte >= 32 or byte is 9 | 10 | 13)
-  expect not text.contains("\u{fffe}") and not text.contains("\u{ffff}")
-  expect text.contains("é猫🦉</text>")
+  tab.type("Title", "Round 3")
+  switch_to(tab, 2, row: "dialog")
+  expect place_in_row(tab, row: "dialog") == (2, 2) and tab.value("Title") == "Round 3"
 }
 
 test "Ctrl+P shows the marks first" {

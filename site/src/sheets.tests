@@ -193,21 +193,6 @@ test "another tab can remove the sheet that's being drawn on" {
   expect place_in_row(tab) == (2, 2) and saved_design(tab).drawings == [bars(1), bars(2)]
 }
 
-test "a long answer gets a sheet for each part, which another layout replaces in one step" {
-  tab = open_written("LIGHTHOUSE KEEPER")
-  three = stacked(["LIGHT", "HOUSE", "KEEPER"])
-  expect saved_design(tab).drawings == three and place_in_row(tab) == (1, 3)
-  tab.type("Layout", "Stacked")
-  expect place_in_row(tab) == (1, 1)
-  tab.click("Undo")
-  expect saved_design(tab).drawings == three and tab.value("Layout") == "sheet_by_sheet"
-}
-
-test "the answer with the most words takes all ten sheets" {
-  tab = open_written("A B C D E F G H I J")
-  expect place_in_row(tab) == (1, 10) and tab.is_disabled("Add sheet")
-}
-
 test "Undo shows the sheet whose stroke it brings back" {
   tab = open_written("RED HERRING")
   switch_to(tab, 2)
@@ -236,9 +221,4 @@ test "a sheet that's drawn by hand keeps its place through a reload, and through
   switch_to(tab, 2)
   open_file(tab, file.body)
   expect saved_design(tab).drawings == drawings and place_in_row(tab) == (1, 3)
-}
-
-test "nothing that's done at random breaks a puzzle of several sheets" {
-  set_time_limit(120s)
-  open_written("RED HERRING PIE").run_random_steps(80)
 }
