@@ -18,11 +18,13 @@ pub table Tool | label: Str | hint: Str {
 
 pub var tool = Tool.reshape
 
-// With `ended`, nothing is selected. It has the press or release that ended the pen's stroke.
-pub type Selection = nothing | node(NodeId) | stroke(Int) | ended(PointerEvent)
+pub type Selection = nothing | node(NodeId) | stroke(Int)
 
 // Undo may have removed what this names, so it's read through the live values below.
 var selection = Selection.nothing
+
+// The press or release that has just ended the pen's stroke, which may be half of a double click.
+var ending_click: PointerEvent? = none
 
 // Otherwise the pen would carry on whichever stroke now has its stroke's number.
 task forget_renumbered {
@@ -52,7 +54,17 @@ pub live selected_stroke: Int? = match @selection {
 
 pub live handles = @selected_spot.map(spot => picking.handles_at(@drawing, spot)) else []
 
-pub fn deselect() { @selection = :nothing }
+fn select(chosen: Selection) {
+  @selection = chosen
+  @ending_click = none
+}
+
+pub fn deselect() { select(:nothing) }
+
+fn end_stroke(click: PointerEvent) {
+  deselect()
+  @ending_click = click
+}
 
 pub fn choose(chosen: Tool) {
   workshop.abandon()
@@ -98,16 +110,13 @@ fn press_with_pen(event: PointerEvent, place: Vector) {
   stroke = @open_stroke
 
   // If the first click of two has ended a stroke, the second doesn't begin another.
-  if @selection is :ended(first) and is_double_click(first, event) { return }
+  if @ending_click is some(first) and is_double_click(first, event) { return }
 
   // Pressing the last node again ends the stroke, so a double click does.
-  if picking.snap(@drawing, place) == @selected_spot {
-    @selection = :ended(event)
-    return
-  }
+  if picking.snap(@drawing, place) == @selected_spot { return end_stroke(event) }
 
   if not check_room(stroke) { return }
-  @selection = :stroke(stroke else @drawing.strokes.size)
+  select(:stroke(stroke else @drawing.strokes.size))
   workshop.grab(event, :new_node(stroke), place)
 }
 
@@ -121,7 +130,7 @@ fn is_double_click(first: PointerEvent, second: PointerEvent) -> Bool {
 // A stroke that has come back to its start is finished.
 pub fn finish_drag(release: PointerEvent) {
   nodes = @drawing.strokes[@open_stroke else return].nodes
-  if nodes.size > 1 and nodes[0].at == nodes[nodes.size - 1].at { @selection = :ended(release) }
+  if nodes.size > 1 and nodes[0].at == nodes[nodes.size - 1].at { end_stroke(release) }
 }
 
 fn press_to_reshape(event: PointerEvent, place: Vector) {
@@ -129,11 +138,11 @@ fn press_to_reshape(event: PointerEvent, place: Vector) {
   match target {
     :handle(handle) => workshop.grab(event, :handle(handle, is_alone: event.alt), place)
     :node(id) => {
-      @selection = :node(id)
+      select(:node(id))
       workshop.grab(event, :node(id, is_alone: event.alt), place)
     }
     :curve(id, _) => {
-      @selection = :stroke(id.stroke)
+      select(:stroke(id.stroke))
       workshop.grab(event, :figure(id.stroke), place)
     }
   }
@@ -144,7 +153,7 @@ pub fn add_node(event: PointerEvent, place: Vector) {
   some(:curve(id, share)) = picking.pick(@drawing, [], place, reach(event)) else return
   if not check_room(id.stroke) { return }
   redraw(editing.split(@drawing, id, share))
-  @selection = :node(NodeId { ..id, node: id.node + 1 })
+  select(:node(NodeId { ..id, node: id.node + 1 }))
 }
 
 // Goes through the spots that have nodes, in the order in which they were drawn.
@@ -154,8 +163,7 @@ pub fn select_next(step: Int) {
   ids = picking.one_node_per_spot(@drawing)
   if ids.is_empty() { return }
   current = ids.find_where(id => editing.node_at(@drawing, id)?.at == spot)
-  @selection =
-    :node(ids[(current.map(index => index + step) else min(step, 0)).floor_mod(ids.size)])
+  select(:node(ids[(current.map(index => index + step) else min(step, 0)).floor_mod(ids.size)]))
 }
 
 pub fn nudge(offset: Vector) {
