@@ -67,7 +67,7 @@ fn end_stroke(click: PointerEvent) {
 }
 
 pub fn choose(chosen: Tool) {
-  workshop.abandon()
+  workshop.call_off()
   deselect()
   @tool = chosen
 }
@@ -167,7 +167,7 @@ pub fn select_next(step: Int) {
 }
 
 pub fn nudge(offset: Vector) {
-  workshop.abandon()
+  workshop.call_off()
   if @selected_spot is some(spot) {
     redraw(editing.move_joint(@drawing, spot, Spot.nearest(spot.vector() + offset)))
   } else if @selected_stroke is some(stroke) {
@@ -176,7 +176,7 @@ pub fn nudge(offset: Vector) {
 }
 
 pub fn delete() {
-  workshop.abandon()
+  workshop.call_off()
   if @selected_spot is some(spot) {
     redraw(editing.remove_joint(@drawing, spot))
   } else if @selected_stroke is some(stroke) {

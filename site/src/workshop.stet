@@ -53,15 +53,24 @@ fn start_afresh() {
 
 // Switches sheets, which isn't a step for Undo.
 pub fn show(index: Int) {
-  abandon()
+  call_off()
   @chosen = index
   @renumberings += 1
 }
 
+// Shows a change as the draft, until it's kept or called off.
 pub fn try_out(changed: Design) { @draft = changed }
 
-pub fn abandon() {
+// Saves the draft, if there is one, as one step for Undo.
+pub fn keep_draft() { apply(@design) }
+
+// Throws the draft away, and ends any drag.
+pub fn call_off() {
   if @draft is some(draft) and draft != @saved.value { @interruptions += 1 }
+  clear_draft()
+}
+
+fn clear_draft() {
   @draft = none
   @gesture = none
 }
@@ -70,12 +79,16 @@ pub fn abandon() {
 pub fn apply(changed: Design) {
   if is_too_much(changed) {
     explain_limit()
-  } else if changed != @saved.value {
+    return call_off()
+  }
+
+  if changed != @saved.value {
     @history.record(@saved.value)
     @saved.set(changed)
   }
 
-  abandon()
+  // Another change can overtake the draft, as when a key is pressed in the middle of a slide.
+  if @draft == changed { clear_draft() } else { call_off() }
 }
 
 // The tools stop where Open does, so that what's drawn can be saved and opened again.
@@ -95,14 +108,14 @@ pub fn apply_and_show(changed: Design, index: Int) {
 
 // In the middle of a drag, the drag is the last thing done.
 pub fn undo_step() {
-  if @gesture is not none { return abandon() }
-  abandon()
+  if @gesture is not none { return call_off() }
+  call_off()
   var earlier = copy @saved.value
   if @history.undo(edit earlier) { restore(earlier) }
 }
 
 pub fn redo_step() {
-  abandon()
+  call_off()
   var later = copy @saved.value
   if @history.redo(edit later) { restore(later) }
 }
@@ -143,11 +156,11 @@ pub fn drag(pointer: Int, place: Vector) {
 pub fn release(pointer: Int) -> Bool {
   if not is_held_by(pointer) { return false }
   if dragged() is some(changed) and is_too_much(changed) { explain_limit() }
-  apply(@design)
+  keep_draft()
   true
 }
 
 // The browser has taken the pointer away, as it does for an incoming call.
 pub fn lose(pointer: Int) {
-  if is_held_by(pointer) { abandon() }
+  if is_held_by(pointer) { call_off() }
 }

@@ -42,7 +42,7 @@ pub fn press(event: KeyEvent) {
     :next_node => step_through_nodes(1)
     :previous_node => step_through_nodes(-1)
     :delete => sketching.delete()
-    :finish => if workshop.gesture is none { sketching.deselect() } else { workshop.abandon() }
+    :finish => if workshop.gesture is none { sketching.deselect() } else { workshop.call_off() }
     :help => show_help()
   }
 }

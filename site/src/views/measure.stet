@@ -109,7 +109,7 @@ pub view Measure(quantity: Quantity) {
       max={quantity.limits.most}
       value={@amount}
       on.pointerdown={finish_typing()}
-      on.pointercancel={workshop.abandon()}
+      on.pointercancel={workshop.call_off()}
       on.input={workshop.try_out(quantity.set(workshop.settled, value))}
       on.change={workshop.apply(quantity.set(workshop.settled, value))}
     />

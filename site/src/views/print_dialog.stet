@@ -19,18 +19,21 @@ import ./wording_fields { WordingFields }
 pub var is_open = false
 
 pub fn open() {
-  workshop.abandon()
+  workshop.call_off()
   @is_open = true
 }
 
 // Closing by Escape doesn't leave a field, so a title or a clue that's being typed is saved here.
 fn close() {
-  workshop.apply(workshop.design)
+  workshop.keep_draft()
   @is_open = false
 }
 
 // Switching would drop what's being typed, if a tap on the row hasn't left its field.
-fn turn_to(sheet: Int) { workshop.apply_and_show(workshop.design, sheet) }
+fn turn_to(sheet: Int) {
+  workshop.keep_draft()
+  workshop.show(sheet)
+}
 
 pub view PrintDialog() {
   live paper = printouts.current.setup.paper

@@ -17,7 +17,7 @@ pub view WordingFields() {
       autocomplete="off"
       value={workshop.design.title}
       on.input={workshop.try_out(Design { ..workshop.design, title: value })}
-      on.change={workshop.apply(workshop.design)}
+      on.change={workshop.keep_draft()}
     />
   </label>
   <label>
@@ -28,7 +28,7 @@ pub view WordingFields() {
       autocomplete="off"
       value="{workshop.design.clues[workshop.current]}"
       on.input={try_clue(value)}
-      on.change={workshop.apply(workshop.design)}
+      on.change={workshop.keep_draft()}
     />
   </label>
   <label>
