@@ -1,5 +1,4 @@
 // A whole number that can be slid to, or typed exactly.
-import browser
 import unicode
 import widgets/toasts
 import ../rules/design { Design }
@@ -7,6 +6,7 @@ import ../rules/drawing { Drawing, thickest_pen, thinnest_pen }
 import ../rules/setup { Limits }
 import ../rules/typing
 import ../workshop
+import ./entry { finish_typing, used_when_left }
 
 const pen_widths = Limits { least: thinnest_pen, most: thickest_pen }
 
@@ -80,20 +80,6 @@ fn Quantity.with_unit(self, amount: Int) -> Text {
 // A toast shows over the print dialog too. It stays long enough to be noticed as that opens.
 fn warn(message: Str) { toasts.show(message, kind: :warning, duration: 10s) }
 
-// A mouse's press leaves the field that's being typed in, but a finger's doesn't. What it then
-// moves could overwrite the entry, which would be lost if the touch were interrupted.
-pub fn finish_typing() {
-  if document.active_element is some(field) and field.matches(".measure > [id]") { field.blur() }
-}
-
-// Printing from the browser's own menu doesn't leave the field either.
-task finish_typing_to_print {
-  loop {
-    await Window.wait_for(["beforeprint"])
-    finish_typing()
-  }
-}
-
 pub view Measure(quantity: Quantity) {
   live amount = quantity.read(workshop.design)
 
@@ -115,6 +101,7 @@ pub view Measure(quantity: Quantity) {
     />
     <input
       id="measure-{quantity.name}"
+      class={used_when_left}
       inputmode={if quantity.limits.least < 0 { "text" } else { "decimal" }}
       autocomplete="off"
       value="{@amount}"

@@ -2,7 +2,7 @@
 // follows the pointer from there.
 import ../rules/vector { Vector }
 import ../workshop
-import ./measure { finish_typing }
+import ./entry { finish_typing }
 import ./view_box { ViewBox }
 
 // One point, in the window and in the picture, and how many of the picture's units a pixel is.
