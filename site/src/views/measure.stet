@@ -3,7 +3,7 @@ import unicode
 import widgets/toasts
 import ../rules/design { Design }
 import ../rules/drawing { Drawing, thickest_pen, thinnest_pen }
-import ../rules/setup { Limits }
+import ../rules/setup { Can, Eye, Limits }
 import ../rules/typing
 import ../workshop
 import ./entry { finish_typing, used_when_left }
@@ -32,21 +32,28 @@ fn Quantity.read(self, design: Design) -> Int {
 }
 
 fn Quantity.set(self, design: Design, amount: Int) -> Design {
-  var can = design.setup.can, eye = design.setup.eye
+  (can, eye) = (design.setup.can, design.setup.eye)
   match self {
-    :pen_width => {
-      sheet = workshop.current
-      pen = pen_widths.nearest(amount)
-      return design.with_drawing(sheet, Drawing { ..design.drawings[sheet], pen })
-    }
-    :can_diameter => can.diameter = amount
-    :can_height => can.height = amount
-    :eye_distance => eye.distance = amount
-    :eye_height => eye.height = amount
-    :eye_bearing => eye.bearing = amount
+    :pen_width => with_pen(design, amount)
+    :can_diameter => with_can(design, Can { ..can, diameter: amount })
+    :can_height => with_can(design, Can { ..can, height: amount })
+    :eye_distance => with_eye(design, Eye { ..eye, distance: amount })
+    :eye_height => with_eye(design, Eye { ..eye, height: amount })
+    :eye_bearing => with_eye(design, Eye { ..eye, bearing: amount })
   }
+}
 
-  Design { ..design, setup: setup.Setup(design.setup.paper, can, eye) }
+fn with_pen(design: Design, width: Int) -> Design {
+  sheet = workshop.current
+  design.with_drawing(sheet, Drawing { ..design.drawings[sheet], pen: pen_widths.nearest(width) })
+}
+
+fn with_can(design: Design, can: Can) -> Design {
+  Design { ..design, setup: design.setup.with_can(can) }
+}
+
+fn with_eye(design: Design, eye: Eye) -> Design {
+  Design { ..design, setup: design.setup.with_eye(eye) }
 }
 
 // This is only given what's been typed when the field is left, so that "1" on the way to "110"

@@ -1,6 +1,6 @@
 // The can's size and the eye's place, to drag or to type.
 import ../workshop
-import ./measure { Measure, Quantity }
+import ./measure { Measure }
 import ./side_view { SideView }
 
 pub view TablePanel() {
@@ -8,7 +8,11 @@ pub view TablePanel() {
     <SideView setup={workshop.design.setup}/>
     <div class="measures">
       <h2 id="table-heading">"Place the eye and size the can"</h2>
-      for quantity in Quantity.all if quantity != :pen_width { <Measure quantity={quantity}/> }
+      <Measure quantity={:can_diameter}/>
+      <Measure quantity={:can_height}/>
+      <Measure quantity={:eye_distance}/>
+      <Measure quantity={:eye_height}/>
+      <Measure quantity={:eye_bearing}/>
     </div>
   </section>
 }
