@@ -1,5 +1,5 @@
 // The sheet from above, with the warped strokes, the marks of their faults, the can and the eye.
-import ../rules/arranging { TableGrip, rearranged }
+import ../rules/arranging { rearranged }
 import ../rules/paper { Area, Paper, mm }
 import ../rules/setup { Setup }
 import ../rules/vector { Vector }
@@ -9,7 +9,8 @@ import ../workshop
 import ./faults { Marks }
 import ./knob { EyeSymbol, Knob, ResizeSymbol }
 import ./paths
-import ./surface { Surface, arrow_step }
+import ./surface { arrow_step }
+import ./table_surface { TableSurface, note_press }
 import ./view_box { ViewBox }
 
 // The paper, and enough of the table to show ink that has run off it.
@@ -37,16 +38,7 @@ pub view Plan(sheet: Sheet) {
   live eye = eye_place(sheet.setup)
   live rim = @can.middle() + Vector { x: 1.0, y: -1.0 }.with_length(@can.radius())
 
-  // A press reaches the thing that was pressed first, and then the picture, which knows where it
-  // is.
-  var pressed: TableGrip? = none
-
-  fn grab(event: PointerEvent) {
-    grip = @pressed.take() else return
-    workshop.grab(event, :on_table(grip), @box.pointed_at(event))
-  }
-
-  <Surface id="plan" aria-label="The sheet, from above" box={@box} on.press={grab(value)}>
+  <TableSurface id="plan" aria-label="The sheet, from above" box={@box}>
     <AreaRect class="paper" area={sheet.setup.paper.whole()}/>
     <AreaRect class="margin" area={sheet.setup.paper.ink_area()}/>
     <path class="gaze" d={paths.line([@can.middle(), @eye])}/>
@@ -65,7 +57,7 @@ pub view Plan(sheet: Sheet) {
       tabindex="0"
       role="img"
       aria-label="The can. Drag it, or move it with the arrow keys."
-      on.pointerdown={@pressed = :can_place}
+      on.pointerdown={note_press(:can_place)}
       on.keydown={nudge_can(event)}
     />
     <circle class="can-well" cx={@can.x} cy={@can.y} r={@can.radius() * 0.86}/>
@@ -74,7 +66,7 @@ pub view Plan(sheet: Sheet) {
       at={@rim}
       radius={@box.size.x / 48.0}
       tip="Drag to change the can's width"
-      on.pointerdown={@pressed = :can_rim}
+      on.pointerdown={note_press(:can_rim)}
     >
       <ResizeSymbol/>
     </Knob>
@@ -82,11 +74,11 @@ pub view Plan(sheet: Sheet) {
       at={@eye}
       radius={@box.size.x / 36.0}
       tip="Drag the eye round the sheet"
-      on.pointerdown={@pressed = :eye_bearing}
+      on.pointerdown={note_press(:eye_bearing)}
     >
       <EyeSymbol/>
     </Knob>
-  </Surface>
+  </TableSurface>
 }
 
 view AreaRect(area: Area, ...rect) {

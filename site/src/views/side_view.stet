@@ -1,14 +1,12 @@
 // The table from the side, in millimeters, with the can at the origin and the eye to its right.
-import ../rules/arranging { TableGrip }
 import ../rules/camera { Camera, picture_middle }
 import ../rules/drawing { frame_size }
 import ../rules/mirror
 import ../rules/setup { Eye, Setup }
 import ../rules/vector { Vector }
-import ../workshop
 import ./knob { EyeSymbol, Knob, ResizeSymbol }
 import ./paths
-import ./surface { Surface }
+import ./table_surface { TableSurface, note_press }
 import ./view_box { ViewBox }
 
 const aspect = 1.85
@@ -42,14 +40,8 @@ pub view SideView(setup: Setup) {
   live unit = @box.size.y / 215.0
   live eye = place_of(setup.eye)
   live corner = Vector { x: setup.can.radius(), y: -F64(setup.can.height) }
-  var pressed: TableGrip? = none
 
-  fn grab(event: PointerEvent) {
-    grip = @pressed.take() else return
-    workshop.grab(event, :on_table(grip), @box.pointed_at(event))
-  }
-
-  <Surface id="side" aria-label="The table, from the side" box={@box} on.press={grab(value)}>
+  <TableSurface id="side" aria-label="The table, from the side" box={@box}>
     <rect class="table" x={@box.corner.x} width={@box.size.x} height={@box.size.y}/>
     <path class="sheet" d="M{paper_end(setup, -1.0)} 0H{paper_end(setup, 1.0)}"/>
     <path class="plumb" d="M{@eye.x} {@eye.y}V{10.0 * @unit}H0V0"/>
@@ -65,12 +57,17 @@ pub view SideView(setup: Setup) {
       at={@corner}
       radius={8.0 * @unit}
       tip="Drag to change the can's width and height"
-      on.pointerdown={@pressed = :can_corner}
+      on.pointerdown={note_press(:can_corner)}
     >
       <ResizeSymbol/>
     </Knob>
-    <Knob at={@eye} radius={14.0 * @unit} tip="Drag the eye" on.pointerdown={@pressed = :eye_place}>
+    <Knob
+      at={@eye}
+      radius={14.0 * @unit}
+      tip="Drag the eye"
+      on.pointerdown={note_press(:eye_place)}
+    >
       <EyeSymbol/>
     </Knob>
-  </Surface>
+  </TableSurface>
 }
