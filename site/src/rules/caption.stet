@@ -1,7 +1,7 @@
 // A clue as it's set in type in the can's circle. Lengths are whole micrometers, and places are
 // measured from the circle's middle.
 import unicode
-import ./clue { lines_of }
+import ./clue { printed_lines }
 import ./marks { strokes_with }
 import ./warp { Sheet }
 
@@ -24,15 +24,15 @@ pub data Line { words: Text, width: Int, baseline: Int }
 pub data Caption { type_size: Int, lines: List<Line> }
 
 pub fn set_in_circle(clue: Str, sheet: Sheet) -> Caption {
-  claim has_words_of(result, clue) and is_clear_of_the_dot(result, sheet)
+  claim has_lines_of(result, clue) and is_clear_of_the_dot(result, sheet)
 
   // Ink that's tucked under the can is in the circle too, but never in the inner half of it.
   radius = sheet.setup.can.diameter * 500
   set_within(clue, if strokes_with(sheet, :hidden) > 0 { radius / 2 } else { radius - border })
 }
 
-pub spec fn has_words_of(caption: Caption, clue: Str) -> Bool {
-  caption.lines.map(line => line.words) == lines_of(clue)
+pub spec fn has_lines_of(caption: Caption, clue: Str) -> Bool {
+  caption.lines.map(line => line.words) == printed_lines(clue)
 }
 
 // The dot's radius is 1.2 mm, and its middle is 4 mm in from the circle, toward the eye. This is
@@ -55,9 +55,9 @@ spec fn is_near_middle(x: Int, y: Int, radius: Int) -> Bool { x * x + y * y <= r
 
 fn set_within(clue: Str, radius: Int) -> Caption {
   require radius >= 0
-  claim has_words_of(result, clue) and is_within(result, radius)
+  claim has_lines_of(result, clue) and is_within(result, radius)
 
-  words = lines_of(clue)
+  words = printed_lines(clue)
   half_width = (words.map(line => columns_in(line)).max() else 0) * (column / 2)
   half_height = words.size * (leading / 2)
   with_accents = half_height + (words.map(line => tallest_stack(line)).max() else 0) * accent

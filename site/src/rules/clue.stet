@@ -1,6 +1,6 @@
 // A sheet's own words, and the lines that they're printed in.
 import unicode
-import ./lettering { words_lose_only_spaces }
+import ./spaces { without_spaces, words_lose_only_spaces }
 
 pub const max_clue_size = 48
 
@@ -10,15 +10,16 @@ const line_size = 16
 // It's kept as it was typed, and is empty if the sheet has none.
 pub type Clue = Text where it.char_count() <= max_clue_size
 
-pub fn lines_of(clue: Str) -> List<Text> {
+pub fn printed_lines(clue: Str) -> List<Text> {
   // In order, they're the whole clue. Only its spaces change, and nothing repeats.
-  claim ink_in(result.flat_map(line => line.bytes)) == ink_in(with_plain_spaces(clue))
+  claim without_spaces(result.flat_map(line => line.bytes))
+    == without_spaces(with_plain_spaces(clue))
 
   var lines = List<Text>()
   pieces = pieces_of(with_plain_spaces(clue))
   for i, piece in pieces {
-    invariant ink_in(lines.flat_map(line => line.bytes))
-      == ink_in(pieces[..i].flat_map(it => it.bytes))
+    invariant without_spaces(lines.flat_map(line => line.bytes))
+      == without_spaces(pieces[..i].flat_map(it => it.bytes))
 
     if lines.last() is some(last) and unicode.grapheme_count("{last} {piece}") <= line_size {
       longer = "{last} {piece}"
@@ -32,24 +33,22 @@ pub fn lines_of(clue: Str) -> List<Text> {
   lines
 }
 
-pub fn in_one_line(clue: Str) -> Text { lines_of(clue).join(" ") }
-
-spec fn ink_in(words: [u8]) -> [u8] { words.filter(it => not it.is_space()) }
+pub fn in_one_line(clue: Str) -> Text { printed_lines(clue).join(" ") }
 
 // The words, with each long one cut into pieces that fit on a line.
 fn pieces_of(clue: Str) -> List<Text> {
-  claim result.flat_map(piece => piece.bytes) == ink_in(clue)
+  claim result.flat_map(piece => piece.bytes) == without_spaces(clue)
 
   proof words_lose_only_spaces(clue)
   var pieces = List<Text>()
   words = clue.words().list()
   proof flat_map_same(words, word => word.bytes, clue.bytes.word_list(), word => word)
-  for word in words { pieces.append(cut(word)) }
+  for word in words { pieces.append(cut_into_pieces(word)) }
 
   pieces
 }
 
-fn cut(word: Str) -> List<Text> {
+fn cut_into_pieces(word: Str) -> List<Text> {
   claim result.flat_map(piece => piece.bytes) == word.bytes
 
   var pieces = List<Text>(), done = 0

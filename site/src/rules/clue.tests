@@ -1,4 +1,4 @@
-test lines_of {
+test printed_lines {
   "Look before you leap"         => ["Look before you", "leap"]
   "Sixteen letters!"             => ["Sixteen letters!"]
   "Seventeen letters"            => ["Seventeen", "letters"]
@@ -12,12 +12,12 @@ test lines_of {
 
 test "the longest word makes three full lines, whatever its characters take to write" {
   character = each("W", "é", "e\u{301}", "猫", "🦉", "🇫🇷")
-  expect lines_of(character.repeat(48)) == List.filled(3, character.repeat(16))
+  expect printed_lines(character.repeat(48)) == List.filled(3, character.repeat(16))
 }
 
 test "any kind of space is a space, and so is a character that can't be downloaded" {
   space = each("\t", "\u{b}", "\u{0}", "\u{85}", "\u{a0}", "\u{2028}", "\u{3000}", "\u{ffff}")
-  expect lines_of("{space}Go{space} {space}west{space}") == ["Go west"]
+  expect printed_lines("{space}Go{space} {space}west{space}") == ["Go west"]
 }
 
 // A long word is cut after every 16 characters, and each line takes as many words as fit in 16.
@@ -47,5 +47,5 @@ test "the lines match a slow model" (lengths: List<u8>, first: u8) {
     List.filled_by(Int(length) % 35, i => alphabet[(Int(first) + i) % alphabet.size])
   })
 
-  expect lines_of(words.map(word => word.join("")).join(" ")) == slow_lines(words)
+  expect printed_lines(words.map(word => word.join("")).join(" ")) == slow_lines(words)
 }

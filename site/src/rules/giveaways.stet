@@ -4,7 +4,7 @@
 // inside other words. It *has all the words* of an answer if each is in it whole, in any order.
 import text_search
 import unicode
-import ./clue { in_one_line, lines_of }
+import ./clue { in_one_line, printed_lines }
 
 // The parts are what each sheet says, if the answer was written sheet by sheet.
 pub data Secret { answer: Text, parts: List<Text> }
@@ -37,7 +37,7 @@ pub fn clue_giveaway(clue: Str, printed_title: Text?, secret: Secret) -> Giveawa
     return :clue_spells_answer_or_part
   }
 
-  readings = lines_of(clue) + [Text(clue)]
+  readings = printed_lines(clue) + [Text(clue)]
   if have_all_words(readings, secret.answer) { return :clue_has_all_words }
   title = try printed_title
   if have_all_words(readings + [title], secret.answer) {
@@ -92,16 +92,16 @@ fn bare_letters(text: Str) -> List<u8> {
 // Whether an answer has several words, and each of them is in one text or another.
 fn have_all_words(texts: [Text], answer: Str) -> Bool {
   claim result
-    == (words_in(answer).size >= 2 and every word in words_in(answer) {
-      any text in texts { words_in(text).has(word) }
+    == (whole_words(answer).size >= 2 and every word in whole_words(answer) {
+      any text in texts { whole_words(text).has(word) }
     })
 
-  wanted = words_in(answer)
-  wanted.size >= 2 and wanted.all(word => texts.any(text => words_in(text).has(word)))
+  wanted = whole_words(answer)
+  wanted.size >= 2 and wanted.all(word => texts.any(text => whole_words(text).has(word)))
 }
 
 // A word is a whole run of letters and digits. It's given in lower case and without its accents.
-pub fn words_in(text: Str) -> List<Text> {
+pub fn whole_words(text: Str) -> List<Text> {
   var plain = ""
   for char in text_search.fold(text).chars {
     // These take no room of their own, so they neither part two words nor belong to one.
@@ -112,7 +112,7 @@ pub fn words_in(text: Str) -> List<Text> {
   plain.words().list().map(word => Text(word))
 }
 
-test words_in {
+test whole_words {
   "HERRING!"              => ["herring"]
   "In réd, or re\u{301}d" => ["in", "red", "or", "red"]
   "Don't x-ray R2D2"      => ["don", "t", "x", "ray", "r2d2"]
@@ -126,8 +126,8 @@ test words_in {
 
 pub spec fn is_title_a_giveaway(title: Str, secret: Secret) -> Bool {
   spells_answer_or_part(title, secret)
-    or (words_in(secret.answer).size >= 2
-      and every word in words_in(secret.answer) { words_in(title).has(word) })
+    or (whole_words(secret.answer).size >= 2
+      and every word in whole_words(secret.answer) { whole_words(title).has(word) })
 }
 
 // A clue is read as it was typed, and also straight through its lines, whose spaces may differ.
@@ -145,10 +145,10 @@ pub spec fn is_printed_unless_it_spells(printed: Text?, line: [u8], answer: Str)
 }
 
 spec fn completes_the_words(clue: Str, printed_title: Text?, answer: Str) -> Bool {
-  words_in(answer).size >= 2 and every word in words_in(answer) {
-    words_in(clue).has(word)
-      or (any line in lines_of(clue) { words_in(line).has(word) })
-      or (printed_title is some(title) and words_in(title).has(word))
+  whole_words(answer).size >= 2 and every word in whole_words(answer) {
+    whole_words(clue).has(word)
+      or (any line in printed_lines(clue) { whole_words(line).has(word) })
+      or (printed_title is some(title) and whole_words(title).has(word))
   }
 }
 

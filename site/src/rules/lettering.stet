@@ -1,6 +1,7 @@
 // Writes an answer as strokes, which the setter can then reshape like any others.
 import ./drawing { Drawing, Node, Spot, Stroke, thinnest_pen }
 import ./glyphs { glyph }
+import ./spaces { without_spaces, words_lose_only_spaces }
 import ./vector { Vector }
 
 pub const max_letters = 20
@@ -50,22 +51,21 @@ pub fn write_sheets(answer: Str, layout: Layout) -> List<Drawing> {
 pub fn parts_of(answer: Str) -> List<Text> {
   // In order, they're the whole answer in capitals. Only its spaces are lost, and nothing repeats.
   claim if succeeds {
-    result.flat_map(part => part.bytes)
-      == answer.upper_ascii().bytes.filter(it => not it.is_space())
+    result.flat_map(part => part.bytes) == without_spaces(answer.upper_ascii())
   }
 
   claim if succeeds {
     every part in result { 1 <= part.size <= 8 }
   }
 
-  words = words_of(answer)
+  words = writable_words(answer)
   var parts = List<Text>()
-  for word in words { parts.append(cut(word)) }
+  for word in words { parts.append(cut_into_parts(word)) }
 
   parts
 }
 
-fn cut(word: Str) -> List<Text> {
+fn cut_into_parts(word: Str) -> List<Text> {
   claim result.flat_map(part => part.bytes) == word.bytes
   claim every part in result { 1 <= part.size <= 8 }
 
@@ -94,19 +94,18 @@ fn cut(word: Str) -> List<Text> {
 
 // One sheet's drawing.
 pub fn write(answer: Str, layout: Layout) -> Drawing {
-  words = words_of(answer)
+  words = writable_words(answer)
   match layout {
     :stacked | :sheet_by_sheet => write_lines(stack_of(words), upright)
-    :sideways => write_lines(lines_of(words), on_its_side)
-    :across => write_lines(lines_of(words), upright)
+    :sideways => write_lines(one_or_two_rows(words), on_its_side)
+    :across => write_lines(one_or_two_rows(words), upright)
   }
 }
 
 // The answer's words in capitals, if it can be written.
-fn words_of(answer: Str) -> List<Text> {
+fn writable_words(answer: Str) -> List<Text> {
   claim if succeeds {
-    result.flat_map(word => word.bytes)
-      == answer.upper_ascii().bytes.filter(it => not it.is_space())
+    result.flat_map(word => word.bytes) == without_spaces(answer.upper_ascii())
   }
 
   words = answer.upper_ascii().words().list().map(word => Text(word))
@@ -127,21 +126,8 @@ fn words_of(answer: Str) -> List<Text> {
   words
 }
 
-pub proof fn words_lose_only_spaces(text: [u8]) {
-  decreases text.size
-  claim text.word_list().flat_map(word => word) == text.filter(it => not it.is_space())
-
-  spec start = text.word_start(0)
-  prove text[..start].filter(it => not it.is_space()) == []
-  if start < text.size {
-    spec end = text.word_end(start + 1)
-    words_lose_only_spaces(text[end..])
-    prove text[start..end].filter(it => not it.is_space()) == text[start..end]
-  }
-}
-
 // A phrase that would be cramped on one line is broken at the space that's nearest its middle.
-fn lines_of(words: [Text]) -> List<Text> {
+fn one_or_two_rows(words: [Text]) -> List<Text> {
   whole = words.join(" ")
   breaks = List.filled_by(words.size - 1, i => [words[..i + 1].join(" "), words[i + 1..].join(" ")])
   best = breaks.min_by(lines => max(lines[0].size, lines[1].size))

@@ -32,9 +32,9 @@ test "a stack has up to four rows" {
 }
 
 test "a long phrase is broken near its middle" {
-  expect lines_of(["GO", "UP"]) == ["GO UP"]
-  expect lines_of(["UNDER", "THE", "OAK"]) == ["UNDER", "THE OAK"]
-  expect lines_of(["LIGHTHOUSE"]) == ["LIGHTHOUSE"]
+  expect one_or_two_rows(["GO", "UP"]) == ["GO UP"]
+  expect one_or_two_rows(["UNDER", "THE", "OAK"]) == ["UNDER", "THE OAK"]
+  expect one_or_two_rows(["LIGHTHOUSE"]) == ["LIGHTHOUSE"]
 }
 
 test "what can't be written is refused, with the reason" {

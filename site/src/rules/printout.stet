@@ -1,10 +1,10 @@
 // All that's printed. A Printout has places on the paper and a few words, and nothing that says
 // where a point was in the drawing, so no view of one can draw the unwarped answer.
-import ./caption { Caption, has_words_of, is_clear_of_the_dot, set_in_circle }
+import ./caption { Caption, has_lines_of, is_clear_of_the_dot, set_in_circle }
 import ./design { Design }
 import ./giveaways {
   Giveaway, Secret, clue_giveaway, is_clue_a_giveaway, is_printed_unless_it_spells,
-  is_title_a_giveaway, title_giveaway, unless_it_spells, words_in,
+  is_title_a_giveaway, title_giveaway, unless_it_spells, whole_words,
 }
 import ./paper { Point }
 import ./setup { Setup }
@@ -153,16 +153,16 @@ spec fn is_clue_for(page: Printout, clue: Str, sheet: Sheet, secret: Secret) -> 
   is_giveaway = is_clue_a_giveaway(clue, page.title, secret)
   match page.clue {
     some(caption) =>
-      not is_giveaway and has_words_of(caption, clue) and is_clear_of_the_dot(caption, sheet)
+      not is_giveaway and has_lines_of(caption, clue) and is_clear_of_the_dot(caption, sheet)
     none => is_giveaway
   }
 }
 
 spec fn withholds_a_word(page: Printout, answer: Str) -> Bool {
-  words_in(answer).size < 2 or any word in words_in(answer) { not shows_word(page, word) }
+  whole_words(answer).size < 2 or any word in whole_words(answer) { not shows_word(page, word) }
 }
 
 spec fn shows_word(page: Printout, word: Text) -> Bool {
-  (page.title is some(title) and words_in(title).has(word))
-    or (page.clue is some(clue) and any line in clue.lines { words_in(line.words).has(word) })
+  (page.title is some(title) and whole_words(title).has(word))
+    or (page.clue is some(clue) and any line in clue.lines { whole_words(line.words).has(word) })
 }
