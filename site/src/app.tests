@@ -1,7 +1,9 @@
 // The page as a whole. The files beside this one each test one subject, and share
 // page_helpers.tests.
 import test_tabs { BrowserTab, css, open_tab, role }
-import ./page_helpers { open_touch_screen, open_written, write_sheet_by_sheet }
+import ./page_helpers {
+  open_touch_screen, open_written, printed, saved_design, stacked, write_sheet_by_sheet,
+}
 
 with test_tabs
 
@@ -11,6 +13,29 @@ test "the page opens on an example that's ready to print" {
   expect tab.count(css("#plan .ink")) == 10
   expect tab.texts(css(".faults b")) == ["All of it is on the paper and clear of the can"]
   expect tab.count(css(".mark")) == 0
+}
+
+test "the example in README.md runs as it's shown" {
+  set_time_limit(120s)
+  tab = open_written("RED HERRING")
+  expect saved_design(tab).drawings == stacked(["RED", "HERRING"])
+  tab.type("Can width", "75")
+  tab.type("Can height", "120")
+  tab.press("enter")
+  expect tab.texts(css(".findings b"))
+    == ["Sheets 1 and 2 have marks", "1 stroke goes off the paper"]
+  tab.click("Make it fit")
+  expect tab.texts(css(".findings b")) == ["All of it is on the paper and clear of the can"]
+  tab.click("Taller")
+  expect tab.texts(css(".caption .verdict")) == ["12% distorted"]
+  tab.click("Print…")
+  tab.type("Title", "Gone fishing")
+  tab.type("Clue", "Start here")
+  expect tab.has_text(role(:dialog), "Print on A4, landscape, at 100%")
+  tab.click("Print")
+  footer = "Gone fishing/Stand a shiny can, 75 mm wide, on the circle. "
+    + "Look from the dot's side, 45 cm away and 35 cm up./50 mm"
+  expect printed(tab, :everything) == ["Sheet 1 of 2/{footer}/Start here", "Sheet 2 of 2/{footer}"]
 }
 
 test "the help opens and closes" {
