@@ -1,7 +1,9 @@
+// The rules on giveaways, tried on whole pages.
 import ./clue { Clue }
-import ./design { example }
+import ./design { Design, example }
 import ./drawing { Drawing }
 import ./lettering { Layout }
+import ./printout { Printout, pages_of }
 
 // The page for a blank sheet. Its answer needn't be one that can be written.
 fn page_with(title: Text, answer: Text) -> Printout {
